@@ -1,0 +1,33 @@
+# Notes
+
+## Open questions about the spec
+1. **What happens when a reading jumps and doesn't come straight back?** It isn't a glitch, and it
+   can't be accepted, since it would move the position by more than one count. The turn count is
+   a guess from there on, so the command stops and says where. With `--keep-going` it carries on,
+   and marks each such sample as a *slip* or a *stray*. Only a slip moves the position by more
+   than one count.
+2. **How close is "straight back"?** We take it as within one count of the angle before the jump.
+   So a bad reading that hides a step, as in the angles 4, 5, ?, 7, loses the track. Calling it a
+   glitch would make the 7 move the position by two counts.
+3. **What does a sample file look like?** The spec doesn't say. We read a line of 0s and 1s for
+   each sample, or raw little-endian words. A file holds one encoder's samples.
+4. **What is the resolution?** We take it as counts per turn, and not as bits. If it isn't a power
+   of two, we assume the usual Gray excess code.
+
+## Rules that must always hold
+1. The batch decoder gives the same position as the per-sample state machine after every sample.
+2. An accepted sample never moves the position by more than one count.
+3. A rejected glitch leaves the position exactly as it was.
+4. Every position equals its turn count times the resolution plus its angle, and the angle stays
+   below the resolution.
+5. A sample is called a glitch exactly when it's a single reading that jumps and comes straight back.
+6. A clean capture decodes to where the shaft really was, however many turns it makes either way.
+7. I'm never given a guessed turn count without being told.
+
+## Other rules
+- A reading that's one count off and then returns can't be told from real movement, so it's accepted.
+- A code that the encoder doesn't have counts as a jump.
+- The first sample is taken on trust, as an angle in turn 0. If the encoder has no such code, the
+  file is refused.
+- A jump in the last sample is a stray, since nothing shows that it came back.
+- A slip of exactly half a turn stays in the same turn.
