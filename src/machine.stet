@@ -1,0 +1,154 @@
+// The per-sample state machine, which defines what decoding means. Its state is the last sample's
+// Fix. It looks one sample ahead, since only the next one shows whether a jump was a glitch.
+import ./gray { Encoder, Resolution }
+
+pub type Verdict =
+  | accepted  // It's within one count of the position.
+  | glitch    // It alone jumped, and the next one came straight back. The position is held.
+  | stray     // Any other jump that the next sample doesn't confirm. The position is held.
+  | slip      // It jumped, and the next one stayed there. The position follows, by the shorter way.
+
+// Where the shaft is after a sample, and what was made of that sample.
+pub data Fix { turn: Int, angle: u32, verdict: Verdict }
+
+pub fn Fix.position(self, resolution: Resolution) -> i128 {
+  claim result == @turn * resolution + @angle
+
+  i128(@turn) * resolution + @angle
+}
+
+// Whether the turn count can only be guessed from here on.
+pub fn Verdict.loses_track(self) -> Bool { self is :stray | :slip }
+
+// The state before the first sample, whose code is taken on trust.
+pub fn start(encoder: Encoder, first_code: u32) -> Fix? {
+  claim if result is some(fix) {
+    fix.turn == 0 and fix.angle < encoder.resolution and encoder.code_at(fix.angle) == first_code
+  }
+
+  claim (result is none) == (encoder.angle_of(first_code) is none)
+
+  Fix { turn: 0, angle: try encoder.angle_of(first_code), verdict: :accepted }
+}
+
+// Decodes one sample. `next` is the code after it, or none at the end of the capture.
+pub fn step(encoder: Encoder, last: Fix, code: u32, next: u32?) -> Fix {
+  proved require last.angle < encoder.resolution
+  spec moved = result.position(encoder.resolution) - last.position(encoder.resolution)
+
+  claim result.angle < encoder.resolution
+
+  // An accepted sample moves the position by one count at most, to the angle that it shows.
+  claim (result.verdict is :accepted) == shows_within_one(encoder, last.angle, code)
+  claim if result.verdict is :accepted {
+    -1 <= moved <= 1 and encoder.code_at(result.angle) == code
+  }
+
+  // A glitch is a single reading that jumps and comes straight back.
+  claim (result.verdict is :glitch)
+    == (last.verdict is :accepted
+      and not shows_within_one(encoder, last.angle, code)
+      and next is some(next_code)
+      and shows_within_one(encoder, last.angle, next_code))
+
+  // A rejected sample leaves the position exactly as it was.
+  claim if result.verdict is :glitch | :stray {
+    result.turn == last.turn and result.angle == last.angle
+  }
+
+  // A slip goes the shorter way to the angle that it shows, and only if the next sample agrees.
+  claim if result.verdict is :slip {
+    2 * moved.abs() <= encoder.resolution
+      and encoder.code_at(result.angle) == code
+      and next is some(next_code)
+      and shows_within_one(encoder, result.angle, next_code)
+  }
+
+  proof near_is_within_one(encoder, last.angle, code)
+  proof near_is_within_one(encoder, last.angle, next else code)
+
+  next_reading = if next is some(next_code) { encoder.angle_of(next_code) } else { none }
+  advance(encoder.resolution, last, encoder.angle_of(code), next_reading)
+}
+
+// Whether the disc shows this code at the angle, or one count to either side of it.
+pub spec fn shows_within_one(encoder: Encoder, angle: u32, code: u32) -> Bool {
+  require angle < encoder.resolution
+
+  ahead = if angle == encoder.resolution - 1 { 0 } else { angle + 1 }
+  behind = if angle == 0 { encoder.resolution - 1 } else { angle - 1 }
+  code == encoder.code_at(angle)
+    or code == encoder.code_at(u32(ahead))
+    or code == encoder.code_at(u32(behind))
+}
+
+// Like `step`, for codes that are already angles. A reading is none if there's no such angle.
+pub fn advance(resolution: Resolution, last: Fix, reading: u32?, next_reading: u32?) -> Fix {
+  if reading is some(angle) and is_near(resolution, last.angle, angle) {
+    return move_to(resolution, last, angle, :accepted)
+  }
+
+  if is_near(resolution, last.angle, next_reading) {
+    return Fix { ..last, verdict: if last.verdict is :accepted { :glitch } else { :stray } }
+  }
+
+  if reading is some(angle) and is_near(resolution, angle, next_reading) {
+    return move_to(resolution, last, angle, :slip)
+  }
+
+  Fix { ..last, verdict: :stray }
+}
+
+fn is_near(resolution: Resolution, angle: u32, reading: u32?) -> Bool {
+  other = reading else return false
+  distance = (Int(other) - Int(angle)).abs()
+  distance <= 1 or distance == resolution - 1
+}
+
+proof fn near_is_within_one(encoder: Encoder, angle: u32, code: u32) {
+  require angle < encoder.resolution
+  claim is_near(encoder.resolution, angle, encoder.angle_of(code))
+    == shows_within_one(encoder, angle, code)
+
+  gray.every_angle_reads_back(encoder, angle)
+  gray.every_angle_reads_back(encoder, if angle == encoder.resolution - 1 { 0 } else { angle + 1 })
+  gray.every_angle_reads_back(
+    encoder,
+    if angle == 0 { u32(encoder.resolution - 1) } else { angle - 1 },
+  )
+}
+
+// Goes the shorter way around, which may cross into another turn.
+fn move_to(resolution: Resolution, last: Fix, angle: u32, verdict: Verdict) -> Fix {
+  change = Int(angle) - Int(last.angle)
+  crossing = if 2 * change < -resolution { 1 } else if 2 * change > resolution { -1 } else { 0 }
+  Fix { turn: last.turn + crossing, angle, verdict }
+}
+
+// The code that follows `codes[at]`, where `next` is the one that follows them all.
+pub fn code_after(codes: [u32], at: Size, next: u32?) -> u32? {
+  if at + 1 < codes.size { codes[at + 1] } else { next }
+}
+
+// Decodes a block of a capture into `fixes`, and returns the state for the next block. `next` is
+// that block's first code, or none if there's no more.
+pub fn decode(encoder: Encoder, before: Fix, codes: [u32], next: u32?, edit fixes: [Fix]) -> Fix {
+  require fixes.size == codes.size, before.angle < encoder.resolution
+
+  // Each sample's fix is one step on from the fix before it.
+  claim every at in 0..codes.size {
+    last = if at == 0 { before } else { fixes[at - 1] }
+    last.angle < encoder.resolution
+      and fixes[at] == step(encoder, last, codes[at], code_after(codes, at, next))
+  }
+
+  claim result == (fixes.last() else before) and result.angle < encoder.resolution
+
+  var state = before
+  for at, code in codes {
+    state = step(encoder, state, code, code_after(codes, at, next))
+    fixes[at] = state
+  }
+
+  state
+}

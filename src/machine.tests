@@ -1,0 +1,56 @@
+// Decodes a whole capture, and shows each sample's position and any verdict but `accepted`.
+fn decoded_codes(resolution: Resolution, codes: [u32]) -> Text {
+  encoder = Encoder(resolution)
+  before = start(encoder, codes[0]) else panic("the first code is on the disc")
+  var fixes = List.filled(codes.size, before)
+  _ = decode(encoder, before, codes, none, edit fixes)
+  fixes
+    .map(fix => {
+      position = fix.position(resolution)
+      if fix.verdict is :accepted { "{position}" } else { "{position}:{fix.verdict.name}" }
+    })
+    .join(" ")
+}
+
+fn decoded(resolution: Resolution, angles: [u32]) -> Text {
+  decoded_codes(resolution, angles.map(angle => Encoder(resolution).code_at(angle)))
+}
+
+test "turns are counted in both directions" {
+  expect decoded(8, [6, 7, 0, 1, 1, 0, 7]) == "6 7 8 9 9 8 7"
+  expect decoded(4, [1, 0, 3, 2, 1, 0, 3, 0]) == "1 0 -1 -2 -3 -4 -5 -4"
+  expect decoded(360, [359, 0, 359]) == "359 360 359"
+  expect decoded(1 << 32, [0, 0xffff_ffff, 0]) == "0 -1 0"
+}
+
+test "a glitch holds the position, and the next sample may move on by one count" {
+  expect decoded(16, [5, 12, 5]) == "5 5:glitch 5"
+  expect decoded(16, [5, 7, 6]) == "5 5:glitch 6"
+  expect decoded(16, [15, 8, 0]) == "15 15:glitch 16"
+  expect decoded(16, [5, 12, 5, 12, 5]) == "5 5:glitch 5 5:glitch 5"
+}
+
+test "a wobble of one count is movement" { expect decoded(16, [5, 6, 5]) == "5 6 5" }
+
+test "a code that the disc doesn't have is a jump" {
+  expect decoded_codes(6, [0b001, each(0b000, 0b100, 0b1001), 0b001]) == "0 0:glitch 0"
+  expect decoded_codes(6, [0b001, 0, 0, 0b001]) == "0 0:stray 0:stray 0"
+  expect start(Encoder(6), 0) is none
+}
+
+test "a jump that stays is a slip, by the shorter way" {
+  expect decoded(16, [5, 9, 9]) == "5 9:slip 9"
+  expect decoded(16, [14, 1, 2]) == "14 17:slip 18"
+  expect decoded(16, [1, 14, 14]) == "1 -2:slip -2"
+  expect decoded(16, [1, 9, 9, 1, 1]) == "1 9:slip 9 1:slip 1"
+}
+
+test "a jump that isn't single, or has nothing after it, is a stray" {
+  expect decoded(16, [5, 9, 13, 5]) == "5 5:stray 5:stray 5"
+  expect decoded(16, [5, 9]) == "5 5:stray"
+}
+
+// Following the 14 would take the position backward, all the way around.
+test "a bad reading that hides a step doesn't cost a turn" {
+  expect decoded(16, [4, 5, 14, 7, 8]) == "4 5 5:stray 7:slip 8"
+}
