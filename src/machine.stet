@@ -1,5 +1,7 @@
 // The per-sample state machine, which defines what decoding means. Its state is the last sample's
 // Fix. It looks one sample ahead, since only the next one shows whether a jump was a glitch.
+part shaft
+
 import ./gray { Encoder, Resolution }
 
 pub type Verdict =
@@ -135,13 +137,7 @@ pub fn code_after(codes: [u32], at: Size, next: u32?) -> u32? {
 pub fn decode(encoder: Encoder, before: Fix, codes: [u32], next: u32?, edit fixes: [Fix]) -> Fix {
   require fixes.size == codes.size, before.angle < encoder.resolution
 
-  // Each sample's fix is one step on from the fix before it.
-  claim every at in 0..codes.size {
-    last = if at == 0 { before } else { fixes[at - 1] }
-    last.angle < encoder.resolution
-      and fixes[at] == step(encoder, last, codes[at], code_after(codes, at, next))
-  }
-
+  claim is_run(encoder, before, codes, next, fixes)
   claim result == (fixes.last() else before) and result.angle < encoder.resolution
 
   var state = before
@@ -151,4 +147,13 @@ pub fn decode(encoder: Encoder, before: Fix, codes: [u32], next: u32?, edit fixe
   }
 
   state
+}
+
+// Whether each sample's fix is one step on from the fix before it.
+pub spec fn is_run(encoder: Encoder, before: Fix, codes: [u32], next: u32?, fixes: [Fix]) -> Bool {
+  fixes.size == codes.size and every at in 0..codes.size {
+    last = if at == 0 { before } else { fixes[at - 1] }
+    following = if at + 1 < codes.size { some(codes[at + 1]) } else { next }
+    last.angle < encoder.resolution and fixes[at] == step(encoder, last, codes[at], following)
+  }
 }

@@ -54,3 +54,28 @@ test "a jump that isn't single, or has nothing after it, is a stray" {
 test "a bad reading that hides a step doesn't cost a turn" {
   expect decoded(16, [4, 5, 14, 7, 8]) == "4 5 5:stray 7:slip 8"
 }
+
+table Motion | change: Int | is_disturbed: Bool {
+  rest       | 0           | false
+  forward    | 1           | false
+  backward   | -1          | false
+  disturbed  | 0           | true
+}
+
+// Each disturbance is a far reading while the shaft rests, with a true reading after it.
+test "glitches never change where the shaft is found" (half: u8, motions: List<(Motion, u8)>) {
+  resolution = 4 + 2 * Int(half % 8)
+  var position = 0, angles: List<u32> = [0], expected = "0"
+  for (motion, noise) in motions {
+    if motion.is_disturbed {
+      angles.push(u32((position + 2 + noise % (resolution - 3)).floor_mod(resolution)))
+      expected.add(" {position}:glitch")
+    }
+
+    position += motion.change
+    angles.push(u32(position.floor_mod(resolution)))
+    expected.add(" {position}")
+  }
+
+  expect decoded(resolution, angles) == expected
+}
