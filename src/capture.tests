@@ -1,0 +1,20 @@
+fn parsed(tracks: TrackCount, bytes: [u8], is_end: Bool = true) -> (List<u32>, Int) {
+  var codes: List<u32> = [99]
+  used = parse(tracks, bytes, is_end, edit codes)
+  (codes, used)
+}
+
+test "lines end with LF, CR LF or the end of the file" {
+  expect parsed(3, "001\n110\r\n100") == ([1, 6, 4], 12)
+  expect parsed(32, "1".repeat(32)) == ([0xffff_ffff], 32)
+  expect parsed(3, "") == ([], 0)
+}
+
+test "a line that may go on is left for later" {
+  expect parsed(3, "001\n" + each("1", "110", "110\r"), is_end: false) == ([1], 4)
+}
+
+test "parsing stops at a damaged line" {
+  expect parsed(3, "001\n" + each("", "11", "1100", "120", "+10", " 10", "110 ") + "\n001\n")
+    == ([1], 4)
+}

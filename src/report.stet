@@ -1,0 +1,44 @@
+// The CSV that the command prints, which has a row for each sample.
+import ./gray { Encoder }
+import ./machine { Fix }
+
+pub const header = "sample,position,turn,angle,boundary,fault,reading\n"
+
+pub type Report {
+  encoder: Encoder,
+  turn: Int = 0,  // The last sample's turn.
+  pub readonly samples: Int = 0,
+  boundaries: Int = 0,
+  glitches: Int = 0,
+}
+
+pub fn Report.new(encoder: Encoder) -> Report { Report { encoder } }
+
+// Counts the next samples, and appends their rows to `out`.
+pub fn Report.add(edit self, codes: [u32], fixes: [Fix], edit out: List<u8>) {
+  require codes.size == fixes.size
+
+  for at, fix in fixes {
+    crossing = fix.turn - @turn
+    @turn = fix.turn
+    @samples += 1
+    if crossing != 0 { @boundaries += 1 }
+    if fix.verdict is :glitch { @glitches += 1 }
+
+    boundary = if crossing > 0 { "up" } else if crossing < 0 { "down" } else { "" }
+    out.extend("{@samples},{fix.position(@encoder.resolution)},{fix.turn},{fix.angle},{boundary},")
+    if fix.verdict is :accepted {
+      out.extend(",\n")
+    } else {
+      out.extend("{fix.verdict.name},{codes[at].to_radix(2, @encoder.tracks)}\n")
+    }
+  }
+}
+
+pub fn Report.summary(self) -> Text {
+  [
+    @samples.with_noun("sample", "samples"),
+    @boundaries.with_noun("turn boundary", "turn boundaries"),
+    @glitches.with_noun("glitch", "glitches"),
+  ].join(", ")
+}

@@ -1,0 +1,51 @@
+// Decodes a capture as it arrives, in blocks of any size, so that memory doesn't grow with it.
+import ./gray { Encoder }
+import ./machine { Fix }
+import ./report { Report }
+
+// Why the rest of a capture can't be decoded. Samples are numbered from 1.
+pub type Stop = bad_first_code | lost_track(sample: Int)
+
+// The latest code waits here until the one after it arrives.
+data Waiting { before: Fix, code: u32 }
+
+pub type Session {
+  encoder: Encoder,
+  waiting: Waiting? = none,
+  fixes: List<Fix> = [],  // Scratch space for one block.
+  pub readonly report: Report,
+}
+
+pub fn Session.new(encoder: Encoder) -> Session { Session { encoder, report: Report(encoder) } }
+
+// Appends rows to `out`, up to the sample before the last one. If it fails, `out` has the rows
+// before the sample that it stopped at.
+pub fn Session.add(edit self, codes: [u32], edit out: List<u8>) {
+  first = codes.first() else return
+  var state = if @waiting is some(waiting) {
+    @decode(waiting.before, [waiting.code], first, edit out)
+  } else {
+    machine.start(@encoder, first) else fail Stop.bad_first_code
+  }
+
+  last = codes[codes.size - 1]
+  state = @decode(state, codes[..codes.size - 1], last, edit out)
+  @waiting = Waiting { before: state, code: last }
+}
+
+// Appends the last sample's row.
+pub fn Session.finish(edit self, edit out: List<u8>) {
+  waiting = @waiting.take() else return
+  _ = @decode(waiting.before, [waiting.code], none, edit out)
+}
+
+fn Session.decode(edit self, before: Fix, codes: [u32], next: u32?, edit out: List<u8>) -> Fix {
+  @fixes.grow_to(codes.size, before)
+  edit fixes = @fixes[..codes.size]
+  after = machine.decode(@encoder, before, codes, next, edit fixes)
+
+  trusted = fixes.find_where(fix => fix.verdict.loses_track()) else fixes.size
+  @report.add(codes[..trusted], fixes[..trusted], edit out)
+  if trusted < codes.size { fail Stop.lost_track(@report.samples + 1) }
+  after
+}
