@@ -1,6 +1,11 @@
-fn parsed(tracks: TrackCount, bytes: [u8], is_end: Bool = true) -> (List<u32>, Int) {
+fn parsed(
+  tracks: TrackCount,
+  bytes: [u8],
+  is_end: Bool = true,
+  format: Format = :text,
+) -> (List<u32>, Int) {
   var codes: List<u32> = [99]
-  used = parse(tracks, bytes, is_end, edit codes)
+  used = parse(format, tracks, bytes, is_end, edit codes)
   (codes, used)
 }
 
@@ -17,4 +22,12 @@ test "a line that may go on is left for later" {
 test "parsing stops at a damaged line" {
   expect parsed(3, "001\n" + each("", "11", "1100", "120", "+10", " 10", "110 ") + "\n001\n")
     == ([1], 4)
+}
+
+test "raw words are little-endian, and part of one is left for later" {
+  bytes: List<u8> = [1, 2, 3, 4, 0xff]
+  expect parsed(8, bytes, format: :u8) == ([1, 2, 3, 4, 0xff], 5)
+  expect parsed(8, bytes, format: :u16) == ([0x0201, 0x0403], 4)
+  expect parsed(8, bytes, format: :u32) == ([0x0403_0201], 4)
+  expect parsed(8, bytes[..3], format: :u32) == ([], 0)
 }

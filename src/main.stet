@@ -1,4 +1,4 @@
-// graydec --resolution COUNTS [FILE]
+// graydec --resolution COUNTS [OPTIONS] [FILE]
 //
 // The only module that reads or prints. README.md lists the exit codes.
 import cli
@@ -11,11 +11,14 @@ import ./session { Session, Stop }
 
 // Decodes a rotary encoder's Gray-coded samples into signed multi-turn positions, as CSV.
 data Options {
-  file: cli.FileOrDash?,   // the capture, or standard input if there's none
-  resolution: Resolution,  // the encoder's counts per turn
+  file: cli.FileOrDash?,           // the capture, or standard input if there's none
+  resolution: Resolution,          // the encoder's counts per turn
+  format: capture.Format = :text,  // a line of 0s and 1s for each sample, or little-endian words
 }
 
-Options is cli.Cli { file as "FILE", resolution as "-r --resolution COUNTS" }
+Options is cli.Cli {
+  file as "FILE", resolution as "-r --resolution COUNTS", format as "-f --format"
+}
 
 // The ways that a run can fail, apart from a Stop and a failed read.
 data BadInput { message: Text }
@@ -33,7 +36,7 @@ fn decode_file(options: Options, encoder: Encoder, edit session: Session, edit o
   out.extend(report.header)
   loop {
     is_end = reader.fill(capture.max_sample_bytes) < capture.max_sample_bytes
-    used = capture.parse(encoder.tracks, reader.buffered(), is_end, edit codes)
+    used = capture.parse(options.format, encoder.tracks, reader.buffered(), is_end, edit codes)
     if used == 0 { break }
     reader.skip(used)
     samples += codes.size
@@ -44,7 +47,7 @@ fn decode_file(options: Options, encoder: Encoder, edit session: Session, edit o
   // Damage is reported ahead of a jump just before it, which might have been a mere glitch.
   if not reader.buffered().is_empty() {
     session.finish(edit out) catch :lost_track(_) {}
-    fail BadInput { message: "line {samples + 1} should have {encoder.tracks} digits, each 0 or 1" }
+    fail BadInput { message: capture.describe_damage(options.format, encoder.tracks, samples + 1) }
   }
 
   session.finish(edit out)
@@ -52,6 +55,12 @@ fn decode_file(options: Options, encoder: Encoder, edit session: Session, edit o
 
 fn run(options: Options) {
   encoder = Encoder(options.resolution)
+  if encoder.tracks > options.format.max_tracks {
+    fail BadInput {
+      message: "this encoder's {encoder.tracks} tracks don't fit in a {options.format.name}",
+    }
+  }
+
   var session = Session(encoder), out = List<u8>()
   decode_file(options, encoder, edit session, edit out) catch e {
     if e is not WriteFailed(_) { print(edit out) }

@@ -72,6 +72,39 @@ test "input that can't be decoded at all" with scenarios {
   })
 }
 
+test "raw words decode as text does" with scenarios {
+  with_tool(() => {
+    expected = run_command("-r 8 in")
+    codes: List<u8> = [0b101, 0b100, 0b000, 0b110, 0b000, 0b100]
+    expect run_command("-r 8 -f u8", input: codes) == expected
+    expect run_command("-r 8 -f u16", input: codes.flat_map(code => [code, 0])) == expected
+    expect run_command("-r 8 -f u32", input: codes.flat_map(code => [code, 0, 0, 0])) == expected
+  })
+}
+
+test "a bit above the tracks is shown in the glitch" with scenarios {
+  with_tool(() => {
+    expect run_command("-r 8 -f u8", input: [0, 0b10000, 0]).stdout
+      == rows(["1,0,0,0,,,", "2,0,0,0,,glitch,10000", "3,0,0,0,,,"])
+  })
+}
+
+test "words that are cut short, or too narrow for the encoder" with scenarios {
+  with_tool(() => {
+    expect run_command("-r 8 -f u16", input: [1, 0, 1]) == CommandResult {
+      exit_code: 2,
+      stdout: rows(["1,1,0,1,,,"]),
+      stderr: "graydec: the file ends partway through sample 2\n",
+    }
+
+    expect run_command("-r 256 -f u8").exit_code == 0
+    expect run_command("-r 258 -f u8") == CommandResult {
+      exit_code: 2,
+      stderr: "graydec: this encoder's 9 tracks don't fit in a u8\n",
+    }
+  })
+}
+
 test "impossible resolutions are refused" with scenarios {
   with_tool(() => {
     result = run_command("in --resolution={each(-8, 0, 2, 7, (1 << 32) + 2)}")
