@@ -60,11 +60,7 @@ pub fn Encoder.code_at(self, angle: u32) -> u32 {
 pub fn Encoder.angle_of(self, code: u32) -> u32? {
   claim if result is some(angle) { angle < @resolution and @code_at(angle) == code }
 
-  @angle_of_number(from_gray(code))
-}
-
-// The same, for a code that has already been converted to binary.
-pub fn Encoder.angle_of_number(self, number: u32) -> u32? {
+  number = from_gray(code)
   if number >= @excess and number - @excess < @resolution { number - @excess } else { none }
 }
 

@@ -85,7 +85,7 @@ pub spec fn shows_within_one(encoder: Encoder, angle: u32, code: u32) -> Bool {
 }
 
 // Like `step`, for codes that are already angles. A reading is none if there's no such angle.
-pub fn advance(resolution: Resolution, last: Fix, reading: u32?, next_reading: u32?) -> Fix {
+fn advance(resolution: Resolution, last: Fix, reading: u32?, next_reading: u32?) -> Fix {
   if reading is some(angle) and is_near(resolution, last.angle, angle) {
     return move_to(resolution, last, angle, :accepted)
   }

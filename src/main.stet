@@ -14,6 +14,7 @@ data Options {
   file: cli.FileOrDash?,           // the capture, or standard input if there's none
   resolution: Resolution,          // the encoder's counts per turn
   format: capture.Format = :text,  // a line of 0s and 1s for each sample, or little-endian words
+  per_sample: Bool,                // use the slower state machine, to check the batch decoder
 }
 
 Options is cli.Cli {
@@ -61,7 +62,8 @@ fn run(options: Options) {
     }
   }
 
-  var session = Session(encoder), out = List<u8>()
+  var session = Session(encoder, if options.per_sample { :per_sample } else { :batch })
+  var out = List<u8>()
   decode_file(options, encoder, edit session, edit out) catch e {
     if e is not WriteFailed(_) { print(edit out) }
     fail e

@@ -21,6 +21,7 @@ test "positions, turn boundaries and glitches" with scenarios {
     }
 
     expect run_command("-r 8 in") == expected
+    expect run_command("-r 8 in --per-sample") == expected
     expect run_command("--resolution 8", input: sample_capture) == expected
     expect run_command("-r 8 -", input: sample_capture) == expected
   })

@@ -1,4 +1,5 @@
 // Decodes a capture as it arrives, in blocks of any size, so that memory doesn't grow with it.
+import ./batch
 import ./gray { Encoder }
 import ./machine { Fix }
 import ./report { Report }
@@ -6,17 +7,24 @@ import ./report { Report }
 // Why the rest of a capture can't be decoded. Samples are numbered from 1.
 pub type Stop = bad_first_code | lost_track(sample: Int)
 
+// The two give the same answers.
+pub type Decoder = batch | per_sample
+
 // The latest code waits here until the one after it arrives.
 data Waiting { before: Fix, code: u32 }
 
 pub type Session {
   encoder: Encoder,
+  decoder: Decoder,
   waiting: Waiting? = none,
   fixes: List<Fix> = [],  // Scratch space for one block.
   pub readonly report: Report,
 }
+  claim if @waiting is some(waiting) { waiting.before.angle < @encoder.resolution }
 
-pub fn Session.new(encoder: Encoder) -> Session { Session { encoder, report: Report(encoder) } }
+pub fn Session.new(encoder: Encoder, decoder: Decoder) -> Session {
+  Session { encoder, decoder, report: Report(encoder) }
+}
 
 // Appends rows to `out`, up to the sample before the last one. If it fails, `out` has the rows
 // before the sample that it stopped at.
@@ -40,9 +48,15 @@ pub fn Session.finish(edit self, edit out: List<u8>) {
 }
 
 fn Session.decode(edit self, before: Fix, codes: [u32], next: u32?, edit out: List<u8>) -> Fix {
+  proved require before.angle < @encoder.resolution
+  claim if succeeds { result.angle < @encoder.resolution }
+
   @fixes.grow_to(codes.size, before)
   edit fixes = @fixes[..codes.size]
-  after = machine.decode(@encoder, before, codes, next, edit fixes)
+  after = match @decoder {
+    :batch => batch.decode(@encoder, before, codes, next, edit fixes)
+    :per_sample => machine.decode(@encoder, before, codes, next, edit fixes)
+  }
 
   trusted = fixes.find_where(fix => fix.verdict.loses_track()) else fixes.size
   @report.add(codes[..trusted], fixes[..trusted], edit out)
