@@ -7,18 +7,22 @@ import system
 import ./capture
 import ./gray { Encoder, Resolution }
 import ./report
-import ./session { Session, Stop }
+import ./session { Decoder, Session, Stop }
 
 // Decodes a rotary encoder's Gray-coded samples into signed multi-turn positions, as CSV.
 data Options {
   file: cli.FileOrDash?,           // the capture, or standard input if there's none
   resolution: Resolution,          // the encoder's counts per turn
   format: capture.Format = :text,  // a line of 0s and 1s for each sample, or little-endian words
+  keep_going: Bool,                // carry on after a jump that isn't a glitch, and guess the turn
   per_sample: Bool,                // use the slower state machine, to check the batch decoder
 }
 
 Options is cli.Cli {
-  file as "FILE", resolution as "-r --resolution COUNTS", format as "-f --format"
+  file as "FILE",
+  resolution as "-r --resolution COUNTS",
+  format as "-f --format",
+  keep_going as "-k --keep-going"
 }
 
 // The ways that a run can fail, apart from a Stop and a failed read.
@@ -62,8 +66,8 @@ fn run(options: Options) {
     }
   }
 
-  var session = Session(encoder, if options.per_sample { :per_sample } else { :batch })
-  var out = List<u8>()
+  decoder: Decoder = if options.per_sample { :per_sample } else { :batch }
+  var session = Session(encoder, decoder, options.keep_going), out = List<u8>()
   decode_file(options, encoder, edit session, edit out) catch e {
     if e is not WriteFailed(_) { print(edit out) }
     fail e
@@ -71,6 +75,7 @@ fn run(options: Options) {
 
   print(edit out)
   io.print_error(session.report.summary())
+  if session.report.first_loss is some(sample) { fail Stop.lost_track(sample) }
 }
 
 // Prints the message on standard error, with any control characters escaped, and returns the code.

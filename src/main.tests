@@ -51,6 +51,22 @@ test "a jump that isn't a glitch stops the run" with scenarios {
   })
 }
 
+test "--keep-going marks each jump, and still fails" with scenarios {
+  with_tool(() => {
+    // The angles are 6, 3, 1, 1 and 5.
+    expect run_command("-r 8 -k", input: "101\n010\n001\n001\n111\n") == CommandResult {
+      exit_code: 1,
+      stdout: rows([
+        "1,6,0,6,,,", "2,6,0,6,,stray,010", "3,9,1,1,up,slip,001", "4,9,1,1,,,",
+        "5,9,1,1,,stray,111",
+      ]),
+      stderr: "5 samples, 1 turn boundary, 0 glitches\ngraydec: lost track at sample 2, a jump that isn't a glitch\n",
+    }
+
+    expect run_command("-r 8 -k in") == run_command("-r 8 in")
+  })
+}
+
 test "the samples before a damaged line are printed" with scenarios {
   with_tool(() => {
     stderr = "graydec: line 3 should have 3 digits, each 0 or 1\n"

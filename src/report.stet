@@ -10,6 +10,7 @@ pub type Report {
   pub readonly samples: Int = 0,
   boundaries: Int = 0,
   glitches: Int = 0,
+  pub readonly first_loss: Int? = none,  // The sample at which the track was first lost.
 }
 
 pub fn Report.new(encoder: Encoder) -> Report { Report { encoder } }
@@ -24,6 +25,7 @@ pub fn Report.add(edit self, codes: [u32], fixes: [Fix], edit out: List<u8>) {
     @samples += 1
     if crossing != 0 { @boundaries += 1 }
     if fix.verdict is :glitch { @glitches += 1 }
+    if fix.verdict.loses_track() and @first_loss is none { @first_loss = @samples }
 
     boundary = if crossing > 0 { "up" } else if crossing < 0 { "down" } else { "" }
     out.extend("{@samples},{fix.position(@encoder.resolution)},{fix.turn},{fix.angle},{boundary},")

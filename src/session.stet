@@ -16,14 +16,15 @@ data Waiting { before: Fix, code: u32 }
 pub type Session {
   encoder: Encoder,
   decoder: Decoder,
+  keeps_going: Bool,  // Whether to carry on after losing track.
   waiting: Waiting? = none,
   fixes: List<Fix> = [],  // Scratch space for one block.
   pub readonly report: Report,
 }
   claim if @waiting is some(waiting) { waiting.before.angle < @encoder.resolution }
 
-pub fn Session.new(encoder: Encoder, decoder: Decoder) -> Session {
-  Session { encoder, decoder, report: Report(encoder) }
+pub fn Session.new(encoder: Encoder, decoder: Decoder, keeps_going: Bool) -> Session {
+  Session { encoder, decoder, keeps_going, report: Report(encoder) }
 }
 
 // Appends rows to `out`, up to the sample before the last one. If it fails, `out` has the rows
@@ -58,8 +59,20 @@ fn Session.decode(edit self, before: Fix, codes: [u32], next: u32?, edit out: Li
     :per_sample => machine.decode(@encoder, before, codes, next, edit fixes)
   }
 
-  trusted = fixes.find_where(fix => fix.verdict.loses_track()) else fixes.size
-  @report.add(codes[..trusted], fixes[..trusted], edit out)
-  if trusted < codes.size { fail Stop.lost_track(@report.samples + 1) }
+  count = reportable_count(fixes, @keeps_going)
+  @report.add(codes[..count], fixes[..count], edit out)
+  if count < codes.size { fail Stop.lost_track(@report.samples + 1) }
   after
+}
+
+// How many of the fixes come before the run has to stop.
+fn reportable_count(fixes: [Fix], keeps_going: Bool) -> Size {
+  claim result <= fixes.size
+
+  // A guessed turn count is only printed on request, and nothing else stops the run.
+  claim keeps_going or every fix in fixes[..result] { fix.verdict is :accepted | :glitch }
+  claim if result < fixes.size { not keeps_going and fixes[result].verdict is :stray | :slip }
+
+  if keeps_going { return fixes.size }
+  fixes.find_where(fix => fix.verdict.loses_track()) else fixes.size
 }
