@@ -14,6 +14,7 @@ data Options {
   file: cli.FileOrDash?,           // the capture, or standard input if there's none
   resolution: Resolution,          // the encoder's counts per turn
   format: capture.Format = :text,  // a line of 0s and 1s for each sample, or little-endian words
+  show: report.Show = :all,        // which samples to print. Events are turn boundaries and faults
   keep_going: Bool,                // carry on after a jump that isn't a glitch, and guess the turn
   per_sample: Bool,                // use the slower state machine, to check the batch decoder
 }
@@ -22,6 +23,7 @@ Options is cli.Cli {
   file as "FILE",
   resolution as "-r --resolution COUNTS",
   format as "-f --format",
+  show as "-s --show",
   keep_going as "-k --keep-going"
 }
 
@@ -67,7 +69,7 @@ fn run(options: Options) {
   }
 
   decoder: Decoder = if options.per_sample { :per_sample } else { :batch }
-  var session = Session(encoder, decoder, options.keep_going), out = List<u8>()
+  var session = Session(encoder, decoder, options.keep_going, options.show), out = List<u8>()
   decode_file(options, encoder, edit session, edit out) catch e {
     if e is not WriteFailed(_) { print(edit out) }
     fail e

@@ -27,6 +27,18 @@ test "positions, turn boundaries and glitches" with scenarios {
   })
 }
 
+test "--show lists just the turn boundaries, the glitches or both" with scenarios {
+  with_tool(() => {
+    (up, glitch, down) = ("3,8,1,0,up,,", "4,8,1,0,,glitch,110", "6,7,0,7,down,,")
+    stderr = "6 samples, 2 turn boundaries, 1 glitch\n"
+    expect run_command("-r 8 in --show turns") == CommandResult { stdout: rows([up, down]), stderr }
+    expect run_command("-r 8 in --show glitches")
+      == CommandResult { stdout: rows([glitch]), stderr }
+    expect run_command("-r 8 in --show events")
+      == CommandResult { stdout: rows([up, glitch, down]), stderr }
+  })
+}
+
 test "below zero, the turn is negative and the angle isn't" with scenarios {
   with_tool(() => {
     expect run_command("-r 8", input: "000\n100").stdout == rows(["1,0,0,0,,,", "2,-1,-1,7,down,,"])

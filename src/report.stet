@@ -1,11 +1,22 @@
-// The CSV that the command prints, which has a row for each sample.
+// The CSV that the command prints, which has a row for each sample that's shown.
 import ./gray { Encoder }
-import ./machine { Fix }
+import ./machine { Fix, Verdict }
 
 pub const header = "sample,position,turn,angle,boundary,fault,reading\n"
 
+pub type Show = all | events | turns | glitches
+
+table is_shown(show: Show, verdict: Verdict, is_boundary: Bool) -> Bool {
+  :all                 | _               | _    => true
+  :events or :turns    | _               | true => true
+  :events or :glitches | :glitch         | _    => true
+  :events              | :stray or :slip | _    => true
+  _                    | _               | _    => false
+}
+
 pub type Report {
   encoder: Encoder,
+  show: Show,
   turn: Int = 0,  // The last sample's turn.
   pub readonly samples: Int = 0,
   boundaries: Int = 0,
@@ -13,7 +24,7 @@ pub type Report {
   pub readonly first_loss: Int? = none,  // The sample at which the track was first lost.
 }
 
-pub fn Report.new(encoder: Encoder) -> Report { Report { encoder } }
+pub fn Report.new(encoder: Encoder, show: Show) -> Report { Report { encoder, show } }
 
 // Counts the next samples, and appends their rows to `out`.
 pub fn Report.add(edit self, codes: [u32], fixes: [Fix], edit out: List<u8>) {
@@ -26,6 +37,7 @@ pub fn Report.add(edit self, codes: [u32], fixes: [Fix], edit out: List<u8>) {
     if crossing != 0 { @boundaries += 1 }
     if fix.verdict is :glitch { @glitches += 1 }
     if fix.verdict.loses_track() and @first_loss is none { @first_loss = @samples }
+    if not is_shown(@show, fix.verdict, crossing != 0) { continue }
 
     boundary = if crossing > 0 { "up" } else if crossing < 0 { "down" } else { "" }
     out.extend("{@samples},{fix.position(@encoder.resolution)},{fix.turn},{fix.angle},{boundary},")

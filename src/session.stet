@@ -2,7 +2,7 @@
 import ./batch
 import ./gray { Encoder }
 import ./machine { Fix }
-import ./report { Report }
+import ./report { Report, Show }
 
 // Why the rest of a capture can't be decoded. Samples are numbered from 1.
 pub type Stop = bad_first_code | lost_track(sample: Int)
@@ -23,8 +23,8 @@ pub type Session {
 }
   claim if @waiting is some(waiting) { waiting.before.angle < @encoder.resolution }
 
-pub fn Session.new(encoder: Encoder, decoder: Decoder, keeps_going: Bool) -> Session {
-  Session { encoder, decoder, keeps_going, report: Report(encoder) }
+pub fn Session.new(encoder: Encoder, decoder: Decoder, keeps_going: Bool, show: Show) -> Session {
+  Session { encoder, decoder, keeps_going, report: Report(encoder, show) }
 }
 
 // Appends rows to `out`, up to the sample before the last one. If it fails, `out` has the rows
