@@ -71,7 +71,9 @@ fn run(options: Options) {
   decoder: Decoder = if options.per_sample { :per_sample } else { :batch }
   var session = Session(encoder, decoder, options.keep_going, options.show), out = List<u8>()
   decode_file(options, encoder, edit session, edit out) catch e {
-    if e is not WriteFailed(_) { print(edit out) }
+    if e is WriteFailed(_) { fail e }
+    print(edit out)
+    if session.report.first_loss is some(sample) { _ = report_lost_track(sample) }
     fail e
   }
 
@@ -85,12 +87,15 @@ fn report_error(exit_code: u8, message: Str) -> u8 {
   io.report(exit_code, "graydec: {system.unquoted_line(message)}")
 }
 
+fn report_lost_track(sample: Int) -> u8 {
+  report_error(1, "lost track at sample {sample}, a jump that isn't a glitch")
+}
+
 fn main() -> u8 {
   options = cli.read<Options>("graydec") catch e { return cli.report(e) }
   run(options) catch e {
     return match e {
-      Stop(:lost_track(sample)) =>
-        report_error(1, "lost track at sample {sample}, a jump that isn't a glitch")
+      Stop(:lost_track(sample)) => report_lost_track(sample)
       Stop(:bad_first_code) => report_error(2, "the first sample isn't a code of this encoder")
       BadInput(input) => report_error(2, input.message)
       io.Error(reason) => report_error(2, "{reason}")

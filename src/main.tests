@@ -89,6 +89,17 @@ test "the samples before a damaged line are printed" with scenarios {
   })
 }
 
+test "a guessed turn is reported even if the file then turns out to be damaged" with scenarios {
+  with_tool(() => {
+    expect run_command("-r 8 -k -s turns", input: "101\n001\n001\n0\n") == CommandResult {
+      exit_code: 2,
+      stdout: rows(["2,9,1,1,up,slip,001"]),
+      stderr: "graydec: lost track at sample 2, a jump that isn't a glitch\n"
+        + "graydec: line 4 should have 3 digits, each 0 or 1\n",
+    }
+  })
+}
+
 test "input that can't be decoded at all" with scenarios {
   with_tool(() => {
     expect run_command("-r 8 x")
