@@ -1,0 +1,39 @@
+#!/bin/sh
+# Runs long captures through the built program, $PROGRAM, so that samples straddle its reads.
+set -eu
+
+# Writes a file ten times as long for each argument after its name.
+lengthen() {
+  name=$1
+  shift
+  for _ in "$@"; do
+    for _ in 0 1 2 3 4 5 6 7 8 9; do cat "$name"; done > longer
+    mv longer "$name"
+  done
+}
+
+# One turn of a disc of 8 counts, with a glitch at angle 3.
+printf '%s\r\n' 000 001 011 010 100 010 110 111 101 100 > lines
+printf '\0\0\1\0\3\0\2\0\4\0\2\0\6\0\7\0\5\0\4\0' > words
+lengthen lines 10 100 1000 10000 100000
+lengthen words 10 100 1000 10000 100000
+
+awk 'BEGIN {
+  print "sample,position,turn,angle,boundary,fault,reading"
+  split("0 1 2 3 3 3 4 5 6 7", angles)
+  for (turn = 0; turn < 100000; turn++) for (i = 1; i <= 10; i++)
+    printf "%d,%d,%d,%d,%s,%s\n", 10 * turn + i, 8 * turn + angles[i], turn, angles[i],
+      (i == 1 && turn > 0 ? "up" : ""), (i == 5 ? "glitch,100" : ",")
+}' > expected
+
+for path in "" --per-sample; do
+  "$PROGRAM" -r 8 $path lines > out
+  cmp expected out
+  "$PROGRAM" -r 8 $path -f u16 words > out
+  cmp expected out
+done
+
+# An hour at 100 kHz, through a pipe.
+for _ in $(seq 360); do cat words; done | "$PROGRAM" -r 8 -f u16 -s glitches 2> summary | tail -n 1 > out
+echo '359999995,287999995,35999999,3,,glitch,100' | diff - out
+echo '360,000,000 samples, 35,999,999 turn boundaries, 36,000,000 glitches' | diff - summary
