@@ -68,7 +68,27 @@ fn parse_lines(tracks: TrackCount, bytes: [u8], is_end: Bool, edit codes: List<u
   at
 }
 
-fn parse_tracks(digits: [u8]) -> u32? { u32.of(try digits.parse_digits(2)) }
+// Reads binary digits, eight at a time while there are that many.
+fn parse_tracks(digits: [u8]) -> u32? {
+  require digits.size <= 32
+
+  var code: u32 = 0, seen: u64 = 0, at: Size = 0
+  while at + 8 <= digits.size {
+    bits = digits.load_le64(at) ^ 0x3030_3030_3030_3030
+    seen |= bits
+
+    // The product gathers each byte's low bit in the top byte, with the first one highest.
+    code = (code <<% 8) | u32((bits *% 0x8040_2010_0804_0201) >> 56)
+    at += 8
+  }
+
+  for digit in digits[at..] {
+    seen |= digit ^ '0'
+    code = (code <<% 1) | (digit & 1)
+  }
+
+  if seen & 0xfefe_fefe_fefe_fefe == 0 { code } else { none }
+}
 
 // The last line needs no ending.
 fn line_ending_size(rest: [u8], is_end: Bool) -> Size? {

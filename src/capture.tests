@@ -31,3 +31,15 @@ test "raw words are little-endian, and part of one is left for later" {
   expect parsed(8, bytes, format: :u32) == ([0x0403_0201], 4)
   expect parsed(8, bytes[..3], format: :u32) == ([], 0)
 }
+
+test "digits are read as the library reads them" (
+  code: u32,
+  tracks: TrackCount,
+  place: u8,
+  byte: u8,
+) {
+  var digits = copy code.to_radix(2, 32).bytes[..tracks]
+  expect parse_tracks(digits).map(number => Int(number)) == digits.parse_digits(2)
+  digits[Int(place) % tracks] = byte
+  expect parse_tracks(digits).map(number => Int(number)) == digits.parse_digits(2)
+}
