@@ -37,9 +37,15 @@ fn print(edit out: List<u8>) {
   out.clear()
 }
 
+// Some Windows programs start a text file with one.
+fn skip_byte_order_mark(edit reader: io.Reader) {
+  if reader.fill(3) >= 3 and reader.buffered() is [0xef, 0xbb, 0xbf, ..] { reader.skip(3) }
+}
+
 // Decodes the samples up to the end of the file, or the first that's damaged.
 fn decode_file(options: Options, encoder: Encoder, edit session: Session, edit out: List<u8>) {
   var reader = io.reader_or_stdin(options.file?.path()), codes = List<u32>(), samples = 0
+  if options.format is :text { skip_byte_order_mark(edit reader) }
   out.extend(report.header)
   loop {
     is_end = reader.fill(capture.max_sample_bytes) < capture.max_sample_bytes

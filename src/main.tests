@@ -112,6 +112,13 @@ test "input that can't be decoded at all" with scenarios {
   })
 }
 
+test "a file from Windows decodes the same" with scenarios {
+  with_tool(() => {
+    input = "\u{feff}" + sample_capture.replace("\n", "\r\n")
+    expect run_command("-r 8", input: input) == run_command("-r 8 in")
+  })
+}
+
 test "raw words decode as text does" with scenarios {
   with_tool(() => {
     expected = run_command("-r 8 in")
