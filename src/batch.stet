@@ -28,6 +28,7 @@ const tables = Tables()
 inline fn Tables.look_up(self, code: u32) -> u32 {
   claim result == gray.from_gray(code)
 
+  // Converting the halves separately gives the same number.
   prove gray.from_gray(code & 0xffff) ^ gray.from_gray((code >> 16) << 16)
     == gray.from_gray(code) by bits
   @low[code & 0xffff] ^ @high[code >> 16]

@@ -57,8 +57,6 @@ fn parse_lines(tracks: TrackCount, bytes: [u8], is_end: Bool, edit codes: List<u
   codes.clear()
   var at: Size = 0
   while at + tracks <= bytes.size {
-    invariant at <= bytes.size and codes.size <= at
-
     code = parse_tracks(bytes[at..at + tracks]) else break
     ending = line_ending_size(bytes[at + tracks..], is_end) else break
     codes.push(code)

@@ -66,6 +66,7 @@ pub fn step(encoder: Encoder, last: Fix, code: u32, next: u32?) -> Fix {
       and shows_within_one(encoder, result.angle, next_code)
   }
 
+  // The claims speak of codes and `advance` of angles, for both this sample and the next.
   proof near_is_within_one(encoder, last.angle, code)
   proof near_is_within_one(encoder, last.angle, next else code)
 
@@ -112,6 +113,7 @@ proof fn near_is_within_one(encoder: Encoder, angle: u32, code: u32) {
   claim is_near(encoder.resolution, angle, encoder.angle_of(code))
     == shows_within_one(encoder, angle, code)
 
+  // Each of the three codes reads back as its own angle.
   gray.every_angle_reads_back(encoder, angle)
   gray.every_angle_reads_back(encoder, if angle == encoder.resolution - 1 { 0 } else { angle + 1 })
   gray.every_angle_reads_back(
