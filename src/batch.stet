@@ -1,6 +1,5 @@
 // The fast path, which converts codes by table. Nearly every sample is a small move within a turn,
 // and only the rest go to the state machine.
-import hint
 import ./gray { Encoder }
 import ./machine { Fix }
 
@@ -49,7 +48,6 @@ pub fn decode(encoder: Encoder, before: Fix, codes: [u32], next: u32?, edit fixe
     if 0 <= angle < encoder.resolution and -1 <= angle - state.angle <= 1 {
       state = Fix { turn: state.turn, angle: u32(angle), verdict: :accepted }
     } else {
-      hint.cold_path()
       state = machine.step(encoder, state, code, machine.code_after(codes, at, next))
     }
 
