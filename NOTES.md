@@ -31,3 +31,7 @@
   file is refused.
 - A jump in the last sample is a stray, since nothing shows that it came back.
 - A slip of exactly half a turn stays in the same turn.
+- A blank line in a text capture is damage, since it may be a dropped sample. So a sample's number is
+  its line number.
+- If a jump comes just before damage, the exit code is the one for damage, since the jump may have
+  been a glitch.
