@@ -3,12 +3,16 @@ import random
 import extra/timing
 import /src/batch
 import /src/gray { Encoder, Resolution }
-import /src/machine { Fix }
+import /src/machine { Event, Fix }
+import /src/scan
+import /src/words { Words }
 
 const capture_samples = 1 << 22
 
 // As many u16 samples as the command gets from one read.
 const block_samples = 1 << 15
+
+const start = Fix { turn: 0, angle: 0, verdict: :accepted }
 
 // In every 1,000 samples, the shaft takes about this many steps, and has this many glitches.
 table Rig | resolution: Resolution | steps: Int | glitches: Int {
@@ -33,45 +37,42 @@ fn record(rig: Rig) -> List<u32> {
   codes
 }
 
-// Decodes a block at a time, as the command does, and returns the last block's fixes.
-fn decode_all(codes: [u32], decode: fn(Fix, [u32], u32?, edit [Fix]) -> Fix) -> List<Fix> {
-  var state = Fix { turn: 0, angle: 0, verdict: :accepted }
-  var fixes = List.filled(block_samples, state)
-  for from in 0..codes.size by block_samples {
-    to = min(from + block_samples, codes.size)
-    state = decode(state, codes[from..to], codes.get(to), edit fixes[..to - from])
+// These two decode a block at a time, as the command does, and return the last fix.
+fn decode_per_sample(encoder: Encoder, codes: [u32]) -> Fix {
+  var state = start, fixes = List.filled(block_samples, start)
+  for from in 0..codes.size - 1 by block_samples {
+    to = min(from + block_samples, codes.size - 1)
+    state = machine.decode(encoder, state, codes[from..to], codes[to], edit fixes[..to - from])
   }
 
-  fixes
+  state
+}
+
+fn decode_in_batches(encoder: Encoder, codes: Words) -> Fix {
+  var state = start, suspects = List<Size>(), events = List<Event>()
+  for from in 0..codes.size() - 1 by block_samples {
+    block = codes.slice(from, min(from + block_samples + 1, codes.size()))
+    events.clear()
+    scan.find_suspects(encoder, block, edit suspects)
+    state = batch.decode(encoder, state, block, suspects, edit events)
+  }
+
+  state
 }
 
 fn main() {
   for rig in Rig.all {
     encoder = Encoder(rig.resolution)
-    capture = timing.inputs_with_size([record(rig)], "samples", codes => codes.size)
+    is_wide = encoder.tracks > 16
+    recorded = record(rig)
+    bytes = words.pack(recorded, is_wide)
+    capture = timing.inputs_with_size([(recorded, bytes)], "samples", both => both.0.size)
     report = timing.run(timing.Options { time_per_case: 1s, rounds: 20 }, (edit bench) => {
-      bench.time(
-        "per-sample",
-        capture,
-        codes => decode_all(
-          codes,
-          (state, block, next, edit fixes) => machine.decode(
-            encoder,
-            state,
-            block,
-            next,
-            edit fixes,
-          ),
-        ),
-      )
-      bench.time(
-        "batch",
-        capture,
-        codes => decode_all(
-          codes,
-          (state, block, next, edit fixes) => batch.decode(encoder, state, block, next, edit fixes),
-        ),
-      )
+      bench.time("per-sample", capture, both => decode_per_sample(encoder, both.0))
+      bench.time("batch", capture, both => decode_in_batches(encoder, Words {
+        bytes: both.1,
+        is_wide,
+      }))
     })
 
     Console.print("{rig.name}, {rig.resolution} counts per turn")

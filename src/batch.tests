@@ -1,3 +1,5 @@
+import random
+
 test "the tables convert any code" (code: u32) { expect gray.to_gray(tables.look_up(code)) == code }
 
 // The readings wander near the end of a turn, where the numbers just outside it aren't angles.
@@ -11,7 +13,27 @@ test "the two decoders agree" (changes: List<i8>, next: u32?) {
   }
 
   var fast = List.filled(codes.size, before), plain = List.filled(codes.size, before)
-  expect decode(encoder, before, codes, next, edit fast)
+  expect decode_each(encoder, before, codes, next, edit fast, each(false, true))
+    == machine.decode(encoder, before, codes, next, edit plain)
+  expect fast == plain
+}
+
+// These are long enough for the scan's vectors, and start near the end of a turn.
+test "the two decoders agree on a spinning shaft with misread tracks" (seed: u32, next: u32?) {
+  encoder = Encoder(each(4, 6, 360, 4096, 65_534, 1 << 16, 1 << 17, (1 << 32) - 2, 1 << 32))
+  var rng = random.new(seed), codes = List<u32>()
+  direction = 2 * rng.below(2) - 1
+  var position = -direction * rng.below(100)
+  angle = u32(position.floor_mod(encoder.resolution))
+  for _ in 0..rng.below(400) {
+    position += if rng.below(100) == 0 { rng.below(7) - 3 } else { direction * rng.below(2) }
+    misread = if rng.below(40) == 0 { u32(1) << rng.below(min(encoder.tracks + 1, 32)) } else { 0 }
+    codes.push(encoder.code_at(u32(position.floor_mod(encoder.resolution))) ^ misread)
+  }
+
+  before = Fix { turn: 0, angle, verdict: :accepted }
+  var fast = List.filled(codes.size, before), plain = List.filled(codes.size, before)
+  expect decode_each(encoder, before, codes, next, edit fast, rng.below(4) > 0)
     == machine.decode(encoder, before, codes, next, edit plain)
   expect fast == plain
 }

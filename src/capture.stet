@@ -1,5 +1,6 @@
 // Reads the codes in a capture file.
 import ./gray { TrackCount }
+import ./words { Words }
 
 must not panic
 
@@ -15,22 +16,32 @@ pub table Format | max_tracks: TrackCount {
 // A line of 32 tracks, with CR LF.
 pub const max_sample_bytes = 34
 
-// Replaces `codes` with the samples at the start of `bytes`, and returns how many bytes they took.
-// It stops at one that's damaged or incomplete. `is_end` says that the file has no more bytes.
+// Returns how many bytes the samples at the start of `bytes` take. It stops at one that's damaged
+// or incomplete. `is_end` says that the file has no more bytes. Pass those bytes and `converted` to
+// `codes_in` for the samples' codes.
 pub fn parse(
   format: Format,
   tracks: TrackCount,
   bytes: [u8],
   is_end: Bool,
-  edit codes: List<u32>,
+  edit converted: List<u8>,
 ) -> Size {
   claim result <= bytes.size
 
   match format {
-    :text => parse_lines(tracks, bytes, is_end, edit codes)
-    :u8 => parse_words(bytes.size, edit codes, at => bytes[at])
-    :u16 => 2 * parse_words(bytes.size / 2, edit codes, at => bytes.load_le16(2 * at))
-    :u32 => 4 * parse_words(bytes.size / 4, edit codes, at => bytes.load_le32(4 * at))
+    :text => parse_lines(tracks, bytes, is_end, edit converted)
+    :u8 => widen(bytes, edit converted)
+    :u16 => bytes.size - bytes.size % 2
+    :u32 => bytes.size - bytes.size % 4
+  }
+}
+
+pub fn codes_in(format: Format, tracks: TrackCount, parsed: [u8], converted: [u8]) -> Words {
+  match format {
+    :text => Words { bytes: converted, is_wide: has_wide_lines(tracks) }
+    :u8 => Words { bytes: converted, is_wide: false }
+    :u16 => Words { bytes: parsed, is_wide: false }
+    :u32 => Words { bytes: parsed, is_wide: true }
   }
 }
 
@@ -43,23 +54,26 @@ pub fn describe_damage(format: Format, tracks: TrackCount, sample: Int) -> Text 
   }
 }
 
-// Returns `count`.
-inline fn parse_words(count: Size, edit codes: List<u32>, word: fn(Int) -> u32) -> Size {
-  codes.truncate(count)
-  codes.grow_to(count, 0)
-  for at in 0..count { codes[at] = word(at) }
-  count
+simd fn widen(bytes: [u8], edit converted: List<u8>) -> Size {
+  claim result == bytes.size
+
+  converted.truncate(2 * bytes.size)
+  converted.grow_to(2 * bytes.size, 0)
+  for at, byte in bytes { converted.store_le16(2 * at, byte) }
+  bytes.size
 }
 
-fn parse_lines(tracks: TrackCount, bytes: [u8], is_end: Bool, edit codes: List<u32>) -> Size {
+fn has_wide_lines(tracks: TrackCount) -> Bool { tracks > 16 }
+
+fn parse_lines(tracks: TrackCount, bytes: [u8], is_end: Bool, edit converted: List<u8>) -> Size {
   claim result <= bytes.size
 
-  codes.clear()
+  converted.clear()
   var at: Size = 0
   while at + tracks <= bytes.size {
     code = parse_tracks(bytes[at..at + tracks]) else break
     ending = line_ending_size(bytes[at + tracks..], is_end) else break
-    codes.push(code)
+    words.push(code, has_wide_lines(tracks), edit converted)
     at += tracks + ending
   }
 

@@ -4,9 +4,9 @@ fn parsed(
   is_end: Bool = true,
   format: Format = :text,
 ) -> (List<u32>, Int) {
-  var codes: List<u32> = [99]
-  used = parse(format, tracks, bytes, is_end, edit codes)
-  (codes, used)
+  var converted: List<u8> = [9, 9, 9, 9]
+  used = parse(format, tracks, bytes, is_end, edit converted)
+  (codes_in(format, tracks, bytes[..used], converted).list(), used)
 }
 
 test "lines end with LF, CR LF or the end of the file" {

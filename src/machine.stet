@@ -19,6 +19,13 @@ pub fn Fix.position(self, resolution: Resolution) -> i128 {
   i128(@turn) * resolution + @angle
 }
 
+// A sample that's more than an accepted move within a turn. `at` is its place in a block.
+pub data Event { at: Size, fix: Fix }
+
+pub fn Fix.is_event(self, last_turn: Int) -> Bool {
+  @turn != last_turn or @verdict is not :accepted
+}
+
 // Whether the turn count can only be guessed from here on.
 pub fn Verdict.loses_track(self) -> Bool { self is :stray | :slip }
 

@@ -7,7 +7,7 @@ import system
 import ./capture
 import ./gray { Encoder, Resolution }
 import ./report
-import ./session { Decoder, Session, Stop }
+import ./session { Block, Decoder, Session }
 
 // Decodes a rotary encoder's Gray-coded samples into signed multi-turn positions, as CSV.
 data Options {
@@ -27,14 +27,14 @@ Options is cli.Cli {
   keep_going as "-k --keep-going"
 }
 
-// The ways that a run can fail, apart from a Stop and a failed read.
+// The ways that a run can fail, apart from a failed read.
+data LostTrack { sample: Int }
 data BadInput { message: Text }
 data WriteFailed { error: io.Error }
 
-// Prints the rows in `out`, and empties it.
-fn print(edit out: List<u8>) {
-  io.write_stdout(out) catch error { fail WriteFailed { error } }
-  out.clear()
+fn print(bytes: [u8]) {
+  if bytes.is_empty() { return }
+  io.write_stdout(bytes) catch error { fail WriteFailed { error } }
 }
 
 // Some Windows programs start a text file with one.
@@ -42,28 +42,26 @@ fn skip_byte_order_mark(edit reader: io.Reader) {
   if reader.fill(3) >= 3 and reader.buffered() is [0xef, 0xbb, 0xbf, ..] { reader.skip(3) }
 }
 
-// Decodes the samples up to the end of the file, or the first that's damaged.
-fn decode_file(options: Options, encoder: Encoder, edit session: Session, edit out: List<u8>) {
-  var reader = io.reader_or_stdin(options.file?.path()), codes = List<u32>(), samples = 0
+// Decodes and prints the samples until the file ends or the session stops.
+fn decode_file(options: Options, encoder: Encoder, edit session: Session) {
+  var reader = io.reader_or_stdin(options.file?.path()), converted = List<u8>()
+  var block = Block(session, options.show)
   if options.format is :text { skip_byte_order_mark(edit reader) }
-  out.extend(report.header)
-  loop {
+  print(report.header)
+  while session.stop is none {
     is_end = reader.fill(capture.max_sample_bytes) < capture.max_sample_bytes
-    used = capture.parse(options.format, encoder.tracks, reader.buffered(), is_end, edit codes)
-    if used == 0 { break }
-    reader.skip(used)
-    samples += codes.size
-    session.add(codes, edit out)
-    print(edit out)
-  }
+    bytes = reader.buffered()
+    used = capture.parse(options.format, encoder.tracks, bytes, is_end, edit converted)
+    if used == 0 {
+      session.finish(not bytes.is_empty(), edit block)
+    } else {
+      codes = capture.codes_in(options.format, encoder.tracks, bytes[..used], converted)
+      session.add(codes, edit block)
+      reader.skip(used)
+    }
 
-  // Damage is reported ahead of a jump just before it, which might have been a mere glitch.
-  if not reader.buffered().is_empty() {
-    session.finish(edit out) catch :lost_track(_) {}
-    fail BadInput { message: capture.describe_damage(options.format, encoder.tracks, samples + 1) }
+    print(block.rows())
   }
-
-  session.finish(edit out)
 }
 
 fn run(options: Options) {
@@ -75,17 +73,24 @@ fn run(options: Options) {
   }
 
   decoder: Decoder = if options.per_sample { :per_sample } else { :batch }
-  var session = Session(encoder, decoder, options.keep_going, options.show), out = List<u8>()
-  decode_file(options, encoder, edit session, edit out) catch e {
-    if e is WriteFailed(_) { fail e }
-    print(edit out)
-    if session.report.first_loss is some(sample) { _ = report_lost_track(sample) }
+  var session = Session(encoder, decoder, options.keep_going)
+  decode_file(options, encoder, edit session) catch e {
+    if e is not WriteFailed(_) { report_any_loss(session) }
     fail e
   }
 
-  print(edit out)
-  io.print_error(session.report.summary())
-  if session.report.first_loss is some(sample) { fail Stop.lost_track(sample) }
+  match session.stop {
+    none | :end => {
+      io.print_error(session.tally.summary())
+      if session.tally.first_loss is some(sample) { fail LostTrack { sample } }
+    }
+    :lost_track(sample) => fail LostTrack { sample }
+    :bad_first_code => fail BadInput { message: "the first sample isn't a code of this encoder" }
+    :damage(sample) => {
+      report_any_loss(session)
+      fail BadInput { message: capture.describe_damage(options.format, encoder.tracks, sample) }
+    }
+  }
 }
 
 // Prints the message on standard error, with any control characters escaped, and returns the code.
@@ -97,12 +102,16 @@ fn report_lost_track(sample: Int) -> u8 {
   report_error(1, "lost track at sample {sample}, a jump that isn't a glitch")
 }
 
+// A guessed turn count is reported even if something else then ends the run.
+fn report_any_loss(session: Session) {
+  if session.tally.first_loss is some(sample) { _ = report_lost_track(sample) }
+}
+
 fn main() -> u8 {
   options = cli.read<Options>("graydec") catch e { return cli.report(e) }
   run(options) catch e {
     return match e {
-      Stop(:lost_track(sample)) => report_lost_track(sample)
-      Stop(:bad_first_code) => report_error(2, "the first sample isn't a code of this encoder")
+      LostTrack(loss) => report_lost_track(loss.sample)
       BadInput(input) => report_error(2, input.message)
       io.Error(reason) => report_error(2, "{reason}")
       WriteFailed(write) if write.error.reason is :closed => 141  // Quietly, as after `| head`.

@@ -1,6 +1,8 @@
 // The CSV that the command prints, which has a row for each sample that's shown.
+import ./batch
 import ./gray { Encoder, Resolution }
 import ./machine { Fix, Verdict }
+import ./words { Words }
 
 pub const header = "sample,position,turn,angle,boundary,fault,reading\n"
 
@@ -14,69 +16,59 @@ table is_shown(show: Show, verdict: Verdict, is_boundary: Bool) -> Bool {
   _                    | _               | _    => false
 }
 
-pub type Report {
-  encoder: Encoder,
-  show: Show,
-  turn: Int = 0,  // The last sample's turn.
-  pub readonly samples: Int = 0,
-  boundaries: Int = 0,
-  glitches: Int = 0,
-  pub readonly first_loss: Int? = none,  // The sample at which the track was first lost.
-}
+// Rows that are waiting to be printed.
+pub type Report { encoder: Encoder, show: Show, bytes: List<u8> = [] }
 
 pub fn Report.new(encoder: Encoder, show: Show) -> Report { Report { encoder, show } }
 
-// Counts the next samples, and appends their rows to `out`.
-pub fn Report.add(edit self, codes: [u32], fixes: [Fix], edit out: List<u8>) {
-  require codes.size == fixes.size
+pub fn Report.rows(self) -> [u8] { @bytes }
 
-  var at: Size = 0
-  while at < fixes.size {
-    rest = fixes[at..]
-    uneventful =
-      rest.find_where(fix => fix.turn != @turn or fix.verdict is not :accepted) else rest.size
-    if @show is :all { @write_uneventful(rest[..uneventful], edit out) }
-    @samples += uneventful
-    at += uneventful
-    if at == fixes.size { break }
+pub fn Report.clear(edit self) { @bytes.clear() }
 
-    @add_event(codes[at], fixes[at], edit out)
-    at += 1
+// Adds the row of any one sample, if it's shown.
+pub fn Report.add(edit self, sample: Int, code: u32, last_turn: Int, fix: Fix) {
+  if not is_shown(@show, fix.verdict, fix.turn != last_turn) { return }
+
+  @bytes.extend_number(sample, 10)
+  write_place(fix, @encoder.resolution, edit @bytes)
+  @bytes.extend(
+    if fix.turn > last_turn { ",up," } else if fix.turn < last_turn { ",down," } else { ",," }
+  )
+  if fix.verdict is :accepted {
+    @bytes.extend(",\n")
+  } else {
+    @bytes.extend("{fix.verdict.name},{code.to_radix(2, @encoder.tracks)}\n")
   }
 }
 
-// Writes the rows of accepted samples that stay in the current turn. A shaft rests on each angle
-// for a while, and those rows differ only in the sample's number, so the rest is formatted once.
-fn Report.write_uneventful(self, fixes: [Fix], edit out: List<u8>) {
+// Adds the rows of samples that aren't events, if they're shown.
+pub fn Report.add_quiet(edit self, first_sample: Int, turn: Int, codes: Words) {
+  encoder = @encoder
+  @add_each(first_sample, codes.size(), at => {
+    Fix { turn, angle: u32(batch.angle_of(encoder, codes.at(at))), verdict: :accepted }
+  })
+}
+
+// Like `add_quiet`, from the state machine's own fixes.
+pub fn Report.add_quiet_fixes(edit self, first_sample: Int, fixes: [Fix]) {
+  @add_each(first_sample, fixes.size, at => fixes[at])
+}
+
+// A shaft rests on each angle for a while, and those rows differ only in the sample's number, so
+// the rest is formatted once.
+inline fn Report.add_each(edit self, first_sample: Int, count: Size, fix_at: fn(Int) -> Fix) {
+  if @show is not :all { return }
+
   var tail = List<u8>()
-  for at, fix in fixes {
-    if at == 0 or fix.angle != fixes[at - 1].angle {
+  for at in 0..count {
+    if at == 0 or fix_at(at).angle != fix_at(at - 1).angle {
       tail.clear()
-      write_place(fix, @encoder.resolution, edit tail)
+      write_place(fix_at(at), @encoder.resolution, edit tail)
       tail.extend(",,,\n")
     }
 
-    out.extend_number(@samples + at + 1, 10)
-    out.extend(tail)
-  }
-}
-
-fn Report.add_event(edit self, code: u32, fix: Fix, edit out: List<u8>) {
-  crossing = fix.turn - @turn
-  @turn = fix.turn
-  @samples += 1
-  if crossing != 0 { @boundaries += 1 }
-  if fix.verdict is :glitch { @glitches += 1 }
-  if fix.verdict.loses_track() and @first_loss is none { @first_loss = @samples }
-  if not is_shown(@show, fix.verdict, crossing != 0) { return }
-
-  out.extend_number(@samples, 10)
-  write_place(fix, @encoder.resolution, edit out)
-  out.extend(if crossing > 0 { ",up," } else if crossing < 0 { ",down," } else { ",," })
-  if fix.verdict is :accepted {
-    out.extend(",\n")
-  } else {
-    out.extend("{fix.verdict.name},{code.to_radix(2, @encoder.tracks)}\n")
+    @bytes.extend_number(first_sample + at, 10)
+    @bytes.extend(tail)
   }
 }
 
@@ -96,7 +88,22 @@ fn write_place(fix: Fix, resolution: Resolution, edit out: List<u8>) {
   out.extend_number(fix.angle, 10)
 }
 
-pub fn Report.summary(self) -> Text {
+// The counts for the summary.
+pub data Tally {
+  samples: Int = 0,
+  boundaries: Int = 0,
+  glitches: Int = 0,
+  first_loss: Int? = none,  // The sample at which the track was first lost.
+}
+
+// Counts a sample's boundary and fault, but not the sample itself.
+pub fn Tally.count_event(edit self, sample: Int, last_turn: Int, fix: Fix) {
+  if fix.turn != last_turn { @boundaries += 1 }
+  if fix.verdict is :glitch { @glitches += 1 }
+  if fix.verdict.loses_track() and @first_loss is none { @first_loss = sample }
+}
+
+pub fn Tally.summary(self) -> Text {
   [
     @samples.with_noun("sample", "samples"),
     @boundaries.with_noun("turn boundary", "turn boundaries"),

@@ -1,5 +1,5 @@
 test "a position beyond 64 bits is printed in full" {
-  var report = Report(Encoder(1 << 32), :all), out = List<u8>()
-  report.add([0], [Fix { turn: -(1 << 40), angle: 1, verdict: :accepted }], edit out)
-  expect out.into_text_lossy() == "1,-4722366482869645213695,-1099511627776,1,down,,\n"
+  var report = Report(Encoder(1 << 32), :all)
+  report.add(1, 0, 0, Fix { turn: -(1 << 40), angle: 1, verdict: :accepted })
+  expect report.rows().utf8_lossy() == "1,-4722366482869645213695,-1099511627776,1,down,,\n"
 }

@@ -1,11 +1,16 @@
 // Decodes a capture as it arrives, in blocks of any size, so that memory doesn't grow with it.
+//
+// A block goes through `Block.scan`, `Session.decode` and `Block.write_rows`. Nearly all the work
+// is in the first and the last, and only the middle one has to take the blocks in order.
 import ./batch
 import ./gray { Encoder }
-import ./machine { Fix }
-import ./report { Report, Show }
+import ./machine { Event, Fix }
+import ./report { Report, Show, Tally }
+import ./scan
+import ./words { Words }
 
-// Why the rest of a capture can't be decoded. Samples are numbered from 1.
-pub type Stop = bad_first_code | lost_track(sample: Int)
+// Why no more of a capture is decoded. Samples are numbered from 1.
+pub type Stop = end | bad_first_code | lost_track(sample: Int) | damage(sample: Int)
 
 // The two give the same answers.
 pub type Decoder = batch | per_sample
@@ -14,65 +19,169 @@ pub type Decoder = batch | per_sample
 data Waiting { before: Fix, code: u32 }
 
 pub type Session {
-  encoder: Encoder,
+  pub readonly encoder: Encoder,
   decoder: Decoder,
   keeps_going: Bool,  // Whether to carry on after losing track.
   waiting: Waiting? = none,
-  fixes: List<Fix> = [],  // Scratch space for one block.
-  pub readonly report: Report,
-}
-  claim if @waiting is some(waiting) { waiting.before.angle < @encoder.resolution }
-
-pub fn Session.new(encoder: Encoder, decoder: Decoder, keeps_going: Bool, show: Show) -> Session {
-  Session { encoder, decoder, keeps_going, report: Report(encoder, show) }
+  pub readonly tally: Tally = Tally {},
+  pub readonly stop: Stop? = none,
 }
 
-// Appends rows to `out`, up to the sample before the last one. If it fails, `out` has the rows
-// before the sample that it stopped at.
-pub fn Session.add(edit self, codes: [u32], edit out: List<u8>) {
-  first = codes.first() else return
-  var state = if @waiting is some(waiting) {
-    @decode(waiting.before, [waiting.code], first, edit out)
-  } else {
-    machine.start(@encoder, first) else fail Stop.bad_first_code
+// What's known about one block. It's used again for the next, to save allocating.
+pub type Block {
+  encoder: Encoder,
+  decoder: Decoder,
+  suspects: List<Size> = [],
+  first_sample: Int = 1,
+  first_turn: Int = 0,  // The turn of the sample before the first.
+  size: Size = 0,       // How many of its samples are reported.
+  events: List<Event> = [],
+  fixes: List<Fix> = [],  // Only the per-sample decoder fills these.
+  report: Report,
+}
+
+pub fn Session.new(encoder: Encoder, decoder: Decoder, keeps_going: Bool) -> Session {
+  Session { encoder, decoder, keeps_going }
+}
+
+pub fn Block.new(session: Session, show: Show) -> Block {
+  Block {
+    encoder: session.encoder,
+    decoder: session.decoder,
+    report: Report(session.encoder, show),
+  }
+}
+
+// Takes a block through all three stages.
+pub fn Session.add(edit self, codes: Words, edit block: Block) {
+  block.scan(codes)
+  @decode(codes, edit block)
+  block.write_rows(codes)
+}
+
+pub fn Block.scan(edit self, codes: Words) {
+  if @decoder is :batch { scan.find_suspects(@encoder, codes, edit @suspects) }
+}
+
+// Decodes the code that was waiting, and all of these but the last, unless it has to stop first.
+pub fn Session.decode(edit self, codes: Words, edit block: Block) {
+  block.clear()
+  if @stop is not none or codes.size() == 0 { return }
+  before = @state_before(codes.at(0), edit block) else return
+  after = block.find_events(before, codes)
+  @waiting = Waiting { before: after, code: codes.at(codes.size() - 1) }
+
+  (block.first_sample, block.first_turn) = (@tally.samples + 1, before.turn)
+  block.size = codes.size() - 1
+  count = reportable_count(block.events, @keeps_going)
+  if block.events.get(count) is some(loss) {
+    block.size = loss.at
+    @stop = :lost_track(block.first_sample + loss.at)
   }
 
-  last = codes[codes.size - 1]
-  state = @decode(state, codes[..codes.size - 1], last, edit out)
-  @waiting = Waiting { before: state, code: last }
-}
-
-// Appends the last sample's row.
-pub fn Session.finish(edit self, edit out: List<u8>) {
-  waiting = @waiting.take() else return
-  _ = @decode(waiting.before, [waiting.code], none, edit out)
-}
-
-fn Session.decode(edit self, before: Fix, codes: [u32], next: u32?, edit out: List<u8>) -> Fix {
-  proved require before.angle < @encoder.resolution
-  claim if succeeds { result.angle < @encoder.resolution }
-
-  @fixes.grow_to(codes.size, before)
-  edit fixes = @fixes[..codes.size]
-  after = match @decoder {
-    :batch => batch.decode(@encoder, before, codes, next, edit fixes)
-    :per_sample => machine.decode(@encoder, before, codes, next, edit fixes)
+  block.events.truncate(count)
+  var turn = before.turn
+  for event in block.events {
+    @tally.count_event(block.first_sample + event.at, turn, event.fix)
+    turn = event.fix.turn
   }
 
-  count = reportable_count(fixes, @keeps_going)
-  @report.add(codes[..count], fixes[..count], edit out)
-  if count < codes.size { fail Stop.lost_track(@report.samples + 1) }
+  @tally.samples += block.size
+}
+
+// Leaves the last sample's row in the block. `is_damaged` says that the capture didn't end there.
+pub fn Session.finish(edit self, is_damaged: Bool, edit block: Block) {
+  block.clear()
+  if @stop is not none { return }
+  next_sample = @tally.samples + Int(@waiting is not none) + 1
+  @stop = :end
+  if @waiting.take() is some(waiting) { _ = @decode_waiting(waiting, none, edit block) }
+
+  // Damage is reported ahead of a jump just before it, which might have been a mere glitch.
+  if is_damaged { @stop = :damage(next_sample) }
+}
+
+// The state before a block that starts with this code, or none if the session stops there.
+fn Session.state_before(edit self, code: u32, edit block: Block) -> Fix? {
+  if @waiting is some(waiting) { return @decode_waiting(waiting, code, edit block) }
+  start = machine.start(@encoder, code)
+  if start is none { @stop = :bad_first_code }
+  start
+}
+
+fn Session.decode_waiting(edit self, waiting: Waiting, next: u32?, edit block: Block) -> Fix? {
+  require waiting.before.angle < @encoder.resolution
+
+  fix = machine.step(@encoder, waiting.before, waiting.code, next)
+  sample = @tally.samples + 1
+  if reportable_count([Event { at: 0, fix }], @keeps_going) == 0 {
+    @stop = :lost_track(sample)
+    return none
+  }
+
+  @tally.samples = sample
+  @tally.count_event(sample, waiting.before.turn, fix)
+  block.report.add(sample, waiting.code, waiting.before.turn, fix)
+  fix
+}
+
+// How many of the events come before the run has to stop.
+fn reportable_count(events: [Event], keeps_going: Bool) -> Size {
+  claim result <= events.size
+
+  // A guessed turn count is only printed on request, and nothing else stops the run.
+  claim keeps_going or every event in events[..result] { event.fix.verdict is :accepted | :glitch }
+  claim if result < events.size {
+    not keeps_going and events[result].fix.verdict is :stray | :slip
+  }
+
+  if keeps_going { return events.size }
+  events.find_where(event => event.fix.verdict.loses_track()) else events.size
+}
+
+fn Block.clear(edit self) {
+  @size = 0
+  @events.clear()
+  @report.clear()
+}
+
+// Decodes all but the last of the codes, and returns the last fix.
+fn Block.find_events(edit self, before: Fix, codes: Words) -> Fix {
+  if @decoder is :batch {
+    return batch.decode(@encoder, before, codes, @suspects, edit @events)
+  }
+
+  count = codes.size() - 1
+  @fixes.grow_to(count, before)
+  edit fixes = @fixes[..count]
+  after =
+    machine.decode(@encoder, before, codes.slice(0, count).list(), codes.at(count), edit fixes)
+  var turn = before.turn
+  for at, fix in fixes {
+    if fix.is_event(turn) { @events.push(Event { at, fix }) }
+    turn = fix.turn
+  }
+
   after
 }
 
-// How many of the fixes come before the run has to stop.
-fn reportable_count(fixes: [Fix], keeps_going: Bool) -> Size {
-  claim result <= fixes.size
+pub fn Block.write_rows(edit self, codes: Words) {
+  var from: Size = 0, turn = @first_turn
+  for index in 0..@events.size {
+    event = @events[index]
+    @write_quiet_rows(codes, from, event.at, turn)
+    @report.add(@first_sample + event.at, codes.at(event.at), turn, event.fix)
+    (from, turn) = (event.at + 1, event.fix.turn)
+  }
 
-  // A guessed turn count is only printed on request, and nothing else stops the run.
-  claim keeps_going or every fix in fixes[..result] { fix.verdict is :accepted | :glitch }
-  claim if result < fixes.size { not keeps_going and fixes[result].verdict is :stray | :slip }
-
-  if keeps_going { return fixes.size }
-  fixes.find_where(fix => fix.verdict.loses_track()) else fixes.size
+  @write_quiet_rows(codes, from, @size, turn)
 }
+
+fn Block.write_quiet_rows(edit self, codes: Words, from: Size, to: Size, turn: Int) {
+  match @decoder {
+    :batch => @report.add_quiet(@first_sample + from, turn, codes.slice(from, to))
+    :per_sample => @report.add_quiet_fixes(@first_sample + from, @fixes[from..to])
+  }
+}
+
+pub fn Block.rows(self) -> [u8] { @report.rows() }

@@ -61,21 +61,28 @@ fn model_rows(resolution: Int, codes: [u32], keeps_going: Bool, show: Show) -> T
   rows
 }
 
-fn session_rows(take session: Session, codes: [u32], block_sizes: [u8]) -> Text {
-  var out = List<u8>(), at = 0
-  {
-    for size in block_sizes {
-      end = min(at + size % 5, codes.size)
-      session.add(codes[at..end], edit out)
-      at = end
-    }
-
-    session.add(codes[at..], edit out)
-    session.finish(edit out)
-  } catch :lost_track(sample) {
-    out.extend("lost at {sample}")
+fn session_rows(
+  take session: Session,
+  show: Show,
+  codes: [u32],
+  is_wide: Bool,
+  block_sizes: [u8],
+) -> Text {
+  bytes = words.pack(codes, is_wide)
+  packed = Words { bytes, is_wide }
+  var block = Block(session, show), out = List<u8>(), at = 0
+  for size in block_sizes {
+    end = min(at + size % 5, codes.size)
+    session.add(packed.slice(at, end), edit block)
+    out.extend(block.rows())
+    at = end
   }
 
+  session.add(packed.slice(at, codes.size), edit block)
+  out.extend(block.rows())
+  session.finish(false, edit block)
+  out.extend(block.rows())
+  if session.stop is :lost_track(sample) { out.extend("lost at {sample}") }
   out.into_text_lossy()
 }
 
@@ -88,6 +95,7 @@ test "any capture, cut into any blocks, matches the model" (
   decoder: Decoder,
   keeps_going: Bool,
   show: Show,
+  is_wide: Bool,
 ) {
   resolution = 4 + 2 * Int(half % 7)
   (disc, _) = model_disc(resolution)
@@ -105,7 +113,7 @@ test "any capture, cut into any blocks, matches the model" (
     )
   }
 
-  session = Session(Encoder(resolution), decoder, keeps_going, show)
-  expect session_rows(session, codes, block_sizes)
+  session = Session(Encoder(resolution), decoder, keeps_going)
+  expect session_rows(session, show, codes, is_wide, block_sizes)
     == model_rows(resolution, codes, keeps_going, show)
 }
