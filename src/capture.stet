@@ -1,4 +1,5 @@
 // Reads the codes in a capture file.
+import masks
 import ./gray { TrackCount }
 import ./words { Words }
 
@@ -63,21 +64,97 @@ simd fn widen(bytes: [u8], edit converted: List<u8>) -> Size {
   bytes.size
 }
 
-fn has_wide_lines(tracks: TrackCount) -> Bool { tracks > 16 }
+// A shorter line fits in 16 bytes with its ending, so that a vector holds two.
+fn has_wide_lines(tracks: TrackCount) -> Bool { tracks > 14 }
 
+// Reads groups of lines with vectors, and one line at a time wherever those give up.
 fn parse_lines(tracks: TrackCount, bytes: [u8], is_end: Bool, edit converted: List<u8>) -> Size {
   claim result <= bytes.size
 
-  converted.clear()
-  var at: Size = 0
-  while at + tracks <= bytes.size {
+  width = if has_wide_lines(tracks) { 4 } else { 2 }
+  converted.grow_to((bytes.size / (tracks + 1) + 1) * width, 0)
+  var at: Size = 0, stored: Size = 0, singly = 1
+  while at + tracks <= bytes.size and stored + width <= converted.size {
     code = parse_tracks(bytes[at..at + tracks]) else break
-    ending = line_ending_size(bytes[at + tracks..], is_end) else break
-    words.push(code, has_wide_lines(tracks), edit converted)
-    at += tracks + ending
+    line_size = tracks + (line_ending_size(bytes[at + tracks..], is_end) else break)
+    if width == 4 {
+      converted.store_le32(stored, code)
+    } else {
+      converted.store_le16(stored, u16.wrap(code))
+    }
+
+    at += line_size
+    stored += width
+    singly -= 1
+    if singly == 0 {
+      // The next lines most likely end as this one did.
+      lines = parse_groups(tracks, line_size, bytes[at..], edit converted[stored..])
+      at += lines * line_size
+      stored += lines * width
+      singly = group_lines
+    }
   }
 
+  converted.truncate(stored)
   at
+}
+
+const group_lines = 32
+
+// Reads whole groups of lines that are all `line_size` bytes, and returns how many lines it read.
+simd fn parse_groups(tracks: TrackCount, line_size: Size, bytes: [u8], edit out: [u8]) -> Size {
+  if line_size == tracks or line_size > 32 { return 0 }
+  if has_wide_lines(tracks) {
+    parse_groups_in<32>(tracks, line_size, bytes, edit out)
+  } else {
+    parse_groups_in<16>(tracks, line_size, bytes, edit out)
+  }
+}
+
+// Each line gets a slot of this many of a vector's 32 lanes, and so that many bits of its mask.
+inline fn parse_groups_in<slot>(
+  tracks: TrackCount,
+  line_size: Size,
+  bytes: [u8],
+  edit out: [u8],
+) -> Size {
+  require tracks < line_size <= slot
+
+  // What each lane should hold, and which of its bits matter.
+  var pattern = [u8(0); 32], fixed = [u8(0); 32]
+  for k in 0..32 {
+    column = k % slot
+    pattern[k] = if column < tracks { '0' } else if column == line_size - 1 { '\n' } else { '\r' }
+    fixed[k] = if column < tracks { 0xfe } else if column < line_size { 0xff } else { 0 }
+  }
+
+  lines_per_row = 32 / slot
+  spare_bits = slot - tracks
+  code_bits = u32.wrap(((1 << tracks) - 1) * if slot == 16 { 0x1_0001 } else { 1 })
+  (group_bytes, group_out) = (group_lines * line_size, group_lines * slot / 8)
+  var lines: Size = 0, at: Size = 0, stored: Size = 0
+  while at + group_bytes + slot <= bytes.size and stored + group_out <= out.size {
+    group = bytes[at..at + group_bytes + slot]
+    edit codes = out[stored..stored + group_out]
+    var wrong = [u8(0); 32]
+    for index in 0..group_lines / lines_per_row {
+      from = index * lines_per_row * line_size
+      var row = [u8(0); 32], reversed = [u8(0); 32]
+      for k in 0..slot { row[k] = group[from + k] }
+      for k in slot..32 { row[k] = group[from + line_size + k - slot] }
+      for k in 0..32 { wrong[k] |= row[k] ^ pattern[k] }
+      for k in 0..32 { reversed[k] = row[k ^ (slot - 1)] }
+      ones = masks.bitmask_x32(k => reversed[k] == '1')
+      codes.store_le32(4 * index, (ones >> spare_bits) & code_bits)
+    }
+
+    if masks.bitmask_x32(k => wrong[k] & fixed[k] == 0) != 0xffff_ffff { break }
+    lines += group_lines
+    at += group_bytes
+    stored += group_out
+  }
+
+  lines
 }
 
 // Reads binary digits, eight at a time while there are that many.
