@@ -35,10 +35,15 @@ inline fn Tables.look_up(self, code: u32) -> u32 {
   @low[code & 0xffff] ^ @high[code >> 16]
 }
 
-// The angle that a code shows. It's outside the turn if the disc has no such code.
-pub inline fn angle_of(encoder: Encoder, code: u32) -> Int {
-  Int(tables.look_up(code)) - encoder.excess
+// What `gray.from_gray` gives, by table.
+pub inline fn number_of(code: u32) -> u32 {
+  claim result == gray.from_gray(code)
+
+  if code < half_count { tables.low[code] } else { tables.look_up(code) }
 }
+
+// The angle that a code shows. It's outside the turn if the disc has no such code.
+pub inline fn angle_of(encoder: Encoder, code: u32) -> Int { Int(number_of(code)) - encoder.excess }
 
 // Decodes all but the last of the codes, which is only looked ahead to. It appends their events,
 // and returns the last one's fix. `suspects` is what `scan.find_suspects` found in the codes.

@@ -2,6 +2,7 @@
 import ./batch
 import ./gray { Encoder, Resolution }
 import ./machine { Fix, Verdict }
+import ./stamp { Field, Model }
 import ./words { Words }
 
 pub const header = "sample,position,turn,angle,boundary,fault,reading\n"
@@ -16,64 +17,122 @@ table is_shown(show: Show, verdict: Verdict, is_boundary: Bool) -> Bool {
   _                    | _               | _    => false
 }
 
+// A shorter run of rows isn't worth setting up a stamp for.
+const min_stamped_rows = 8
+
 // Rows that are waiting to be printed.
-pub type Report { encoder: Encoder, show: Show, bytes: List<u8> = [] }
+pub type Report {
+  encoder: Encoder,
+  show: Show,
+  bytes: List<u8> = [],  // It never shrinks, so that stamps have room without clearing it first.
+  size: Size = 0,
+  line: List<u8> = [],  // Scratch space for one row.
+}
 
 pub fn Report.new(encoder: Encoder, show: Show) -> Report { Report { encoder, show } }
 
-pub fn Report.rows(self) -> [u8] { @bytes }
+pub fn Report.rows(self) -> [u8] { @bytes[..@size] }
 
-pub fn Report.clear(edit self) { @bytes.clear() }
+pub fn Report.clear(edit self) { @size = 0 }
 
 // Adds the row of any one sample, if it's shown.
 pub fn Report.add(edit self, sample: Int, code: u32, last_turn: Int, fix: Fix) {
   if not is_shown(@show, fix.verdict, fix.turn != last_turn) { return }
 
-  @bytes.extend_number(sample, 10)
-  write_place(fix, @encoder.resolution, edit @bytes)
-  @bytes.extend(
-    if fix.turn > last_turn { ",up," } else if fix.turn < last_turn { ",down," } else { ",," }
-  )
-  if fix.verdict is :accepted {
-    @bytes.extend(",\n")
+  _ = @start_line(sample, fix)
+  if fix.turn > last_turn {
+    @line.extend(",up,")
+  } else if fix.turn < last_turn {
+    @line.extend(",down,")
   } else {
-    @bytes.extend("{fix.verdict.name},{code.to_radix(2, @encoder.tracks)}\n")
+    @line.extend(",,")
   }
+
+  match fix.verdict {
+    :accepted => @line.push(',')
+    :glitch => @line.extend("glitch,")
+    :stray => @line.extend("stray,")
+    :slip => @line.extend("slip,")
+  }
+
+  if fix.verdict is not :accepted {
+    for bit in reverse 0..max(@encoder.tracks, code.bit_width()) {
+      @line.push('0' + u8((code >> bit) & 1))
+    }
+  }
+
+  @line.push('\n')
+  @add_line()
 }
 
 // Adds the rows of samples that aren't events, if they're shown.
 pub fn Report.add_quiet(edit self, first_sample: Int, turn: Int, codes: Words) {
-  encoder = @encoder
-  @add_each(first_sample, codes.size(), at => {
-    Fix { turn, angle: u32(batch.angle_of(encoder, codes.at(at))), verdict: :accepted }
-  })
-}
-
-// Like `add_quiet`, from the state machine's own fixes.
-pub fn Report.add_quiet_fixes(edit self, first_sample: Int, fixes: [Fix]) {
-  @add_each(first_sample, fixes.size, at => fixes[at])
-}
-
-// A shaft rests on each angle for a while, and those rows differ only in the sample's number, so
-// the rest is formatted once.
-inline fn Report.add_each(edit self, first_sample: Int, count: Size, fix_at: fn(Int) -> Fix) {
   if @show is not :all { return }
 
-  var tail = List<u8>()
-  for at in 0..count {
-    if at == 0 or fix_at(at).angle != fix_at(at - 1).angle {
-      tail.clear()
-      write_place(fix_at(at), @encoder.resolution, edit tail)
-      tail.extend(",,,\n")
+  var at: Size = 0
+  while at < codes.size() {
+    fix = Fix { turn, angle: u32(batch.angle_of(@encoder, codes.at(at))), verdict: :accepted }
+    sample = first_sample + at
+    (sample_end, position_end, angle_end) = @start_line(sample, fix)
+    @line.extend(",,,\n")
+    @add_line()
+    at += 1
+
+    rest = codes.slice(at, codes.size())
+    if rest.size() < min_stamped_rows or @line.size > stamp.max_row_bytes { continue }
+    position = Int.of(fix.position(@encoder.resolution)) else continue
+    @bytes.grow_to(@size + rest.size() * @line.size + stamp.max_row_bytes, 0)
+    model = Model {
+      text: @line,
+      sample: Field { value: sample, end: sample_end },
+      position: Field { value: position, end: position_end },
+      angle: Field { value: fix.angle, end: angle_end },
     }
 
-    @bytes.extend_number(first_sample + at, 10)
-    @bytes.extend(tail)
+    stamped = stamp.write_rows(@encoder, model, rest, edit @bytes[@size..])
+    @size += stamped * @line.size
+    at += stamped
   }
 }
 
-// Writes the position, the turn and the angle, each after a comma.
-fn write_place(fix: Fix, resolution: Resolution, edit out: List<u8>) {
+// The plain version of `add_quiet`, from the state machine's own fixes. A shaft rests on each angle
+// for a while, and those rows differ only in the sample's number, so the rest is formatted once.
+pub fn Report.add_quiet_fixes(edit self, first_sample: Int, fixes: [Fix]) {
+  if @show is not :all { return }
+
+  @bytes.truncate(@size)
+  for at, fix in fixes {
+    if at == 0 or fix.angle != fixes[at - 1].angle {
+      @line.clear()
+      _ = write_place(fix, @encoder.resolution, edit @line)
+      @line.extend(",,,\n")
+    }
+
+    @bytes.extend_number(first_sample + at, 10)
+    @bytes.extend(@line)
+  }
+
+  @size = @bytes.size
+}
+
+// Begins a row with its numbers, and returns where its sample, its position and its angle end.
+inline fn Report.start_line(edit self, sample: Int, fix: Fix) -> (Size, Size, Size) {
+  @line.clear()
+  @line.extend_number(sample, 10)
+  sample_end = @line.size
+  position_end = write_place(fix, @encoder.resolution, edit @line)
+  (sample_end, position_end, @line.size)
+}
+
+inline fn Report.add_line(edit self) {
+  @bytes.grow_to(@size + @line.size, 0)
+  @bytes[@size..@size + @line.size].copy_from(@line)
+  @size += @line.size
+}
+
+// Writes the position, the turn and the angle, each after a comma, and returns where the first
+// ends.
+fn write_place(fix: Fix, resolution: Resolution, edit out: List<u8>) -> Size {
   position = fix.position(resolution)
   out.push(',')
   if Int.of(position) is some(narrow) {
@@ -82,10 +141,12 @@ fn write_place(fix: Fix, resolution: Resolution, edit out: List<u8>) {
     out.extend("{position}")
   }
 
+  position_end = out.size
   out.push(',')
   out.extend_number(fix.turn, 10)
   out.push(',')
   out.extend_number(fix.angle, 10)
+  position_end
 }
 
 // The counts for the summary.

@@ -1,0 +1,20 @@
+// Stamps the angles after the row "7,-10002,-3,2286,,,", on a disc of 4096 counts.
+fn stamped(angles: [u32]) -> Text {
+  encoder = Encoder(4096)
+  model = Model {
+    text: "7,-10002,-3,2286,,,\n",
+    sample: Field { value: 7, end: 1 },
+    position: Field { value: -10_002, end: 8 },
+    angle: Field { value: 2286, end: 16 },
+  }
+
+  bytes = words.pack(angles.map(angle => encoder.code_at(angle)), false)
+  var out = [u8(0); 200]
+  count = write_rows(encoder, model, Words { bytes, is_wide: false }, edit out)
+  out[..count * model.text.size].utf8_lossy()
+}
+
+test "a stamp stops before a number that would change its length" {
+  expect stamped([2285, 2285, 2285]) == "8,-10003,-3,2285,,,\n9,-10003,-3,2285,,,\n"
+  expect stamped([2288, 2289]) == "8,-10000,-3,2288,,,\n"
+}
