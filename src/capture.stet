@@ -17,6 +17,19 @@ pub table Format | max_tracks: TrackCount {
 // A line of 32 tracks, with CR LF.
 pub const max_sample_bytes = 34
 
+pub fn usual_sample_bytes(format: Format, tracks: TrackCount) -> Size {
+  if format is :text { tracks + 1 } else { format.max_tracks / 8 }
+}
+
+// How many bytes there are before the next line starts. It looks no further than a valid line could
+// reach, so if it finds no ending, what comes before is either damaged or the end of the file.
+pub fn rest_of_line(bytes: [u8]) -> Size {
+  claim result <= bytes.size
+
+  reach = bytes.first_items(max_sample_bytes)
+  if reach.find('\n') is some(at) { at + 1 } else { reach.size }
+}
+
 // Returns how many bytes the samples at the start of `bytes` take. It stops at one that's damaged
 // or incomplete. `is_end` says that the file has no more bytes. Pass those bytes and `converted` to
 // `codes_in` for the samples' codes.

@@ -1,13 +1,14 @@
 // graydec --resolution COUNTS [OPTIONS] [FILE]
 //
-// The only module that reads or prints. README.md lists the exit codes.
+// The options and the messages. README.md lists the exit codes.
 import cli
 import io
 import system
 import ./capture
+import ./feed { WriteFailed }
 import ./gray { Encoder, Resolution }
 import ./report
-import ./session { Block, Decoder, Session }
+import ./session { Decoder, Session }
 
 // Decodes a rotary encoder's Gray-coded samples into signed multi-turn positions, as CSV.
 data Options {
@@ -27,42 +28,9 @@ Options is cli.Cli {
   keep_going as "-k --keep-going"
 }
 
-// The ways that a run can fail, apart from a failed read.
+// The ways that a run can fail, apart from a failed read or write.
 data LostTrack { sample: Int }
 data BadInput { message: Text }
-data WriteFailed { error: io.Error }
-
-fn print(bytes: [u8]) {
-  if bytes.is_empty() { return }
-  io.write_stdout(bytes) catch error { fail WriteFailed { error } }
-}
-
-// Some Windows programs start a text file with one.
-fn skip_byte_order_mark(edit reader: io.Reader) {
-  if reader.fill(3) >= 3 and reader.buffered() is [0xef, 0xbb, 0xbf, ..] { reader.skip(3) }
-}
-
-// Decodes and prints the samples until the file ends or the session stops.
-fn decode_file(options: Options, encoder: Encoder, edit session: Session) {
-  var reader = io.reader_or_stdin(options.file?.path()), converted = List<u8>()
-  var block = Block(session, options.show)
-  if options.format is :text { skip_byte_order_mark(edit reader) }
-  print(report.header)
-  while session.stop is none {
-    is_end = reader.fill(capture.max_sample_bytes) < capture.max_sample_bytes
-    bytes = reader.buffered()
-    used = capture.parse(options.format, encoder.tracks, bytes, is_end, edit converted)
-    if used == 0 {
-      session.finish(not bytes.is_empty(), edit block)
-    } else {
-      codes = capture.codes_in(options.format, encoder.tracks, bytes[..used], converted)
-      session.add(codes, edit block)
-      reader.skip(used)
-    }
-
-    print(block.rows())
-  }
-}
 
 fn run(options: Options) {
   encoder = Encoder(options.resolution)
@@ -74,7 +42,7 @@ fn run(options: Options) {
 
   decoder: Decoder = if options.per_sample { :per_sample } else { :batch }
   var session = Session(encoder, decoder, options.keep_going)
-  decode_file(options, encoder, edit session) catch e {
+  feed.decode(options.file?.path(), options.format, options.show, edit session) catch e {
     if e is not WriteFailed(_) { report_any_loss(session) }
     fail e
   }

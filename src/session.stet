@@ -20,7 +20,7 @@ data Waiting { before: Fix, code: u32 }
 
 pub type Session {
   pub readonly encoder: Encoder,
-  decoder: Decoder,
+  pub readonly decoder: Decoder,
   keeps_going: Bool,  // Whether to carry on after losing track.
   waiting: Waiting? = none,
   pub readonly tally: Tally = Tally {},

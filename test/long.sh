@@ -37,3 +37,20 @@ done
 for _ in $(seq 360); do cat words; done | "$PROGRAM" -r 8 -f u16 -s glitches 2> summary | tail -n 1 > out
 echo '359999995,287999995,35999999,3,,glitch,100' | diff - out
 echo '360,000,000 samples, 35,999,999 turn boundaries, 36,000,000 glitches' | diff - summary
+
+# A long file is shared among the cores, and a pipe is read in order. They stop in the same place.
+{ head -c 3000000 lines; printf '%s' 0; cat lines; } > damaged
+{ head -c 3000000 lines; printf '%s\n' 110 110; cat lines; } > jumpy
+for name in damaged jumpy; do
+  "$PROGRAM" -r 8 $name > out 2> err || echo "exit $?" >> err
+  cat $name | "$PROGRAM" -r 8 > piped 2> piped_err || echo "exit $?" >> piped_err
+  head -n 600001 expected | cmp - out
+  cmp out piped
+  diff err piped_err
+  tail -n 1 err >> codes
+done
+printf 'exit 2\nexit 1\n' | diff - codes
+
+# Every core stops once nobody is reading.
+{ "$PROGRAM" -r 8 < lines || echo $? > code; } | head -n 100000 > /dev/null
+echo 141 | diff - code

@@ -1,0 +1,160 @@
+// Reads a capture, feeds it to a session and prints the rows. A long file is shared among the
+// cores, and anything else is read in order.
+import cores
+import io
+import ./capture { Format }
+import ./relay { Relay, Turns }
+import ./report { Show }
+import ./session { Block, Session }
+
+pub data WriteFailed { error: io.Error }
+
+// A block and its rows should fit in a core's own cache, and yet take far longer than it does to
+// pass a turn. `max_block_rows` applies where each sample takes up a row or a fix.
+const max_block_bytes = 1 << 18
+const max_block_rows = 1 << 14
+
+// Starting the cores isn't worth it for fewer blocks than this.
+const min_shared_blocks = 8
+
+// The turns are taken one at a time, so more cores than this would mostly wait.
+const max_cores = 8
+
+// Windows programs may start a text file with this.
+const byte_order_mark: [u8; 3] = [0xef, 0xbb, 0xbf]
+
+data Plan { format: Format, show: Show, block_bytes: Size }
+
+// Decodes a file, or standard input if there's no path, until the session stops.
+pub fn decode(path: Path?, format: Format, show: Show, edit session: Session) {
+  row_limit = max_block_rows * capture.usual_sample_bytes(format, session.encoder.tracks)
+  is_bulky = show is :all or session.decoder is :per_sample
+  block_bytes = if is_bulky { min(row_limit, max_block_bytes) } else { max_block_bytes }
+  plan = Plan { format, show, block_bytes }
+
+  opened = if path is some(name) { io.open(name) } else { io.open_stdin() }
+  file = take opened else return decode_in_order(io.stdin(), plan, edit session)
+  stat = file.stat()
+  if stat.kind is :file and stat.size >= min_shared_blocks * block_bytes {
+    decode_on_cores(file, stat.size, plan, min(cores.count(), max_cores), edit session)
+  } else {
+    decode_in_order(file.into_reader(), plan, edit session)
+  }
+}
+
+fn decode_in_order(take reader: io.Reader, plan: Plan, edit session: Session) {
+  if plan.format is :text
+      and reader.fill(3) >= 3
+      and reader.buffered().starts_with(byte_order_mark) {
+    reader.skip(3)
+  }
+
+  print(report.header)
+  tracks = session.encoder.tracks
+  var block = Block(session, plan.show), converted = List<u8>()
+  while session.stop is none {
+    is_end = reader.fill(capture.max_sample_bytes) < capture.max_sample_bytes
+    bytes = reader.buffered().first_items(plan.block_bytes)
+    used = capture.parse(plan.format, tracks, bytes, is_end, edit converted)
+    if used == 0 {
+      session.finish(not bytes.is_empty(), edit block)
+    } else {
+      session.add(capture.codes_in(plan.format, tracks, bytes[..used], converted), edit block)
+      reader.skip(used)
+    }
+
+    print(block.rows())
+  }
+}
+
+// The final block passes on no turn. Once its rows are printed, it ends the other cores' waits by
+// failing with this.
+data Stopped { session: Session }
+
+// Reads just the first `size` bytes, even if the file grows meanwhile.
+fn decode_on_cores(file: io.File, size: Size, plan: Plan, core_count: Int, edit session: Session) {
+  require plan.block_bytes > 0, plan.block_bytes % 4 == 0
+
+  print(report.header)
+  with Relay = Turns(session) {
+    {
+      cores.each(core_count, core => decode_share(file, size, plan, core, core_count))
+    } catch e {
+      match take e {
+        Stopped(stopped) => session = stopped.session
+        WriteFailed(write) => fail write
+        io.Error(unread) => {
+          session = Relay.latest()
+          fail unread
+        }
+      }
+    }
+  }
+}
+
+// Decodes one core's share of the blocks, which are dealt out in rotation.
+fn decode_share(file: io.File, size: Size, plan: Plan, core: Int, core_count: Int) {
+  start = Relay.latest()
+  tracks = start.encoder.tracks
+  var block = Block(start, plan.show), buffer = List<u8>(), converted = List<u8>()
+  block_count = size.ceil_div(plan.block_bytes)
+  for number in core..block_count by core_count {
+    part = read_block(file, size, plan, number, edit buffer) catch e {
+      // The rows before it come first, and the session may stop among them.
+      if relay.wait_to_print(number) { fail e }
+      return
+    }
+
+    bytes = buffer[part.from..part.to]
+    used = capture.parse(plan.format, tracks, bytes, part.is_last, edit converted)
+    codes = capture.codes_in(plan.format, tracks, bytes[..used], converted)
+    block.scan(codes)
+
+    var session = relay.wait_to_decode(number) else return
+    session.decode(codes, edit block)
+    is_damaged = used < bytes.size
+    is_final = part.is_last or is_damaged or session.stop is not none
+    if not is_final { Relay.end_decoding(session) }
+
+    block.write_rows(codes)
+    if not relay.wait_to_print(number) { return }
+    print(block.rows())
+    if is_final {
+      session.finish(is_damaged, edit block)
+      print(block.rows())
+      fail Stopped { session }
+    }
+
+    Relay.end_printing()
+  }
+}
+
+// Where a block's samples are in a buffer, and whether the file ends with them.
+data Part { from: Size, to: Size, is_last: Bool }
+
+// Each end of a block of text is moved on to the start of a line.
+fn read_block(file: io.File, size: Size, plan: Plan, number: Int, edit buffer: List<u8>) -> Part {
+  start = number * plan.block_bytes
+  overhang = if plan.format is :text { capture.max_sample_bytes } else { 0 }
+  wanted = min(plan.block_bytes + overhang, size - start)
+  buffer.grow_to(wanted, 0)
+  edit bytes = buffer[..wanted]
+  if file.read_at(start, edit bytes) < wanted { fail file.error(:busy) }  // It has been cut short.
+
+  var from = 0, to = min(plan.block_bytes, wanted)
+  if plan.format is :text {
+    to += capture.rest_of_line(bytes[to..])
+    if number > 0 {
+      from = capture.rest_of_line(bytes)
+    } else if bytes.starts_with(byte_order_mark) {
+      from = byte_order_mark.size
+    }
+  }
+
+  Part { from, to, is_last: start + to == size }
+}
+
+fn print(bytes: [u8]) {
+  if bytes.is_empty() { return }
+  io.write_stdout(bytes) catch error { fail WriteFailed { error } }
+}
