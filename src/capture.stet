@@ -133,17 +133,18 @@ inline fn parse_groups_in<slot>(
 ) -> Size {
   require tracks < line_size <= slot
 
-  // What each lane should hold, and which of its bits matter.
-  var pattern = [u8(0); 32], fixed = [u8(0); 32]
+  // What each lane should hold, which of its bits matter, and what a reversed lane holds if it's a
+  // track that's set. Past its line a slot need only be ASCII, which keeps it from matching `one`.
+  var pattern = [u8(0); 32], fixed = [u8(0); 32], one = [u8(0); 32]
   for k in 0..32 {
     column = k % slot
     pattern[k] = if column < tracks { '0' } else if column == line_size - 1 { '\n' } else { '\r' }
-    fixed[k] = if column < tracks { 0xfe } else if column < line_size { 0xff } else { 0 }
+    fixed[k] = if column < tracks { 0xfe } else if column < line_size { 0xff } else { 0x80 }
+    one[k] = if slot - 1 - column < tracks { '1' } else { 0xff }
   }
 
   lines_per_row = 32 / slot
   spare_bits = slot - tracks
-  code_bits = u32.wrap(((1 << tracks) - 1) * if slot == 16 { 0x1_0001 } else { 1 })
   (group_bytes, group_out) = (group_lines * line_size, group_lines * slot / 8)
   var lines: Size = 0, at: Size = 0, stored: Size = 0
   while at + group_bytes + slot <= bytes.size and stored + group_out <= out.size {
@@ -157,8 +158,8 @@ inline fn parse_groups_in<slot>(
       for k in slot..32 { row[k] = group[from + line_size + k - slot] }
       for k in 0..32 { wrong[k] |= row[k] ^ pattern[k] }
       for k in 0..32 { reversed[k] = row[k ^ (slot - 1)] }
-      ones = masks.bitmask_x32(k => reversed[k] == '1')
-      codes.store_le32(4 * index, (ones >> spare_bits) & code_bits)
+      ones = masks.bitmask_x32(k => reversed[k] == one[k])
+      codes.store_le32(4 * index, ones >> spare_bits)
     }
 
     if masks.bitmask_x32(k => wrong[k] & fixed[k] == 0) != 0xffff_ffff { break }

@@ -101,6 +101,12 @@ test "one wrong bit is noticed anywhere in a group's first two lines or its last
   }
 }
 
+test "damage just after a group doesn't leak into its codes" {
+  var bytes = copy "000\n".repeat(60).bytes
+  bytes[4 * (1 + group_lines) + each(0..12)] = 0xff
+  expect parsed(3, bytes) == plain_lines(3, bytes, true)
+}
+
 test "the vectors read ordinary lines themselves" {
   (tracks, ending) = (each(2, 12, 14, 15, 30), each("\n", "\r\n"))
   var out = [u8(0); 400]

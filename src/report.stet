@@ -17,9 +17,6 @@ table is_shown(show: Show, verdict: Verdict, is_boundary: Bool) -> Bool {
   _                    | _               | _    => false
 }
 
-// A shorter run of rows isn't worth setting up a stamp for.
-const min_stamped_rows = 8
-
 // Rows that are waiting to be printed.
 pub type Report {
   encoder: Encoder,
@@ -69,7 +66,7 @@ pub fn Report.add(edit self, sample: Int, code: u32, last_turn: Int, fix: Fix) {
 pub fn Report.add_quiet(edit self, first_sample: Int, turn: Int, codes: Words) {
   if @show is not :all { return }
 
-  var at: Size = 0
+  var at: Size = 0, short_runs = 0
   while at < codes.size() {
     fix = Fix { turn, angle: u32(batch.angle_of(@encoder, codes.at(at))), verdict: :accepted }
     sample = first_sample + at
@@ -78,10 +75,13 @@ pub fn Report.add_quiet(edit self, first_sample: Int, turn: Int, codes: Words) {
     @add_line()
     at += 1
 
+    // A shaft that trembles between, say, 999 and 1,000 stops every stamp at once, so try fewer.
+    if short_runs >= 4 and at % 64 != 0 { continue }
+
     rest = codes.slice(at, codes.size())
-    if rest.size() < min_stamped_rows or @line.size > stamp.max_row_bytes { continue }
+    if rest.size() < stamp.group_rows or @line.size > stamp.max_row_bytes { continue }
     position = Int.of(fix.position(@encoder.resolution)) else continue
-    @bytes.grow_to(@size + rest.size() * @line.size + stamp.max_row_bytes, 0)
+    @bytes.grow_to(@size + rest.size() * @line.size + stamp.group_rows * stamp.max_row_bytes, 0)
     model = Model {
       text: @line,
       sample: Field { value: sample, end: sample_end },
@@ -92,6 +92,7 @@ pub fn Report.add_quiet(edit self, first_sample: Int, turn: Int, codes: Words) {
     stamped = stamp.write_rows(@encoder, model, rest, edit @bytes[@size..])
     @size += stamped * @line.size
     at += stamped
+    short_runs = if stamped < stamp.group_rows { short_runs + 1 } else { 0 }
   }
 }
 

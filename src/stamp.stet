@@ -7,6 +7,9 @@ import ./words { Words }
 
 pub const max_row_bytes = 48
 
+// Rows are written this many at a time, and any that are left over are left to the caller.
+pub const group_rows = 4
+
 // A number in a row, and the place just after its last digit.
 pub data Field { value: Int, end: Size }
 
@@ -22,6 +25,7 @@ pub fn write_rows(encoder: Encoder, model: Model, codes: Words, edit out: [u8]) 
   (sample, position, angle) = (Band(model.sample), Band(model.position), Band(model.angle))
   (below, above) = (min(position.below, angle.below), min(position.above, angle.above))
   count = min(codes.size(), sample.above)
+  if count < group_rows { return 0 }
   run = Run {
     lowest_angle: model.angle.value - below,
     samples: sample.digits(1, count + 1),
@@ -123,21 +127,24 @@ inline fn write_run_in<lanes, width>(
   (samples, positions, angles, size) = (run.samples, run.positions, run.angles, stamp.size)
   codes = bytes[..width * samples.size]
   lowest = u32(run.lowest_angle + encoder.excess)
-  var at: Size = 0
-  for index, sample in samples {
-    code = if width == 4 { codes.load_le32(4 * index) } else { codes.load_le16(2 * index) }
+  var at: Size = 0, index: Size = 0
+  while index + group_rows <= samples.size and at + group_rows * lanes <= out.size {
+    for _ in 0..group_rows {
+      code = if width == 4 { codes.load_le32(4 * index) } else { codes.load_le16(2 * index) }
 
-    // An angle below the lowest wraps around, so that one test finds both ends.
-    place = batch.number_of(code) -% lowest
-    if place >= angles.size or at > out.size - lanes { return index }
+      // An angle below the lowest wraps around, so that one test finds both ends.
+      place = batch.number_of(code) -% lowest
+      if place >= angles.size { return index }
 
-    filling = [sample, positions[place], angles[place], 0]
-    var digits = [u8(0); 16]
-    for k in 0..4 { digits.store_le32(4 * k, filling[k]) }
-    edit row = out[at..at + lanes]
-    for k in 0..lanes { row[k] = text[k] | digits[picks[k] & 15] }
-    at += size
+      filling = [samples[index], positions[place], angles[place], 0]
+      var digits = [u8(0); 16]
+      for k in 0..4 { digits.store_le32(4 * k, filling[k]) }
+      edit row = out[at..at + lanes]
+      for k in 0..lanes { row[k] = text[k] | digits[picks[k] & 15] }
+      at += size
+      index += 1
+    }
   }
 
-  samples.size
+  index
 }

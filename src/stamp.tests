@@ -1,11 +1,11 @@
-// Stamps the angles after the row "7,-10002,-3,2286,,,", on a disc of 4096 counts.
+// Stamps the angles after the row "95,-10002,-3,2286,,,", on a disc of 4096 counts.
 fn stamped(angles: [u32]) -> Text {
   encoder = Encoder(4096)
   model = Model {
-    text: "7,-10002,-3,2286,,,\n",
-    sample: Field { value: 7, end: 1 },
-    position: Field { value: -10_002, end: 8 },
-    angle: Field { value: 2286, end: 16 },
+    text: "95,-10002,-3,2286,,,\n",
+    sample: Field { value: 95, end: 2 },
+    position: Field { value: -10_002, end: 9 },
+    angle: Field { value: 2286, end: 17 },
   }
 
   bytes = words.pack(angles.map(angle => encoder.code_at(angle)), false)
@@ -15,6 +15,7 @@ fn stamped(angles: [u32]) -> Text {
 }
 
 test "a stamp stops before a number that would change its length" {
-  expect stamped([2285, 2285, 2285]) == "8,-10003,-3,2285,,,\n9,-10003,-3,2285,,,\n"
-  expect stamped([2288, 2289]) == "8,-10000,-3,2288,,,\n"
+  expect stamped([2285; 9])
+    == [96, 97, 98, 99].map(sample => "{sample},-10003,-3,2285,,,\n").join("")
+  expect stamped([2287, 2288, 2289, 2289]) == "96,-10001,-3,2287,,,\n97,-10000,-3,2288,,,\n"
 }
