@@ -10,7 +10,8 @@ import ./session { Block, Session }
 pub data WriteFailed { error: io.Error }
 
 // A block and its rows should fit in a core's own cache, and yet take far longer than it does to
-// pass a turn. `max_block_rows` applies where each sample takes up a row or a fix.
+// pass a turn. Where each sample takes up a row or a fix, a block has at most half as many bytes,
+// and about `max_block_rows` samples.
 const max_block_bytes = 1 << 18
 const max_block_rows = 1 << 14
 
@@ -29,7 +30,7 @@ data Plan { format: Format, show: Show, block_bytes: Size }
 pub fn decode(path: Path?, format: Format, show: Show, edit session: Session) {
   row_limit = max_block_rows * capture.usual_sample_bytes(format, session.encoder.tracks)
   is_bulky = show is :all or session.decoder is :per_sample
-  block_bytes = if is_bulky { min(row_limit, max_block_bytes) } else { max_block_bytes }
+  block_bytes = if is_bulky { min(row_limit, max_block_bytes / 2) } else { max_block_bytes }
   plan = Plan { format, show, block_bytes }
 
   opened = if path is some(name) { io.open(name) } else { io.open_stdin() }
@@ -51,7 +52,7 @@ fn decode_in_order(take reader: io.Reader, plan: Plan, edit session: Session) {
 
   print(report.header)
   tracks = session.encoder.tracks
-  var block = Block(session, plan.show), converted = List<u8>()
+  var block = Block(session, plan.show, max_block_rows), converted = List<u8>()
   while session.stop is none {
     is_end = reader.fill(capture.max_sample_bytes) < capture.max_sample_bytes
     bytes = reader.buffered().first_items(plan.block_bytes)
@@ -96,7 +97,7 @@ fn decode_on_cores(file: io.File, size: Size, plan: Plan, core_count: Int, edit 
 fn decode_share(file: io.File, size: Size, plan: Plan, core: Int, core_count: Int) {
   start = Relay.latest()
   tracks = start.encoder.tracks
-  var block = Block(start, plan.show), buffer = List<u8>(), converted = List<u8>()
+  var block = Block(start, plan.show, max_block_rows), buffer = List<u8>(), converted = List<u8>()
   block_count = size.ceil_div(plan.block_bytes)
   for number in core..block_count by core_count {
     part = read_block(file, size, plan, number, edit buffer) catch e {

@@ -30,6 +30,12 @@ pub fn Report.new(encoder: Encoder, show: Show) -> Report { Report { encoder, sh
 
 pub fn Report.rows(self) -> [u8] { @bytes[..@size] }
 
+// A list that grows bit by bit leaves its old copies in memory, while spare room costs nothing
+// until it's written to.
+pub fn Report.reserve(edit self, rows: Size) {
+  if @show is :all { @bytes.reserve(rows * stamp.max_row_bytes) }
+}
+
 pub fn Report.clear(edit self) { @size = 0 }
 
 // Adds the row of any one sample, if it's shown.

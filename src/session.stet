@@ -44,12 +44,11 @@ pub fn Session.new(encoder: Encoder, decoder: Decoder, keeps_going: Bool) -> Ses
   Session { encoder, decoder, keeps_going }
 }
 
-pub fn Block.new(session: Session, show: Show) -> Block {
-  Block {
-    encoder: session.encoder,
-    decoder: session.decoder,
-    report: Report(session.encoder, show),
-  }
+// It can take more samples than `expected_samples`.
+pub fn Block.new(session: Session, show: Show, expected_samples: Size = 0) -> Block {
+  var report = Report(session.encoder, show)
+  report.reserve(expected_samples)
+  Block { encoder: session.encoder, decoder: session.decoder, report }
 }
 
 // Takes a block through all three stages.
