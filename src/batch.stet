@@ -55,6 +55,7 @@ pub fn decode(
   edit events: List<Event>,
 ) -> Fix {
   require codes.size() > 0, before.angle < encoder.resolution
+  claim result.angle < encoder.resolution
 
   count = codes.size() - 1
   var state = before, at: Size = 0, passed: Size = 0
@@ -68,7 +69,9 @@ pub fn decode(
     if state.verdict is :accepted {
       while passed < suspects.size and suspects[passed] < at { passed += 1 }
       at = suspects.get(passed) else count
-      state.angle = u32(angle_of(encoder, codes.at(at - 1)))
+      angle = angle_of(encoder, codes.at(at - 1))
+      if not (0 <= angle < encoder.resolution) { panic("only a suspect leaves the disc") }
+      state.angle = u32(angle)
     }
   }
 

@@ -116,6 +116,8 @@ const group_lines = 32
 
 // Reads whole groups of lines that are all `line_size` bytes, and returns how many lines it read.
 simd fn parse_groups(tracks: TrackCount, line_size: Size, bytes: [u8], edit out: [u8]) -> Size {
+  require tracks <= line_size <= tracks + 2
+
   if line_size == tracks or line_size > 32 { return 0 }
   if has_wide_lines(tracks) {
     parse_groups_in<32>(tracks, line_size, bytes, edit out)

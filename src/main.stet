@@ -47,8 +47,9 @@ fn run(options: Options) {
     fail e
   }
 
-  match session.stop {
-    none | :end => {
+  stop = session.stop else panic("a session is fed until it stops")
+  match stop {
+    :end => {
       io.print_error(session.tally.summary())
       if session.tally.first_loss is some(sample) { fail LostTrack { sample } }
     }

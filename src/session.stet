@@ -26,6 +26,7 @@ pub type Session {
   pub readonly tally: Tally = Tally {},
   pub readonly stop: Stop? = none,
 }
+  claim if @waiting is some(waiting) { waiting.before.angle < @encoder.resolution }
 
 // What's known about one block. It's used again for the next, to save allocating.
 pub type Block {
@@ -64,6 +65,8 @@ pub fn Block.scan(edit self, codes: Words) {
 
 // Decodes the code that was waiting, and all of these but the last, unless it has to stop first.
 pub fn Session.decode(edit self, codes: Words, edit block: Block) {
+  require block.encoder == @encoder
+
   block.clear()
   if @stop is not none or codes.size() == 0 { return }
   before = @state_before(codes.at(0), edit block) else return
@@ -109,7 +112,7 @@ fn Session.state_before(edit self, code: u32, edit block: Block) -> Fix? {
 }
 
 fn Session.decode_waiting(edit self, waiting: Waiting, next: u32?, edit block: Block) -> Fix? {
-  require waiting.before.angle < @encoder.resolution
+  proved require waiting.before.angle < @encoder.resolution
 
   fix = machine.step(@encoder, waiting.before, waiting.code, next)
   sample = @tally.samples + 1
@@ -146,6 +149,8 @@ fn Block.clear(edit self) {
 
 // Decodes all but the last of the codes, and returns the last fix.
 fn Block.find_events(edit self, before: Fix, codes: Words) -> Fix {
+  claim result.angle < @encoder.resolution
+
   if @decoder is :batch {
     return batch.decode(@encoder, before, codes, @suspects, edit @events)
   }
