@@ -65,6 +65,15 @@ pub fn step(encoder: Encoder, last: Fix, code: u32, next: u32?) -> Fix {
     result.turn == last.turn and result.angle == last.angle
   }
 
+  // A slip is a jump that the next sample stays with, and doesn't come back from. That leaves the
+  // strays as every other jump.
+  claim (result.verdict is :slip)
+    == (not shows_within_one(encoder, last.angle, code)
+      and next is some(next_code)
+      and not shows_within_one(encoder, last.angle, next_code)
+      and encoder.angle_of(code) is some(angle)
+      and shows_within_one(encoder, angle, next_code))
+
   // A slip goes the shorter way to the angle that it shows, and only if the next sample agrees.
   claim if result.verdict is :slip {
     2 * moved.abs() <= encoder.resolution
@@ -73,9 +82,13 @@ pub fn step(encoder: Encoder, last: Fix, code: u32, next: u32?) -> Fix {
       and shows_within_one(encoder, result.angle, next_code)
   }
 
+  // A slip of exactly half a turn stays in the same turn.
+  claim if 2 * moved.abs() == encoder.resolution { result.turn == last.turn }
+
   // The claims speak of codes and `advance` of angles, for both this sample and the next.
   proof near_is_within_one(encoder, last.angle, code)
   proof near_is_within_one(encoder, last.angle, next else code)
+  proof near_is_within_one(encoder, encoder.angle_of(code) else 0, next else code)
 
   next_reading = if next is some(next_code) { encoder.angle_of(next_code) } else { none }
   advance(encoder.resolution, last, encoder.angle_of(code), next_reading)

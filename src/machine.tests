@@ -79,3 +79,8 @@ test "glitches never change where the shaft is found" (half: u8, motions: List<(
 
   expect decoded(resolution, angles) == expected
 }
+
+test "on a disc of 4 counts, one bad reading can look like turning backward" {
+  expect decoded(4, [0, 3, 2]) == "0 -1 -2"
+  expect decoded(6, [0, 5, 2, 2]) == "0 -1 -4:slip -4"
+}

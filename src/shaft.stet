@@ -45,3 +45,30 @@ proof fn clean_step_is_exact(encoder: Encoder, from: Fix, to: Fix, code: u32, ne
 
   gray.every_angle_reads_back(encoder, to.angle)
 }
+
+// One bad reading, whatever it is, never costs a turn unnoticed: two true readings later, either
+// the position is the shaft's again or the track has been lost. That can't hold of a disc of 4
+// counts, where misreading the 1 in 0, 1, 2 as a 3 looks just like turning backward.
+pub proof fn one_misreading_is_harmless(
+  encoder: Encoder,
+  shaft: [Fix; 4],
+  misreading: u32,
+  next: u32?,
+) {
+  require encoder.resolution > 4, every fix in shaft { fix.angle < encoder.resolution }
+  require every at in 1..4 {
+    is_clean_sample(encoder, shaft[at - 1], shaft[at], encoder.code_at(shaft[at].angle))
+  }
+
+  spec first = step(encoder, shaft[0], misreading, encoder.code_at(shaft[2].angle))
+  spec second =
+    step(encoder, first, encoder.code_at(shaft[2].angle), encoder.code_at(shaft[3].angle))
+  spec third = step(encoder, second, encoder.code_at(shaft[3].angle), next)
+  claim third == shaft[3]
+    or first.verdict.loses_track()
+    or second.verdict.loses_track()
+    or third.verdict.loses_track()
+
+  gray.every_angle_reads_back(encoder, shaft[2].angle)
+  gray.every_angle_reads_back(encoder, shaft[3].angle)
+}
