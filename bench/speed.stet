@@ -50,11 +50,12 @@ fn decode_per_sample(encoder: Encoder, codes: [u32]) -> Fix {
 
 fn decode_in_batches(encoder: Encoder, codes: Words) -> Fix {
   var state = start, suspects = List<Size>(), events = List<Event>()
+  var fixes: ProofOnly<List<Fix>> = proof_only([])
   for from in 0..codes.size() - 1 by block_samples {
     block = codes.slice(from, min(from + block_samples + 1, codes.size()))
     events.clear()
     scan.find_suspects(encoder, block, edit suspects)
-    state = batch.decode(encoder, state, block, suspects, edit events)
+    state = batch.decode(encoder, state, block, suspects, edit events, edit fixes)
   }
 
   state

@@ -45,37 +45,108 @@ pub inline fn number_of(code: u32) -> u32 {
 // The angle that a code shows. It's outside the turn if the disc has no such code.
 pub inline fn angle_of(encoder: Encoder, code: u32) -> Int { Int(number_of(code)) - encoder.excess }
 
-// Decodes all but the last of the codes, which is only looked ahead to. It appends their events,
-// and returns the last one's fix. `suspects` is what `scan.find_suspects` found in the codes.
+// Decodes all but the last of the codes, which is only looked ahead to. It lists their events, and
+// returns the last one's fix. `suspects` is what `scan.find_suspects` found in the codes.
+//
+// It never stores the fix of each sample, so only proofs see `fixes`. The events stand for them.
 pub fn decode(
   encoder: Encoder,
   before: Fix,
   codes: Words,
   suspects: [Size],
   edit events: List<Event>,
+  edit fixes: ProofOnly<List<Fix>>,
 ) -> Fix {
   require codes.size() > 0, before.angle < encoder.resolution
-  claim result.angle < encoder.resolution
+  proved require events.is_empty(), scan.misses_nothing(encoder, codes, suspects)
+  spec all = codes.codes()
+
+  // It has the state machine's fix after every sample.
+  claim machine.is_run(encoder, before, all[..all.size - 1], all[all.size - 1], fixes)
+  claim machine.lists_events(events, before.turn, fixes)
+  claim result == (fixes.last() else before) and result.angle < encoder.resolution
+
+  // It always gets to the end, short of 2^63 turns.
+  claim terminates
+  claim never panics except [machine.move_to]
+
+  // The events leave out only the angles of accepted samples, which the tables give.
+  claim every at, fix in fixes {
+    if fix.verdict is :accepted { fix.angle == angle_of(encoder, codes.at(at)) }
+  }
 
   count = codes.size() - 1
   var state = before, at: Size = 0, passed: Size = 0
+  fixes = proof_only([])
   while at < count {
+    invariant at <= count and machine.is_run(encoder, before, all[..at], all[at], fixes)
+    invariant machine.lists_events(events, before.turn, fixes)
+    invariant state == (fixes.last() else before) and state.angle < encoder.resolution
+    invariant passed <= suspects.size and every suspect in suspects[..passed] { suspect < at }
+
     fix = step(encoder, state, codes.at(at), codes.at(at + 1))
+    proof machine.one_more_fix(events, before.turn, fixes, fix)
+    proof machine.runs_join(encoder, before, all[..at], fixes, [all[at]], all[at + 1], [fix])
+    prove all[..at] + [all[at]] == all[..at + 1]
     if fix.is_event(state.turn) { events.push(Event { at, fix }) }
+    fixes = proof_only(fixes + [fix])
     state = fix
     at += 1
 
     // Once a sample is accepted, so is each one up to the next suspect, in the same turn.
     if state.verdict is :accepted {
       while passed < suspects.size and suspects[passed] < at { passed += 1 }
-      at = suspects.get(passed) else count
+      end = suspects.get(passed) else count
+      spec quiet = quiet_fixes(encoder, state.turn, all[at..end])
+      prove every i in at..end { scan.is_small_move(encoder, all[i - 1], all[i]) }
+      proof small_moves_are_quiet(encoder, state, all[at..end], all[end])
+      proof machine.runs_join(encoder, before, all[..at], fixes, all[at..end], all[end], quiet)
+      prove all[..at] + all[at..end] == all[..end]
+      proof machine.more_quiet_fixes(events, before.turn, fixes, quiet)
+      fixes = proof_only(fixes + quiet)
+      at = end
       angle = angle_of(encoder, codes.at(at - 1))
+      prove 0 <= angle < encoder.resolution
       if not (0 <= angle < encoder.resolution) { panic("only a suspect leaves the disc") }
       state.angle = u32(angle)
     }
   }
 
+  proof accepted_angles_are_by_table(encoder, before, all[..count], all[count], fixes)
   state
+}
+
+spec fn quiet_fixes(encoder: Encoder, turn: Int, codes: [u32]) -> [Fix] {
+  codes.map(code => Fix { turn, angle: encoder.angle_of(code) else 0, verdict: :accepted })
+}
+
+proof fn small_moves_are_quiet(encoder: Encoder, before: Fix, codes: [u32], next: u32) {
+  require before.angle < encoder.resolution,
+    every at in 0..codes.size {
+      last = if at == 0 { encoder.code_at(before.angle) } else { codes[at - 1] }
+      scan.is_small_move(encoder, last, codes[at])
+    }
+
+  claim every code in codes { encoder.angle_of(code) is not none }
+  claim machine.is_run(encoder, before, codes, next, quiet_fixes(encoder, before.turn, codes))
+
+  gray.every_angle_reads_back(encoder, before.angle)
+  prove every at in 0..codes.size { encoder.angle_of(codes[at]) is not none }
+}
+
+pub proof fn accepted_angles_are_by_table(
+  encoder: Encoder,
+  before: Fix,
+  codes: [u32],
+  next: u32?,
+  fixes: [Fix],
+) {
+  require machine.is_run(encoder, before, codes, next, fixes)
+  claim every at, fix in fixes {
+    if fix.verdict is :accepted { fix.angle == angle_of(encoder, codes[at]) }
+  } by {
+    gray.every_angle_reads_back(encoder, fix.angle)
+  }
 }
 
 inline fn step(encoder: Encoder, last: Fix, code: u32, next: u32) -> Fix {
@@ -88,42 +159,4 @@ inline fn step(encoder: Encoder, last: Fix, code: u32, next: u32) -> Fix {
   } else {
     machine.step(encoder, last, code, next)
   }
-}
-
-// The whole batch path, with the fix that it reports for each sample written out, as
-// `machine.decode` does. The command has no use for those, so this is just to compare the two.
-pub fn decode_each(
-  encoder: Encoder,
-  before: Fix,
-  codes: [u32],
-  next: u32?,
-  edit fixes: [Fix],
-  prefers_narrow: Bool,
-) -> Fix {
-  require fixes.size == codes.size, before.angle < encoder.resolution
-  tested claim same as machine.decode
-
-  all = if next is some(code) { codes.list() + [code] } else { codes.list() }
-  if all.is_empty() { return before }
-  is_wide = not prefers_narrow or encoder.tracks > 16 or all.any(code => code > 0xffff)
-  bytes = words.pack(all, is_wide)
-  packed = Words { bytes, is_wide }
-
-  var suspects = List<Size>(), events = List<Event>()
-  scan.find_suspects(encoder, packed, edit suspects)
-  after = decode(encoder, before, packed, suspects, edit events)
-
-  var turn = before.turn, passed: Size = 0
-  for at in 0..all.size - 1 {
-    if events.get(passed) is some(event) and event.at == at {
-      (fixes[at], turn) = (event.fix, event.fix.turn)
-      passed += 1
-    } else {
-      fixes[at] = Fix { turn, angle: u32(angle_of(encoder, codes[at])), verdict: :accepted }
-    }
-  }
-
-  if next is not none { return after }
-  fixes[codes.size - 1] = machine.step(encoder, after, codes[codes.size - 1], none)
-  fixes[codes.size - 1]
 }

@@ -1,5 +1,44 @@
 import random
 
+// The whole batch path, with the fix that it reports for each sample written out, as
+// `machine.decode` does. This runs the real vector code, which a proof only reads.
+fn decode_each(
+  encoder: Encoder,
+  before: Fix,
+  codes: [u32],
+  next: u32?,
+  edit fixes: [Fix],
+  prefers_narrow: Bool,
+) -> Fix {
+  require fixes.size == codes.size, before.angle < encoder.resolution
+  tested claim same as machine.decode
+
+  all = if next is some(code) { codes.list() + [code] } else { codes.list() }
+  if all.is_empty() { return before }
+  is_wide = not prefers_narrow or encoder.tracks > 16 or all.any(code => code > 0xffff)
+  bytes = words.pack(all, is_wide)
+  packed = Words { bytes, is_wide }
+
+  var suspects = List<Size>(), events = List<Event>()
+  var run: ProofOnly<List<Fix>> = proof_only([])
+  scan.find_suspects(encoder, packed, edit suspects)
+  after = decode(encoder, before, packed, suspects, edit events, edit run)
+
+  var turn = before.turn, passed: Size = 0
+  for at in 0..all.size - 1 {
+    if events.get(passed) is some(event) and event.at == at {
+      (fixes[at], turn) = (event.fix, event.fix.turn)
+      passed += 1
+    } else {
+      fixes[at] = Fix { turn, angle: u32(angle_of(encoder, codes[at])), verdict: :accepted }
+    }
+  }
+
+  if next is not none { return after }
+  fixes[codes.size - 1] = machine.step(encoder, after, codes[codes.size - 1], none)
+  fixes[codes.size - 1]
+}
+
 test "the tables convert any code" (code: u32) { expect gray.to_gray(tables.look_up(code)) == code }
 
 // The readings wander near the end of a turn, where the numbers just outside it aren't angles.

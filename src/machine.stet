@@ -164,6 +164,9 @@ pub fn decode(encoder: Encoder, before: Fix, codes: [u32], next: u32?, edit fixe
 
   var state = before
   for at, code in codes {
+    invariant is_run(encoder, before, codes[..at], codes.get(at) else next, fixes[..at])
+    invariant state == (fixes[..at].last() else before) and state.angle < encoder.resolution
+
     state = step(encoder, state, code, code_after(codes, at, next))
     fixes[at] = state
   }
@@ -176,6 +179,87 @@ pub spec fn is_run(encoder: Encoder, before: Fix, codes: [u32], next: u32?, fixe
   fixes.size == codes.size and every at in 0..codes.size {
     last = if at == 0 { before } else { fixes[at - 1] }
     following = if at + 1 < codes.size { some(codes[at + 1]) } else { next }
-    last.angle < encoder.resolution and fixes[at] == step(encoder, last, codes[at], following)
+    last.angle < encoder.resolution
+      and step(encoder, last, codes[at], following) returns _
+      and fixes[at] == step(encoder, last, codes[at], following)
   }
+}
+
+// The same codes have only one run, so whatever gives a run agrees with `decode` at every sample.
+pub proof fn run_is_unique(
+  encoder: Encoder,
+  before: Fix,
+  codes: [u32],
+  next: u32?,
+  fixes: [Fix],
+  others: [Fix],
+) {
+  require is_run(encoder, before, codes, next, fixes), is_run(encoder, before, codes, next, others)
+  claim fixes == others
+
+  prove every at in 0..codes.size { fixes[at] == others[at] }
+}
+
+// Whether the events say all that there is to say of the fixes, but for their angles: each event
+// has its sample's fix, and every sample between two is accepted in the turn of the first.
+pub spec fn lists_events(events: [Event], first_turn: Int, fixes: [Fix]) -> Bool {
+  is_quiet_until(events, first_turn, fixes, events.size, fixes.size)
+    and every index in 0..events.size {
+      event = events[index]
+      event.at < fixes.size
+        and fixes[event.at] == event.fix
+        and is_quiet_until(events, first_turn, fixes, index, event.at)
+    }
+}
+
+// Whether nothing happens from the first `count` events up to the sample at `end`.
+pub spec fn is_quiet_until(
+  events: [Event],
+  first_turn: Int,
+  fixes: [Fix],
+  count: Int,
+  end: Int,
+) -> Bool {
+  require 0 <= count <= events.size, end <= fixes.size
+
+  from = if count == 0 { 0 } else { events[count - 1].at + 1 }
+  turn = if count == 0 { first_turn } else { events[count - 1].fix.turn }
+  from <= end
+    and every at in from..end { fixes[at].verdict is :accepted and fixes[at].turn == turn }
+}
+
+pub proof fn runs_join(
+  encoder: Encoder,
+  before: Fix,
+  codes: [u32],
+  fixes: [Fix],
+  more_codes: [u32],
+  next: u32?,
+  more_fixes: [Fix],
+) {
+  require is_run(encoder, before, codes, more_codes.first() else next, fixes)
+  require is_run(encoder, fixes.last() else before, more_codes, next, more_fixes)
+  claim is_run(encoder, before, codes + more_codes, next, fixes + more_fixes)
+}
+
+pub proof fn one_more_fix(events: [Event], first_turn: Int, fixes: [Fix], fix: Fix) {
+  require lists_events(events, first_turn, fixes), fixes.size < 1 << 56
+
+  spec last_turn = fixes.last()?.turn else first_turn
+  spec more = if fix.is_event(last_turn) {
+    events + [Event { at: fixes.size, fix }]
+  } else {
+    events
+  }
+
+  claim lists_events(more, first_turn, fixes + [fix])
+}
+
+pub proof fn more_quiet_fixes(events: [Event], first_turn: Int, fixes: [Fix], quiet: [Fix]) {
+  require lists_events(events, first_turn, fixes)
+  require every fix in quiet {
+    fix.verdict is :accepted and fix.turn == (fixes.last()?.turn else first_turn)
+  }
+
+  claim lists_events(events, first_turn, fixes + quiet)
 }

@@ -38,6 +38,7 @@ pub type Block {
   size: Size = 0,       // How many of its samples are reported.
   events: List<Event> = [],
   fixes: List<Fix> = [],  // Only the per-sample decoder fills these.
+  run: ProofOnly<List<Fix>> = proof_only([]),
   report: Report,
 }
 
@@ -60,12 +61,19 @@ pub fn Session.add(edit self, codes: Words, edit block: Block) {
 }
 
 pub fn Block.scan(edit self, codes: Words) {
+  claim @is_scanned(codes)
+
   if @decoder is :batch { scan.find_suspects(@encoder, codes, edit @suspects) }
+}
+
+pub spec fn Block.is_scanned(self, codes: Words) -> Bool {
+  @decoder is :per_sample or scan.misses_nothing(@encoder, codes, @suspects)
 }
 
 // Decodes the code that was waiting, and all of these but the last, unless it has to stop first.
 pub fn Session.decode(edit self, codes: Words, edit block: Block) {
   require block.encoder == @encoder
+  proved require block.is_scanned(codes)
 
   block.clear()
   if @stop is not none or codes.size() == 0 { return }
@@ -149,10 +157,11 @@ fn Block.clear(edit self) {
 
 // Decodes all but the last of the codes, and returns the last fix.
 fn Block.find_events(edit self, before: Fix, codes: Words) -> Fix {
+  proved require @events.is_empty(), @is_scanned(codes)
   claim result.angle < @encoder.resolution
 
   if @decoder is :batch {
-    return batch.decode(@encoder, before, codes, @suspects, edit @events)
+    return batch.decode(@encoder, before, codes, @suspects, edit @events, edit @run)
   }
 
   count = codes.size() - 1

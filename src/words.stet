@@ -18,12 +18,23 @@ pub inline fn Words.at(self, at: Size) -> u32 {
 pub fn Words.slice(self, from: Size, to: Size) -> Words {
   require from <= to <= @size()
   claim result.size() == to - from
+  claim every at in 0..to - from { result.at(at) == @at(from + at) }
 
   bytes = if @is_wide { @bytes[4 * from..4 * to] } else { @bytes[2 * from..2 * to] }
   Words { bytes, is_wide: @is_wide }
 }
 
-pub fn Words.list(self) -> List<u32> { List.filled_by(@size(), at => @at(at)) }
+pub fn Words.list(self) -> List<u32> {
+  claim result == @codes()
+
+  List.filled_by(@size(), at => @at(at))
+}
+
+pub spec fn Words.codes(self) -> [u32] {
+  claim result.size == @size() and every at in 0..@size() { result[at] == @at(at) }
+
+  range_list(0, @size()).map(at => @at(at))
+}
 
 // Appends a word to the bytes of some Words. A narrow one has just the code's low 16 bits.
 pub fn push(code: u32, is_wide: Bool, edit bytes: List<u8>) {
