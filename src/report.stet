@@ -1,7 +1,7 @@
 // The CSV that the command prints, which has a row for each sample that's shown.
 import ./batch
 import ./gray { Encoder, Resolution }
-import ./machine { Fix, Verdict }
+import ./machine { Event, Fix, Verdict }
 import ./stamp { Field, Model }
 import ./words { Words }
 
@@ -164,11 +164,91 @@ pub data Tally {
   first_loss: Int? = none,  // The sample at which the track was first lost.
 }
 
+// Whether these are the counts for a capture that has these fixes.
+pub spec fn Tally.counts(self, fixes: [Fix]) -> Bool {
+  @samples == fixes.size and @counts_events(fixes)
+}
+
+pub spec fn Tally.counts_events(self, fixes: [Fix]) -> Bool {
+  @boundaries == boundaries_in(fixes)
+    and @glitches == fixes.count(fix => fix.verdict is :glitch)
+    and match fixes.find_where(fix => fix.verdict is :stray | :slip) {
+      some(at) => @first_loss is some(sample) and sample == at + 1
+      none => @first_loss is none
+    }
+}
+
+pub spec fn boundaries_in(fixes: [Fix]) -> Int {
+  last = fixes.last() else return 0
+  earlier = fixes[..fixes.size - 1]
+  boundaries_in(earlier) + if last.turn != turn_after(earlier) { 1 } else { 0 }
+}
+
+// A capture starts in turn 0.
+pub spec fn turn_after(fixes: [Fix]) -> Int { fixes.last()?.turn else 0 }
+
+// Counts `size` more samples from their events. It has counted the `earlier` fixes, and the events
+// stand for `fixes`.
+pub fn Tally.add(
+  edit self,
+  events: [Event],
+  first_turn: Int,
+  size: Size,
+  earlier: ProofOnly<List<Fix>>,
+  fixes: ProofOnly<List<Fix>>,
+) {
+  proved require @counts(earlier), first_turn == turn_after(earlier)
+  proved require size == fixes.size, machine.lists_events(events, first_turn, fixes)
+  claim @counts(earlier + fixes)
+
+  var turn = first_turn
+  spec var from = 0
+  for index, event in events {
+    invariant from == if index == 0 { 0 } else { events[index - 1].at + 1 }
+    invariant turn == if index == 0 { first_turn } else { events[index - 1].fix.turn }
+    invariant from <= size and @counts_events(earlier + fixes[..from])
+    invariant turn == turn_after(earlier + fixes[..from])
+
+    proof quiet_fixes_count_for_nothing(self, earlier + fixes[..from], fixes[from..event.at])
+    prove earlier + fixes[..from] + fixes[from..event.at] == earlier + fixes[..event.at]
+    prove earlier + fixes[..event.at] + [event.fix] == earlier + fixes[..event.at + 1]
+    @count_event(@samples + event.at + 1, turn, event.fix, proof_only(earlier + fixes[..event.at]))
+    turn = event.fix.turn
+    spec from = event.at + 1
+  }
+
+  proof quiet_fixes_count_for_nothing(self, earlier + fixes[..from], fixes[from..])
+  prove earlier + fixes[..from] + fixes[from..] == earlier + fixes
+  @samples += size
+}
+
 // Counts a sample's boundary and fault, but not the sample itself.
-pub fn Tally.count_event(edit self, sample: Int, last_turn: Int, fix: Fix) {
+inline fn Tally.count_event(
+  edit self,
+  sample: Int,
+  last_turn: Int,
+  fix: Fix,
+  earlier: ProofOnly<List<Fix>>,
+) {
+  proved require @counts_events(earlier),
+    sample == earlier.size + 1,
+    last_turn == turn_after(earlier)
+  claim @counts_events(earlier + [fix])
+
   if fix.turn != last_turn { @boundaries += 1 }
   if fix.verdict is :glitch { @glitches += 1 }
   if fix.verdict.loses_track() and @first_loss is none { @first_loss = sample }
+}
+
+proof fn quiet_fixes_count_for_nothing(tally: Tally, earlier: [Fix], quiet: [Fix]) {
+  require tally.counts_events(earlier)
+  require every fix in quiet { fix.verdict is :accepted and fix.turn == turn_after(earlier) }
+  claim tally.counts_events(earlier + quiet) and turn_after(earlier + quiet) == turn_after(earlier)
+
+  if quiet.last() is some(last) {
+    quiet_fixes_count_for_nothing(tally, earlier, quiet[..quiet.size - 1])
+    prove earlier + quiet == earlier + quiet[..quiet.size - 1] + [last]
+  }
 }
 
 pub fn Tally.summary(self) -> Text {

@@ -2,6 +2,8 @@
 //
 // A block goes through `Block.scan`, `Session.decode` and `Block.write_rows`. Nearly all the work
 // is in the first and the last, and only the middle one has to take the blocks in order.
+part proofs/session
+
 import ./batch
 import ./gray { Encoder }
 import ./machine { Event, Fix }
@@ -21,12 +23,94 @@ data Waiting { before: Fix, code: u32 }
 pub type Session {
   pub readonly encoder: Encoder,
   pub readonly decoder: Decoder,
-  keeps_going: Bool,  // Whether to carry on after losing track.
+  pub readonly keeps_going: Bool,  // Whether to carry on after losing track.
   waiting: Waiting? = none,
   pub readonly tally: Tally = Tally {},
   pub readonly stop: Stop? = none,
+
+  // Only proofs see these: every code that it has taken, and the fix of each that it has reported.
+  pub readonly codes: ProofOnly<List<u32>> = proof_only([]),
+  pub readonly fixes: ProofOnly<List<Fix>> = proof_only([]),
 }
-  claim if @waiting is some(waiting) { waiting.before.angle < @encoder.resolution }
+  // Whichever the decoder, and wherever the blocks ended, the fixes are the state machine's.
+  claim is_decoded(@encoder, @codes, @fixes)
+  claim @tally.counts(@fixes)
+
+  // A guessed turn count is only reported on request.
+  claim @keeps_going or keeps_track(@fixes)
+
+  // It's never more than a sample behind, unless it has stopped for the reason that it gives.
+  claim match @stop {
+    none => is_waiting(@encoder, @codes, @fixes, @waiting)
+    some(:end) => @fixes.size == @codes.size
+    some(:bad_first_code) => @codes.size > 0 and @encoder.angle_of(@codes[0]) is none
+    some(:lost_track(sample)) =>
+      sample == @fixes.size + 1 and not @keeps_going and next_loses_track(@encoder, @codes, @fixes)
+    some(:damage(sample)) => sample == @codes.size + 1
+      and (@fixes.size == @codes.size
+        or (@fixes.size + 1 == @codes.size
+          and not @keeps_going
+          and next_loses_track(@encoder, @codes, @fixes)))
+  }
+
+// Whether these are the state machine's fixes for the first samples of a whole capture.
+pub spec fn is_decoded(encoder: Encoder, codes: [u32], fixes: [Fix]) -> Bool {
+  if fixes.is_empty() { return true }
+  fixes.size <= codes.size
+    and machine.start(encoder, codes[0]) is some(first)
+    and machine.is_run(encoder, first, codes[..fixes.size], codes.get(fixes.size), fixes)
+}
+
+pub spec fn keeps_track(fixes: [Fix]) -> Bool {
+  every fix in fixes { fix.verdict is :accepted | :glitch }
+}
+
+spec fn state_after(encoder: Encoder, codes: [u32], fixes: [Fix]) -> Fix? {
+  if fixes.last() is some(last) { last } else { machine.start(encoder, try codes.first()) }
+}
+
+spec fn is_waiting(encoder: Encoder, codes: [u32], fixes: [Fix], waiting: Waiting?) -> Bool {
+  latest = waiting else return codes.is_empty()
+  fixes.size + 1 == codes.size
+    and latest.code == codes[fixes.size]
+    and state_after(encoder, codes, fixes) == latest.before
+    and latest.before.angle < encoder.resolution
+}
+
+// Whether the state machine loses track at the first sample that has no fix.
+spec fn next_loses_track(encoder: Encoder, codes: [u32], fixes: [Fix]) -> Bool {
+  at = fixes.size
+  at < codes.size
+    and state_after(encoder, codes, fixes) is some(last)
+    and last.angle < encoder.resolution
+    and machine.step(encoder, last, codes[at], codes.get(at + 1)).verdict is :stray | :slip
+}
+
+// Whether it has stopped, and either had the whole capture or didn't need the rest.
+pub spec fn Session.is_done_with(self, capture: [u32]) -> Bool {
+  @stop is not none and (@codes == capture or (@codes.is_prefix_of(capture) and @stopped_early()))
+}
+
+pub spec fn Session.stopped_early(self) -> Bool {
+  @stop is :bad_first_code or (@stop is :lost_track(_) and @fixes.size + 1 < @codes.size)
+}
+
+// The answers depend neither on the decoder nor on where the blocks ended.
+pub proof fn answers_are_the_same(capture: [u32], one: Session, other: Session) {
+  require one.encoder == other.encoder, one.keeps_going == other.keeps_going
+  require one.is_done_with(capture), other.is_done_with(capture)
+  claim one.fixes == other.fixes and one.tally == other.tally
+
+  prove is_decoded(one.encoder, capture, one.fixes), is_decoded(one.encoder, capture, other.fixes)
+
+  if one.fixes.size <= other.fixes.size {
+    fixes_agree(one.encoder, capture, one.fixes, other.fixes)
+  } else {
+    fixes_agree(one.encoder, capture, other.fixes, one.fixes)
+  }
+
+  prove one.fixes.size == other.fixes.size
+}
 
 // What's known about one block. It's used again for the next, to save allocating.
 pub type Block {
@@ -37,12 +121,15 @@ pub type Block {
   first_turn: Int = 0,  // The turn of the sample before the first.
   size: Size = 0,       // How many of its samples are reported.
   events: List<Event> = [],
-  fixes: List<Fix> = [],  // Only the per-sample decoder fills these.
-  run: ProofOnly<List<Fix>> = proof_only([]),
+  fixes: List<Fix> = [],                       // Only the per-sample decoder fills these.
+  run: ProofOnly<List<Fix>> = proof_only([]),  // The fixes that the events stand for.
   report: Report,
 }
 
 pub fn Session.new(encoder: Encoder, decoder: Decoder, keeps_going: Bool) -> Session {
+  claim result.codes.is_empty() and result.stop is none
+  claim result.encoder == encoder and result.keeps_going == keeps_going
+
   Session { encoder, decoder, keeps_going }
 }
 
@@ -74,10 +161,82 @@ pub spec fn Block.is_scanned(self, codes: Words) -> Bool {
 pub fn Session.decode(edit self, codes: Words, edit block: Block) {
   require block.encoder == @encoder
   proved require block.is_scanned(codes)
+  claim if old @stop is not none {
+    self == old self
+  } else {
+    @codes == old @codes + codes.codes() and (@stop is none or @stopped_early())
+  }
 
   block.clear()
   if @stop is not none or codes.size() == 0 { return }
-  before = @state_before(codes.at(0), edit block) else return
+  @advance(codes.at(0), edit block.report)
+  if @stop is none {
+    @decode_rest(codes, edit block)
+  } else {
+    @codes = proof_only(@codes + codes.codes()[1..])
+  }
+}
+
+// Leaves the last sample's row in the block. `is_damaged` says that the capture didn't end there.
+pub fn Session.finish(edit self, is_damaged: Bool, edit block: Block) {
+  claim @stop is not none and @codes == old @codes
+  claim if old @stop is not none { self == old self } else { (@stop is :damage(_)) == is_damaged }
+
+  block.clear()
+  if @stop is not none { return }
+  next_sample = @tally.samples + Int(@waiting is not none) + 1
+  @advance(none, edit block.report)
+
+  // Damage is reported ahead of a jump just before it, which might have been a mere glitch.
+  if is_damaged { @stop = :damage(next_sample) }
+}
+
+// Decodes any code that was waiting, and has `next` wait in its place. That's none at the end.
+fn Session.advance(edit self, next: u32?, edit report: Report) {
+  proved require @stop is none
+  claim if next is some(code) {
+    @codes == old @codes + [code] and (@stop is none or @stopped_early())
+  } else {
+    @codes == old @codes and @stop is :end | :lost_track(_)
+  }
+
+  spec (codes, fixes) = (@codes, @fixes)
+  @codes = proof_only(codes + if next is some(code) { [code] } else { [] })
+  var before: Fix? = none
+  if @waiting is some(waiting) {
+    fix = machine.step(@encoder, waiting.before, waiting.code, next)
+    sample = @tally.samples + 1
+    if reportable_count([Event { at: 0, fix }], @keeps_going) == 0 {
+      @stop = :lost_track(sample)
+      return
+    }
+
+    proof one_more_sample(@encoder, codes, fixes, next, fix)
+    @tally.add([Event { at: 0, fix }], waiting.before.turn, 1, @fixes, proof_only([fix]))
+    @fixes = proof_only(fixes + [fix])
+    report.add(sample, waiting.code, waiting.before.turn, fix)
+    before = fix
+  }
+
+  if next is some(code) {
+    if (before else machine.start(@encoder, code)) is some(state) {
+      @waiting = Waiting { before: state, code }
+    } else {
+      @stop = :bad_first_code
+    }
+  } else {
+    @stop = :end
+  }
+}
+
+// Decodes a block whose first code is the one that's waiting.
+fn Session.decode_rest(edit self, codes: Words, edit block: Block) {
+  proved require @stop is none, codes.size() > 0, @codes.last() == codes.at(0)
+  proved require block.encoder == @encoder, block.events.is_empty(), block.is_scanned(codes)
+  claim @codes == old @codes + codes.codes()[1..] and (@stop is none or @stopped_early())
+
+  waiting = @waiting else panic("a code is waiting")
+  before = waiting.before
   after = block.find_events(before, codes)
   @waiting = Waiting { before: after, code: codes.at(codes.size() - 1) }
 
@@ -87,52 +246,16 @@ pub fn Session.decode(edit self, codes: Words, edit block: Block) {
   if block.events.get(count) is some(loss) {
     block.size = loss.at
     @stop = :lost_track(block.first_sample + loss.at)
+    proof shorter_run(@encoder, before, codes.codes(), block.run, loss.at)
+    proof fewer_events(block.events, before.turn, block.run, count)
+    block.run = proof_only(block.run[..loss.at])
   }
 
   block.events.truncate(count)
-  var turn = before.turn
-  for event in block.events {
-    @tally.count_event(block.first_sample + event.at, turn, event.fix)
-    turn = event.fix.turn
-  }
-
-  @tally.samples += block.size
-}
-
-// Leaves the last sample's row in the block. `is_damaged` says that the capture didn't end there.
-pub fn Session.finish(edit self, is_damaged: Bool, edit block: Block) {
-  block.clear()
-  if @stop is not none { return }
-  next_sample = @tally.samples + Int(@waiting is not none) + 1
-  @stop = :end
-  if @waiting.take() is some(waiting) { _ = @decode_waiting(waiting, none, edit block) }
-
-  // Damage is reported ahead of a jump just before it, which might have been a mere glitch.
-  if is_damaged { @stop = :damage(next_sample) }
-}
-
-// The state before a block that starts with this code, or none if the session stops there.
-fn Session.state_before(edit self, code: u32, edit block: Block) -> Fix? {
-  if @waiting is some(waiting) { return @decode_waiting(waiting, code, edit block) }
-  start = machine.start(@encoder, code)
-  if start is none { @stop = :bad_first_code }
-  start
-}
-
-fn Session.decode_waiting(edit self, waiting: Waiting, next: u32?, edit block: Block) -> Fix? {
-  proved require waiting.before.angle < @encoder.resolution
-
-  fix = machine.step(@encoder, waiting.before, waiting.code, next)
-  sample = @tally.samples + 1
-  if reportable_count([Event { at: 0, fix }], @keeps_going) == 0 {
-    @stop = :lost_track(sample)
-    return none
-  }
-
-  @tally.samples = sample
-  @tally.count_event(sample, waiting.before.turn, fix)
-  block.report.add(sample, waiting.code, waiting.before.turn, fix)
-  fix
+  proof more_samples(@encoder, @codes, @fixes, codes.codes(), block.run)
+  proof if not @keeps_going { losses_are_events(block.events, before.turn, block.run) }
+  @tally.add(block.events, before.turn, block.size, @fixes, block.run)
+  (@codes, @fixes) = (proof_only(@codes + codes.codes()[1..]), proof_only(@fixes + block.run))
 }
 
 // How many of the events come before the run has to stop.
@@ -158,7 +281,11 @@ fn Block.clear(edit self) {
 // Decodes all but the last of the codes, and returns the last fix.
 fn Block.find_events(edit self, before: Fix, codes: Words) -> Fix {
   proved require @events.is_empty(), @is_scanned(codes)
-  claim result.angle < @encoder.resolution
+  proved require codes.size() > 0, before.angle < @encoder.resolution
+  spec all = codes.codes()
+  claim machine.is_run(@encoder, before, all[..all.size - 1], all[all.size - 1], @run)
+  claim machine.lists_events(@events, before.turn, @run)
+  claim result == (@run.last() else before) and result.angle < @encoder.resolution
 
   if @decoder is :batch {
     return batch.decode(@encoder, before, codes, @suspects, edit @events, edit @run)
@@ -169,8 +296,14 @@ fn Block.find_events(edit self, before: Fix, codes: Words) -> Fix {
   edit fixes = @fixes[..count]
   after =
     machine.decode(@encoder, before, codes.slice(0, count).list(), codes.at(count), edit fixes)
+  @run = proof_only(fixes)
   var turn = before.turn
   for at, fix in fixes {
+    invariant machine.lists_events(@events, before.turn, fixes[..at])
+    invariant turn == (fixes[..at].last()?.turn else before.turn)
+
+    proof machine.one_more_fix(@events, before.turn, fixes[..at], fix)
+    prove fixes[..at] + [fix] == fixes[..at + 1]
     if fix.is_event(turn) { @events.push(Event { at, fix }) }
     turn = fix.turn
   }

@@ -1,0 +1,71 @@
+// Why a session's claims hold from one block to the next.
+part of session
+
+// The session takes one more code, or none at the end, and reports the fix of the one that waited.
+proof fn one_more_sample(encoder: Encoder, codes: [u32], fixes: [Fix], next: u32?, fix: Fix) {
+  require fixes.size + 1 == codes.size, is_decoded(encoder, codes, fixes)
+  require state_after(encoder, codes, fixes) is some(last)
+    and machine.is_run(encoder, last, [codes[fixes.size]], next, [fix])
+
+  claim is_decoded(encoder, codes + if next is some(code) { [code] } else { [] }, fixes + [fix])
+
+  if machine.start(encoder, codes[0]) is some(first) {
+    machine.runs_join(encoder, first, codes[..fixes.size], fixes, [codes[fixes.size]], next, [fix])
+  }
+}
+
+// The session takes a block that starts with the code that waited, and reports some of its run.
+proof fn more_samples(encoder: Encoder, codes: [u32], fixes: [Fix], block: [u32], run: [Fix]) {
+  require fixes.size + 1 == codes.size, is_decoded(encoder, codes, fixes)
+  require run.size < block.size, block[0] == codes[fixes.size]
+  require state_after(encoder, codes, fixes) is some(last)
+    and machine.is_run(encoder, last, block[..run.size], block[run.size], run)
+
+  claim is_decoded(encoder, codes + block[1..], fixes + run)
+
+  prove (codes + block[1..])[..fixes.size + run.size] == codes[..fixes.size] + block[..run.size]
+
+  if machine.start(encoder, codes[0]) is some(first) {
+    machine.runs_join(
+      encoder,
+      first,
+      codes[..fixes.size],
+      fixes,
+      block[..run.size],
+      block[run.size],
+      run,
+    )
+  }
+}
+
+// A run is still one if it's cut short.
+proof fn shorter_run(encoder: Encoder, before: Fix, block: [u32], run: [Fix], size: Int) {
+  require 0 <= size <= run.size, run.size + 1 == block.size
+  require machine.is_run(encoder, before, block[..run.size], block[run.size], run)
+  claim machine.is_run(encoder, before, block[..size], block[size], run[..size])
+}
+
+proof fn fewer_events(events: [Event], first_turn: Int, run: [Fix], count: Int) {
+  require machine.lists_events(events, first_turn, run), 0 <= count < events.size
+  claim machine.lists_events(events[..count], first_turn, run[..events[count].at])
+
+  prove every index in reverse 0..count { events[index].at < events[count].at }
+}
+
+// Only an event can lose the track.
+proof fn losses_are_events(events: [Event], first_turn: Int, run: [Fix]) {
+  require machine.lists_events(events, first_turn, run)
+  require every event in events { not event.fix.verdict.loses_track() }
+  claim keeps_track(run)
+
+  prove every index in 0..events.size { keeps_track(run[..events[index].at + 1]) }
+}
+
+// The decoders have only one answer for each sample.
+proof fn fixes_agree(encoder: Encoder, capture: [u32], fixes: [Fix], others: [Fix]) {
+  require is_decoded(encoder, capture, fixes), is_decoded(encoder, capture, others)
+  require fixes.size <= others.size
+  claim fixes == others[..fixes.size]
+
+  prove every at in 0..fixes.size { fixes[at] == others[at] }
+}
