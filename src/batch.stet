@@ -45,6 +45,13 @@ pub inline fn number_of(code: u32) -> u32 {
 // The angle that a code shows. It's outside the turn if the disc has no such code.
 pub inline fn angle_of(encoder: Encoder, code: u32) -> Int { Int(number_of(code)) - encoder.excess }
 
+pub spec fn angles_of(encoder: Encoder, codes: Words) -> [Int] {
+  claim result.size == codes.size()
+  claim every at in 0..codes.size() { result[at] == angle_of(encoder, codes.at(at)) }
+
+  range_list(0, codes.size()).map(at => angle_of(encoder, codes.at(at)))
+}
+
 // Decodes all but the last of the codes, which is only looked ahead to. It lists their events, and
 // returns the last one's fix. `suspects` is what `scan.find_suspects` found in the codes.
 //

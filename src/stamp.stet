@@ -1,8 +1,11 @@
 // Writes a long run of rows quickly. In a run, the rows differ only in the last four digits of the
 // sample, the position and the angle. So one row is formatted in full, and each of the next is a
 // copy of it, with those digits filled in from a table.
+part proofs/stamp
+
 import ./batch
 import ./gray { Encoder }
+import ./layout
 import ./words { Words }
 
 pub const max_row_bytes = 48
@@ -14,16 +17,37 @@ pub const group_rows = 4
 pub data Field { value: Int, end: Size }
 
 // A row that has been formatted in full.
-pub data Model { text: [u8], sample: Field, position: Field, angle: Field }
+pub data Model { text: [u8], sample: Field, position: Field, angle: Field, turn: ProofOnly<Int> }
+
+// Whether the fields are those of the text.
+pub spec fn Model.is_row(self, resolution: Int, turn: Int) -> Bool {
+  @text == layout.quiet_row(resolution, @sample.value, turn, @angle.value)
+    and 0 <= @angle.value < resolution
+    and @position.value == turn * resolution + @angle.value
+    and @sample.end == signed_decimal(@sample.value).size
+    and @position.end == @sample.end + 1 + signed_decimal(@position.value).size
+    and @angle.end == @text.size - 4
+}
 
 // Writes the rows of the samples that follow the model, and returns how many it wrote. It stops at
 // the first that differs from the model in some other way, or when `out` is nearly full. Each code
 // must be on the disc, and in the model's turn. The bytes after the last row may be overwritten.
 pub fn write_rows(encoder: Encoder, model: Model, codes: Words, edit out: [u8]) -> Size {
   require model.text.size <= max_row_bytes
+  proved require model.is_row(encoder.resolution, model.turn)
+  claim result <= codes.size() and result * model.text.size <= out.size
+
+  // Each is the row that formatting it in full would give.
+  claim out[..result * model.text.size] == layout.quiet_rows(
+    encoder.resolution,
+    model.sample.value + 1,
+    model.turn,
+    batch.angles_of(encoder, codes)[..result],
+  )
 
   (sample, position, angle) = (Band(model.sample), Band(model.position), Band(model.angle))
-  (below, above) = (min(position.below, angle.below), min(position.above, angle.above))
+  below = min(position.below, angle.below)
+  above = min(min(position.above, angle.above), encoder.resolution - 1 - model.angle.value)
   count = min(codes.size(), sample.above)
   if count < group_rows { return 0 }
   run = Run {
@@ -36,23 +60,51 @@ pub fn write_rows(encoder: Encoder, model: Model, codes: Words, edit out: [u8]) 
   var text = [u8(0); max_row_bytes]
   text[..model.text.size].copy_from(model.text)
   stamp = Stamp { text, size: model.text.size, gaps: [sample.gap, position.gap, angle.gap] }
-  write_run(encoder, stamp, run, codes, edit out)
+  written = write_run(encoder, stamp, run, codes, edit out)
+  proof stamped_rows_are_right(
+    encoder,
+    model.turn,
+    model,
+    stamp,
+    [sample, position, angle],
+    run,
+    codes,
+    written,
+  )
+  written
 }
 
 const quad_count = 10_000
 
 // The four digits of each number from 0 to 9,999, as little-endian words, and then the same
 // backward. Those are for negative numbers, whose digits fall as they rise.
-const quads = all_quads()
-
-fn all_quads() -> [u32; 2 * quad_count] {
-  var all = [u32(0); 2 * quad_count]
-  for number in 0..quad_count {
-    quad = number.zero_pad(4).bytes.load_le32(0)
-    (all[number], all[2 * quad_count - 1 - number]) = (quad, quad)
+type Quads { all: [u32; 2 * quad_count] }
+  claim every at in 0..2 * quad_count {
+    digits_of(@all[at]) == four_digits(if at < quad_count { at } else { 2 * quad_count - 1 - at })
   }
 
-  all
+const quads = Quads()
+
+fn Quads.new() -> Quads {
+  var all = [u32(0); 2 * quad_count]
+  for at in 0..2 * quad_count {
+    invariant every i in 0..at {
+      digits_of(all[i]) == four_digits(if i < quad_count { i } else { 2 * quad_count - 1 - i })
+    }
+
+    all[at] = quad_of(if at < quad_count { at } else { 2 * quad_count - 1 - at })
+  }
+
+  Quads { all }
+}
+
+fn quad_of(number: Int) -> u32 {
+  require 0 <= number < quad_count
+  claim digits_of(result) == four_digits(number)
+
+  [number / 1000, number / 100 % 10, number / 10 % 10, number % 10]
+    .map(digit => u8('0' + digit))
+    .load_le32(0)
 }
 
 // Where a row's digits are filled in. There are four, or fewer in a short number.
@@ -63,6 +115,8 @@ data Gap { end: u8, size: u8 }
 data Band { below: Size, above: Size, quad_at: Size, gap: Gap }
 
 inline fn Band.new(field: Field) -> Band {
+  claim result.is_around(field.value, field.end)
+
   magnitude = u64(i128(field.value).abs())
   last_four = Int(magnitude % quad_count)
   (size, lowest, highest) = match magnitude {
@@ -75,6 +129,15 @@ inline fn Band.new(field: Field) -> Band {
 
   gap = Gap { end: u8(field.end), size: u8(size) }
   (inward, outward) = (last_four - lowest, highest - last_four)
+  proof last_digits(magnitude)
+  prove every near in magnitude - inward..magnitude + outward + 1 {
+    decimal(near)
+      == decimal(magnitude)[..decimal(magnitude).size - size]
+        + four_digits(near - magnitude + last_four)[4 - size..]
+  } by {
+    last_digits(near)
+  }
+
   if field.value >= 0 {
     Band { below: inward, above: outward, quad_at: last_four, gap }
   } else {
@@ -83,7 +146,9 @@ inline fn Band.new(field: Field) -> Band {
 }
 
 // The last digits of the numbers in this range of distances from the field's value.
-inline fn Band.digits(self, from: Int, to: Int) -> [u32] { quads[@quad_at + from..@quad_at + to] }
+inline fn Band.digits(self, from: Int, to: Int) -> [u32] {
+  quads.all[@quad_at + from..@quad_at + to]
+}
 
 // The gaps are the sample's, the position's and the angle's.
 data Stamp { text: [u8; max_row_bytes], size: Size, gaps: [Gap; 3] }
@@ -92,6 +157,11 @@ data Stamp { text: [u8; max_row_bytes], size: Size, gaps: [Gap; 3] }
 data Run { lowest_angle: Int, samples: [u32], positions: [u32], angles: [u32] }
 
 simd fn write_run(encoder: Encoder, stamp: Stamp, run: Run, codes: Words, edit out: [u8]) -> Size {
+  proved require stamp.is_valid(), run.samples.size <= codes.size()
+  proved require 0 <= run.lowest_angle <= encoder.resolution - run.angles.size
+  claim run.covers(encoder, codes, result) and result * stamp.size <= out.size
+  claim out[..result * stamp.size] == stamped_rows(encoder, stamp, run, codes, result)
+
   match (stamp.size <= 32, codes.is_wide) {
     (true, false) => write_run_in<32, 2>(encoder, stamp, run, codes.bytes, edit out)
     (true, true) => write_run_in<32, 4>(encoder, stamp, run, codes.bytes, edit out)
@@ -109,12 +179,61 @@ inline fn write_run_in<lanes, width>(
   edit out: [u8],
 ) -> Size {
   require 0 < stamp.size <= lanes, run.positions.size == run.angles.size
+  spec all = Words { bytes, is_wide: width == 4 }
+  proved require stamp.is_valid(), run.samples.size <= all.size()
+  proved require 0 <= run.lowest_angle <= encoder.resolution - run.angles.size
+  claim run.covers(encoder, all, result) and result * stamp.size <= out.size
+  claim out[..result * stamp.size] == stamped_rows(encoder, stamp, run, all, result)
 
-  // Each lane picks one of 16 bytes, which are the three quads and then zeros.
+  (text, picks) = lay_out<lanes>(stamp)
+  (samples, positions, angles, size) = (run.samples, run.positions, run.angles, stamp.size)
+  codes = bytes[..width * samples.size]
+  lowest = u32(run.lowest_angle + encoder.excess)
+  var at: Size = 0, index: Size = 0
+  while index + group_rows <= samples.size and at + group_rows * lanes <= out.size {
+    invariant run.covers(encoder, all, index) and at == index * size and at <= out.size
+    invariant out[..at] == stamped_rows(encoder, stamp, run, all, index)
+
+    for _ in 0..group_rows {
+      invariant run.covers(encoder, all, index) and at == index * size and at <= out.size
+      invariant out[..at] == stamped_rows(encoder, stamp, run, all, index)
+
+      code = if width == 4 { codes.load_le32(4 * index) } else { codes.load_le16(2 * index) }
+      prove code == all.at(index)
+
+      // An angle below the lowest wraps around, so that one test finds both ends.
+      place = batch.number_of(code) -% lowest
+      if place >= angles.size { return index }
+
+      prove place == run.place(encoder, code)
+      filling = [samples[index], positions[place], angles[place], 0]
+      spec before = out[..at]
+      write_row<lanes>(proof_only(stamp), text, picks, filling, edit out[at..at + lanes])
+      prove out[..at + size] == before + stamp.row(samples[index], positions[place], angles[place])
+      at += size
+      index += 1
+    }
+  }
+
+  index
+}
+
+// The text without its gaps, and which of 16 bytes each lane picks. Those are the three quads and
+// then zeros.
+inline fn lay_out<lanes>(stamp: Stamp) -> ([u8; lanes], [u8; lanes]) {
+  proved require stamp.is_valid()
+  claim is_laid_out(stamp, result.0, result.1)
+
   var text = [u8(0); lanes], picks = [u8(15); lanes]
   for index in 0..3 {
+    invariant every lane in 0..lanes { picks[lane] == stamp.pick(lane, index) }
+
     gap = stamp.gaps[index]
     for k in 0..lanes {
+      invariant every lane in 0..lanes {
+        picks[lane] == stamp.pick(lane, if lane < k { index + 1 } else { index })
+      }
+
       from_end = gap.end -% 1 -% u8(k)
       picks[k] = if from_end < gap.size { u8(4 * index + 3) -% from_end } else { picks[k] }
     }
@@ -124,27 +243,29 @@ inline fn write_run_in<lanes, width>(
     text[k] = if picks[k] == 15 { stamp.text[k] } else { 0 }
   }
 
-  (samples, positions, angles, size) = (run.samples, run.positions, run.angles, stamp.size)
-  codes = bytes[..width * samples.size]
-  lowest = u32(run.lowest_angle + encoder.excess)
-  var at: Size = 0, index: Size = 0
-  while index + group_rows <= samples.size and at + group_rows * lanes <= out.size {
-    for _ in 0..group_rows {
-      code = if width == 4 { codes.load_le32(4 * index) } else { codes.load_le16(2 * index) }
+  (text, picks)
+}
 
-      // An angle below the lowest wraps around, so that one test finds both ends.
-      place = batch.number_of(code) -% lowest
-      if place >= angles.size { return index }
+inline fn write_row<lanes>(
+  stamp: ProofOnly<Stamp>,
+  text: [u8; lanes],
+  picks: [u8; lanes],
+  filling: [u32; 4],
+  edit row: [u8],
+) {
+  require row.size == lanes
+  proved require stamp.is_valid(), is_laid_out(stamp, text, picks), filling[3] == 0
+  proved require stamp.size <= lanes
+  claim row[..stamp.size] == stamp.row(filling[0], filling[1], filling[2])
 
-      filling = [samples[index], positions[place], angles[place], 0]
-      var digits = [u8(0); 16]
-      for k in 0..4 { digits.store_le32(4 * k, filling[k]) }
-      edit row = out[at..at + lanes]
-      for k in 0..lanes { row[k] = text[k] | digits[picks[k] & 15] }
-      at += size
-      index += 1
-    }
+  var digits = [u8(0); 16]
+  for k in 0..4 { digits.store_le32(4 * k, filling[k]) }
+  prove digits
+    == digits_of(filling[0]) + digits_of(filling[1]) + digits_of(filling[2]) + [0, 0, 0, 0]
+  for k in 0..lanes { row[k] = text[k] | digits[picks[k] & 15] }
+  prove every lane in 0..stamp.size {
+    row[lane] == stamp.row(filling[0], filling[1], filling[2])[lane]
+  } by {
+    lanes_make_the_row(stamp, filling[0], filling[1], filling[2], lane)
   }
-
-  index
 }
