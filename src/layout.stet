@@ -62,6 +62,24 @@ pub spec fn row(
   numbers(encoder.resolution, sample, fix.turn, fix.angle) + remarks(encoder, code, last_turn, fix)
 }
 
+// The rows of some samples, where `first_turn` is the turn of the one before them.
+pub spec fn rows(
+  encoder: Encoder,
+  show: Show,
+  first_sample: Int,
+  first_turn: Int,
+  codes: [u32],
+  fixes: [Fix],
+) -> [u8] {
+  require codes.size == fixes.size
+
+  fix = fixes.last() else return []
+  at = fixes.size - 1
+  last_turn = fixes[..at].last()?.turn else first_turn
+  rows(encoder, show, first_sample, first_turn, codes[..at], fixes[..at])
+    + row(encoder, show, first_sample + at, codes[at], last_turn, fix)
+}
+
 // The row of a sample that's accepted, and isn't a turn boundary.
 pub spec fn quiet_row(resolution: Int, sample: Int, turn: Int, angle: Int) -> [u8] {
   numbers(resolution, sample, turn, angle) + ",,,\n"
@@ -83,4 +101,62 @@ pub proof fn quiet_rows_join(
   claim quiet_rows(resolution, first_sample, turn, some_angles + more)
     == quiet_rows(resolution, first_sample, turn, some_angles)
       + quiet_rows(resolution, first_sample + some_angles.size, turn, more)
+}
+
+// Rows can be cut at any sample.
+pub proof fn rows_split(
+  encoder: Encoder,
+  show: Show,
+  first_sample: Int,
+  first_turn: Int,
+  codes: [u32],
+  fixes: [Fix],
+  at: Int,
+) {
+  require codes.size == fixes.size, 0 <= at <= fixes.size
+
+  spec turn = fixes[..at].last()?.turn else first_turn
+  claim rows(encoder, show, first_sample, first_turn, codes, fixes)
+    == rows(encoder, show, first_sample, first_turn, codes[..at], fixes[..at])
+      + rows(encoder, show, first_sample + at, turn, codes[at..], fixes[at..])
+
+  spec last = fixes.size - 1
+  if at <= last {
+    rows_split(encoder, show, first_sample, first_turn, codes[..last], fixes[..last], at)
+    prove codes[..last][..at] == codes[..at], fixes[..last][..at] == fixes[..at]
+    prove codes[..last][at..] == codes[at..][..last - at],
+      fixes[..last][at..] == fixes[at..][..last - at]
+  }
+}
+
+pub proof fn rows_of_quiet_fixes(
+  encoder: Encoder,
+  show: Show,
+  first_sample: Int,
+  turn: Int,
+  codes: [u32],
+  fixes: [Fix],
+  angles: [Int],
+) {
+  require codes.size == fixes.size,
+    angles.size == fixes.size,
+    every at, fix in fixes {
+      fix.verdict is :accepted and fix.turn == turn and fix.angle == angles[at]
+    }
+
+  claim rows(encoder, show, first_sample, turn, codes, fixes)
+    == if show is :all { quiet_rows(encoder.resolution, first_sample, turn, angles) } else { [] }
+
+  spec last = fixes.size - 1
+  if last >= 0 {
+    rows_of_quiet_fixes(
+      encoder,
+      show,
+      first_sample,
+      turn,
+      codes[..last],
+      fixes[..last],
+      angles[..last],
+    )
+  }
 }

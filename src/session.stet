@@ -6,6 +6,7 @@ part proofs/session
 
 import ./batch
 import ./gray { Encoder }
+import ./layout
 import ./machine { Event, Fix }
 import ./report { Report, Show, Tally }
 import ./scan
@@ -86,6 +87,11 @@ spec fn next_loses_track(encoder: Encoder, codes: [u32], fixes: [Fix]) -> Bool {
     and machine.step(encoder, last, codes[at], codes.get(at + 1)).verdict is :stray | :slip
 }
 
+// The rows of every sample that it has reported.
+pub spec fn Session.rows(self, show: Show) -> [u8] {
+  layout.rows(@encoder, show, 1, 0, @codes[..@fixes.size], @fixes)
+}
+
 // Whether it has stopped, and either had the whole capture or didn't need the rest.
 pub spec fn Session.is_done_with(self, capture: [u32]) -> Bool {
   @stop is not none and (@codes == capture or (@codes.is_prefix_of(capture) and @stopped_early()))
@@ -100,6 +106,7 @@ pub proof fn answers_are_the_same(capture: [u32], one: Session, other: Session) 
   require one.encoder == other.encoder, one.keeps_going == other.keeps_going
   require one.is_done_with(capture), other.is_done_with(capture)
   claim one.fixes == other.fixes and one.tally == other.tally
+  claim every show: Show { one.rows(show) == other.rows(show) }
 
   prove is_decoded(one.encoder, capture, one.fixes), is_decoded(one.encoder, capture, other.fixes)
 
@@ -110,11 +117,12 @@ pub proof fn answers_are_the_same(capture: [u32], one: Session, other: Session) 
   }
 
   prove one.fixes.size == other.fixes.size
+  prove one.codes[..one.fixes.size] == other.codes[..other.fixes.size]
 }
 
 // What's known about one block. It's used again for the next, to save allocating.
 pub type Block {
-  encoder: Encoder,
+  pub readonly encoder: Encoder,
   decoder: Decoder,
   suspects: List<Size> = [],
   first_sample: Int = 1,
@@ -124,6 +132,41 @@ pub type Block {
   fixes: List<Fix> = [],                       // Only the per-sample decoder fills these.
   run: ProofOnly<List<Fix>> = proof_only([]),  // The fixes that the events stand for.
   report: Report,
+}
+  claim @report.encoder == @encoder
+
+pub spec fn Block.show(self) -> Show { @report.show }
+
+// Whether it has all that it takes to write the rows of these codes.
+pub spec fn Block.is_decoded(self, codes: Words) -> Bool {
+  @run.size == @size <= codes.size()
+    and machine.lists_events(@events, @first_turn, @run)
+    and (@decoder is :batch or @run.is_prefix_of(@fixes))
+    and every at, fix in @run {
+      fix.angle < @encoder.resolution
+        and (fix.verdict is not :accepted or fix.angle == batch.angle_of(@encoder, codes.at(at)))
+    }
+}
+
+// The rows of its first `count` samples.
+pub spec fn Block.rows_until(self, codes: Words, count: Int) -> [u8] {
+  require 0 <= count <= min(@run.size, codes.size())
+
+  layout.rows(
+    @encoder,
+    @report.show,
+    @first_sample,
+    @first_turn,
+    codes.codes()[..count],
+    @run[..count],
+  )
+}
+
+// The rows that it will have after `write_rows`.
+pub spec fn Block.rows_to_be(self, codes: Words) -> [u8] {
+  require @is_decoded(codes)
+
+  @report.rows() + @rows_until(codes, @size)
 }
 
 pub fn Session.new(encoder: Encoder, decoder: Decoder, keeps_going: Bool) -> Session {
@@ -135,20 +178,32 @@ pub fn Session.new(encoder: Encoder, decoder: Decoder, keeps_going: Bool) -> Ses
 
 // It can take more samples than `expected_samples`.
 pub fn Block.new(session: Session, show: Show, expected_samples: Size = 0) -> Block {
+  claim result.encoder == session.encoder and result.show() == show
+
   var report = Report(session.encoder, show)
   report.reserve(expected_samples)
   Block { encoder: session.encoder, decoder: session.decoder, report }
 }
 
+// Whether it's the earlier session after one more block. Only a stopped one ignores any codes.
+pub spec fn Session.took(self, codes: Words, earlier: Session) -> Bool {
+  if earlier.stop is not none { return self == earlier }
+  @codes == earlier.codes + codes.codes() and (@stop is none or @stopped_early())
+}
+
 // Takes a block through all three stages.
 pub fn Session.add(edit self, codes: Words, edit block: Block) {
+  require block.encoder == @encoder
+  claim @took(codes, old self) and block.show() == (old block).show()
+  claim @rows(block.show()) == (old self).rows(block.show()) + block.rows()
+
   block.scan(codes)
   @decode(codes, edit block)
   block.write_rows(codes)
 }
 
 pub fn Block.scan(edit self, codes: Words) {
-  claim @is_scanned(codes)
+  claim @is_scanned(codes) and @show() == (old self).show()
 
   if @decoder is :batch { scan.find_suspects(@encoder, codes, edit @suspects) }
 }
@@ -161,11 +216,8 @@ pub spec fn Block.is_scanned(self, codes: Words) -> Bool {
 pub fn Session.decode(edit self, codes: Words, edit block: Block) {
   require block.encoder == @encoder
   proved require block.is_scanned(codes)
-  claim if old @stop is not none {
-    self == old self
-  } else {
-    @codes == old @codes + codes.codes() and (@stop is none or @stopped_early())
-  }
+  claim @took(codes, old self) and block.show() == (old block).show() and block.is_decoded(codes)
+  claim @rows(block.show()) == (old self).rows(block.show()) + block.rows_to_be(codes)
 
   block.clear()
   if @stop is not none or codes.size() == 0 { return }
@@ -173,13 +225,16 @@ pub fn Session.decode(edit self, codes: Words, edit block: Block) {
   if @stop is none {
     @decode_rest(codes, edit block)
   } else {
+    prove (@codes + codes.codes()[1..])[..@fixes.size] == @codes[..@fixes.size]
     @codes = proof_only(@codes + codes.codes()[1..])
   }
 }
 
 // Leaves the last sample's row in the block. `is_damaged` says that the capture didn't end there.
 pub fn Session.finish(edit self, is_damaged: Bool, edit block: Block) {
-  claim @stop is not none and @codes == old @codes
+  require block.encoder == @encoder
+  claim @stop is not none and @codes == old @codes and block.show() == (old block).show()
+  claim @rows(block.show()) == (old self).rows(block.show()) + block.rows()
   claim if old @stop is not none { self == old self } else { (@stop is :damage(_)) == is_damaged }
 
   block.clear()
@@ -193,7 +248,8 @@ pub fn Session.finish(edit self, is_damaged: Bool, edit block: Block) {
 
 // Decodes any code that was waiting, and has `next` wait in its place. That's none at the end.
 fn Session.advance(edit self, next: u32?, edit report: Report) {
-  proved require @stop is none
+  proved require @stop is none, report.encoder == @encoder, report.rows().is_empty()
+  claim @rows(report.show) == (old self).rows(report.show) + report.rows()
   claim if next is some(code) {
     @codes == old @codes + [code] and (@stop is none or @stopped_early())
   } else {
@@ -202,6 +258,7 @@ fn Session.advance(edit self, next: u32?, edit report: Report) {
 
   spec (codes, fixes) = (@codes, @fixes)
   @codes = proof_only(codes + if next is some(code) { [code] } else { [] })
+  prove @codes[..fixes.size] == codes[..fixes.size]
   var before: Fix? = none
   if @waiting is some(waiting) {
     fix = machine.step(@encoder, waiting.before, waiting.code, next)
@@ -216,6 +273,8 @@ fn Session.advance(edit self, next: u32?, edit report: Report) {
     @fixes = proof_only(fixes + [fix])
     report.add(sample, waiting.code, waiting.before.turn, fix)
     before = fix
+    prove @codes[..fixes.size + 1][..fixes.size] == codes[..fixes.size],
+      @fixes[..fixes.size] == fixes
   }
 
   if next is some(code) {
@@ -234,6 +293,8 @@ fn Session.decode_rest(edit self, codes: Words, edit block: Block) {
   proved require @stop is none, codes.size() > 0, @codes.last() == codes.at(0)
   proved require block.encoder == @encoder, block.events.is_empty(), block.is_scanned(codes)
   claim @codes == old @codes + codes.codes()[1..] and (@stop is none or @stopped_early())
+  claim block.report == old block.report and block.is_decoded(codes)
+  claim @rows(block.show()) == (old self).rows(block.show()) + block.rows_until(codes, block.size)
 
   waiting = @waiting else panic("a code is waiting")
   before = waiting.before
@@ -254,6 +315,15 @@ fn Session.decode_rest(edit self, codes: Words, edit block: Block) {
   block.events.truncate(count)
   proof more_samples(@encoder, @codes, @fixes, codes.codes(), block.run)
   proof if not @keeps_going { losses_are_events(block.events, before.turn, block.run) }
+  proof more_rows(@encoder, block.show(), @codes, @fixes, codes.codes(), block.run)
+  proof batch.accepted_angles_are_by_table(
+    @encoder,
+    before,
+    codes.codes()[..block.size],
+    codes.at(block.size),
+    block.run,
+  )
+  prove block.run[..block.size] == block.run
   @tally.add(block.events, before.turn, block.size, @fixes, block.run)
   (@codes, @fixes) = (proof_only(@codes + codes.codes()[1..]), proof_only(@fixes + block.run))
 }
@@ -274,6 +344,7 @@ fn reportable_count(events: [Event], keeps_going: Bool) -> Size {
 
 fn Block.clear(edit self) {
   @size = 0
+  @run = proof_only([])
   @events.clear()
   @report.clear()
 }
@@ -285,6 +356,7 @@ fn Block.find_events(edit self, before: Fix, codes: Words) -> Fix {
   spec all = codes.codes()
   claim machine.is_run(@encoder, before, all[..all.size - 1], all[all.size - 1], @run)
   claim machine.lists_events(@events, before.turn, @run)
+  claim @decoder is :batch or @run.is_prefix_of(@fixes)
   claim result == (@run.last() else before) and result.angle < @encoder.resolution
 
   if @decoder is :batch {
@@ -312,10 +384,21 @@ fn Block.find_events(edit self, before: Fix, codes: Words) -> Fix {
 }
 
 pub fn Block.write_rows(edit self, codes: Words) {
+  proved require @is_decoded(codes)
+  claim @rows() == (old self).rows_to_be(codes) and @show() == (old self).show()
+
   var from: Size = 0, turn = @first_turn
   for index in 0..@events.size {
+    invariant @is_decoded(codes) and @show() == (old self).show()
+    invariant from == if index == 0 { 0 } else { @events[index - 1].at + 1 }
+    invariant turn == if index == 0 { @first_turn } else { @events[index - 1].fix.turn }
+    invariant from <= @size and turn == (@run[..from].last()?.turn else @first_turn)
+    invariant @rows() == (old self).rows() + (old self).rows_until(codes, from)
+
     event = @events[index]
     @write_quiet_rows(codes, from, event.at, turn)
+    prove codes.codes()[..event.at + 1][..event.at] == codes.codes()[..event.at]
+    prove @run[..event.at + 1][..event.at] == @run[..event.at]
     @report.add(@first_sample + event.at, codes.at(event.at), turn, event.fix)
     (from, turn) = (event.at + 1, event.fix.turn)
   }
@@ -324,6 +407,38 @@ pub fn Block.write_rows(edit self, codes: Words) {
 }
 
 fn Block.write_quiet_rows(edit self, codes: Words, from: Size, to: Size, turn: Int) {
+  proved require @is_decoded(codes), from <= to <= @size
+  proved require turn == (@run[..from].last()?.turn else @first_turn)
+  proved require every at in from..to { @run[at].verdict is :accepted and @run[at].turn == turn }
+  spec added = (old self).rows_until(codes, to)[(old self).rows_until(codes, from).size..]
+  claim (old self).rows_until(codes, from).is_prefix_of((old self).rows_until(codes, to))
+  claim @rows() == (old self).rows() + added and @show() == (old self).show()
+
+  spec angles = @run[from..to].map(fix => Int(fix.angle))
+  proof {
+    layout.rows_split(
+      @encoder,
+      @show(),
+      @first_sample,
+      @first_turn,
+      codes.codes()[..to],
+      @run[..to],
+      from,
+    )
+    prove codes.codes()[..to][..from] == codes.codes()[..from], @run[..to][..from] == @run[..from]
+    layout.rows_of_quiet_fixes(
+      @encoder,
+      @show(),
+      @first_sample + from,
+      turn,
+      codes.codes()[..to][from..],
+      @run[..to][from..],
+      angles,
+    )
+    prove batch.angles_of(@encoder, codes.slice(from, to)) == angles
+    prove @decoder is :batch or @fixes[from..to] == @run[from..to]
+  }
+
   match @decoder {
     :batch => @report.add_quiet(@first_sample + from, turn, codes.slice(from, to))
     :per_sample => @report.add_quiet_fixes(@first_sample + from, @fixes[from..to])

@@ -38,6 +38,26 @@ proof fn more_samples(encoder: Encoder, codes: [u32], fixes: [Fix], block: [u32]
   }
 }
 
+proof fn more_rows(
+  encoder: Encoder,
+  show: Show,
+  codes: [u32],
+  fixes: [Fix],
+  block: [u32],
+  run: [Fix],
+) {
+  require fixes.size + 1 == codes.size, run.size < block.size, block[0] == codes[fixes.size]
+
+  spec all = (codes + block[1..])[..fixes.size + run.size]
+  claim layout.rows(encoder, show, 1, 0, all, fixes + run)
+    == layout.rows(encoder, show, 1, 0, codes[..fixes.size], fixes)
+      + layout.rows(encoder, show, fixes.size + 1, report.turn_after(fixes), block[..run.size], run)
+
+  layout.rows_split(encoder, show, 1, 0, all, fixes + run, fixes.size)
+  prove all[..fixes.size] == codes[..fixes.size], all[fixes.size..] == block[..run.size]
+  prove (fixes + run)[..fixes.size] == fixes, (fixes + run)[fixes.size..] == run
+}
+
 // A run is still one if it's cut short.
 proof fn shorter_run(encoder: Encoder, before: Fix, block: [u32], run: [Fix], size: Int) {
   require 0 <= size <= run.size, run.size + 1 == block.size
