@@ -1,0 +1,58 @@
+// The samples that a capture's bytes hold, as README.md describes them. Only claims use this, so
+// it's never built.
+import ./capture { Format }
+import ./gray { TrackCount }
+
+// The codes of some samples, and how many bytes they take up.
+pub spec data Samples { codes: List<u32>, size: Int }
+
+// The samples up to the first that's damaged or incomplete. `is_end` says that no bytes follow.
+pub spec fn leading(format: Format, tracks: TrackCount, bytes: [u8], is_end: Bool) -> Samples {
+  decreases bytes.size
+  claim 0 <= result.size <= bytes.size
+
+  size = first_size(format, tracks, bytes, is_end) else return Samples { codes: [], size: 0 }
+  rest = leading(format, tracks, bytes[size..], is_end)
+  Samples { codes: [first_code(format, tracks, bytes)] + rest.codes, size: size + rest.size }
+}
+
+// How many bytes the first sample takes, if it's whole.
+pub spec fn first_size(format: Format, tracks: TrackCount, bytes: [u8], is_end: Bool) -> Int? {
+  size = code_size(format, tracks)
+  if bytes.size < size { return none }
+  if format is not :text { return size }
+  if not is_binary(bytes[..size]) { return none }
+  if bytes.get(size) == '\n' { return size + 1 }
+  if bytes.get(size) == '\r' and bytes.get(size + 1) == '\n' { return size + 2 }
+  if is_end and bytes.size == size { size } else { none }
+}
+
+pub spec fn code_size(format: Format, tracks: TrackCount) -> Int {
+  match format {
+    :text => tracks
+    :u8 => 1
+    :u16 => 2
+    :u32 => 4
+  }
+}
+
+pub spec fn first_code(format: Format, tracks: TrackCount, bytes: [u8]) -> u32 {
+  require code_size(format, tracks) <= bytes.size
+
+  match format {
+    :text => binary_value(bytes[..tracks])
+    :u8 => bytes[0]
+    :u16 => bytes.load_le16(0)
+    :u32 => bytes.load_le32(0)
+  }
+}
+
+pub spec fn is_binary(digits: [u8]) -> Bool {
+  every digit in digits { digit is '0' | '1' }
+}
+
+// The coarsest track comes first.
+pub spec fn binary_value(digits: [u8]) -> u32 {
+  last = digits.last() else return 0
+  (binary_value(digits[..digits.size - 1]) <<% 1) | if last == '1' { 1 } else { 0 }
+}
