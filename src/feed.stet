@@ -69,8 +69,9 @@ fn decode_in_order(take reader: io.Reader, plan: Plan, edit session: Session) {
 }
 
 // The final block passes on no turn. Once its rows are printed, it ends the other cores' waits by
-// failing with this.
-data Stopped { session: Session }
+// failing with this. So does a block that can't be printed, since earlier rows may rest on a guess
+// that only the session knows of.
+data Stopped { session: Session, failure: WriteFailed? = none }
 
 // Reads just the first `size` bytes, even if the file grows meanwhile.
 fn decode_on_cores(file: io.File, size: Size, plan: Plan, core_count: Int, edit session: Session) {
@@ -82,8 +83,10 @@ fn decode_on_cores(file: io.File, size: Size, plan: Plan, core_count: Int, edit 
       cores.each(core_count, core => decode_share(file, size, plan, core, core_count))
     } catch e {
       match take e {
-        Stopped(stopped) => session = stopped.session
-        WriteFailed(write) => fail write
+        Stopped(stopped) => {
+          session = stopped.session
+          if stopped.failure is some(write) { fail write }
+        }
         io.Error(unread) => {
           session = Relay.latest()
           fail unread
@@ -119,15 +122,19 @@ fn decode_share(file: io.File, size: Size, plan: Plan, core: Int, core_count: In
 
     block.write_rows(codes)
     if not relay.wait_to_print(number) { return }
-    print(block.rows())
+    print_or_stop(block, session)
     if is_final {
       session.finish(is_damaged, edit block)
-      print(block.rows())
+      print_or_stop(block, session)
       fail Stopped { session }
     }
 
     Relay.end_printing()
   }
+}
+
+fn print_or_stop(block: Block, session: Session) {
+  print(block.rows()) catch failure { fail Stopped { session, failure } }
 }
 
 // Where a block's samples are in a buffer, and whether the file ends with them.

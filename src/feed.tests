@@ -87,3 +87,16 @@ test "a failed write stops every core" {
   var session = Session(Encoder(8), :batch, false)
   expect decode_on_cores(io.open("in"), 40, four_bytes, 3, edit session) fails WriteFailed { .. }
 }
+
+// The rows that did get out may rest on a guess, so the session has to know of it.
+test "a failed write leaves the session as the failed block had it" {
+  Fs.files["in"] = [0, 0, 0, 0, 0, 3, 3, 3] + List.filled(each(0, 32), 3)
+  for _ in 0..2 { Stdout.write_unbuffered.answer_next(:done) }
+  Stdout.write_unbuffered.answer_next(:failed(:closed))
+  var session = Session(Encoder(8), :batch, true)
+  expect simulate(
+    only: [],
+    () => decode_on_cores(io.open("in"), Fs.files["in"].size, four_bytes, 3, edit session),
+  ) fails WriteFailed { .. }
+  expect session.tally == report.Tally { samples: 7, first_loss: 6 }
+}

@@ -43,7 +43,7 @@ fn run(options: Options) {
   decoder: Decoder = if options.per_sample { :per_sample } else { :batch }
   var session = Session(encoder, decoder, options.keep_going)
   feed.decode(options.file?.path(), options.format, options.show, edit session) catch e {
-    if e is not WriteFailed(_) { report_any_loss(session) }
+    report_any_loss(session)
     fail e
   }
 
@@ -83,7 +83,8 @@ fn main() -> u8 {
       LostTrack(loss) => report_lost_track(loss.sample)
       BadInput(input) => report_error(2, input.message)
       io.Error(reason) => report_error(2, "{reason}")
-      WriteFailed(write) if write.error.reason is :closed => 141  // Quietly, as after `| head`.
+      // With no message, as after `| head`.
+      WriteFailed(write) if write.error.reason is :closed => 141
       WriteFailed(write) => report_error(3, "the output is incomplete: {write.error}")
     }
   }

@@ -1,5 +1,5 @@
 // These tests run the real main on a simulated machine.
-import server/scenarios { CommandResult, run_command, start_command }
+import server/scenarios { CommandResult, run_command, start_command, write_file }
 
 // On a disc of 8 counts, these are the angles 6, 7, 0, a glitch, 0 and 7.
 const sample_capture = "101\n100\n000\n110\n000\n100\n"
@@ -96,6 +96,19 @@ test "a guessed turn is reported even if the file then turns out to be damaged" 
       stdout: rows(["2,9,1,1,up,slip,001"]),
       stderr: "graydec: lost track at sample 2, a jump that isn't a glitch\n"
         + "graydec: line 4 should have 3 digits, each 0 or 1\n",
+    }
+  })
+}
+
+// With `--show turns`, no row marks the slip, so only the message does.
+test "a guessed turn is reported even if the output is then lost" with scenarios {
+  with_tool(() => {
+    write_file("spin", "000\n110\n110\n" + "111\n101\n100\n000\n001\n011\n010\n110\n".repeat(2))
+    Stdout.write_unbuffered.answer_next(:done)
+    Stdout.write_unbuffered.answer_next(:failed(:closed))
+    expect run_command("-r 8 -k -s turns spin") == CommandResult {
+      exit_code: 141,
+      stderr: "graydec: lost track at sample 2, a jump that isn't a glitch\n",
     }
   })
 }

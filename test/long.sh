@@ -54,3 +54,11 @@ printf 'exit 2\nexit 1\n' | diff - codes
 # Every core stops once nobody is reading.
 { "$PROGRAM" -r 8 < lines || echo $? > code; } | head -n 100000 > /dev/null
 echo 141 | diff - code
+
+# Rows that rest on a guessed turn never go out in silence, even if the reader leaves.
+{ printf '%s\n' 110 110; cat lines; } > slipped
+told='graydec: lost track at sample 3, a jump that isn'"'"'t a glitch'
+"$PROGRAM" -r 8 -k -s turns slipped 2> err | head -n 3 > /dev/null
+echo "$told" | diff - err
+cat slipped | "$PROGRAM" -r 8 -k -s turns 2> err | head -n 3 > /dev/null
+echo "$told" | diff - err
