@@ -8,7 +8,7 @@ import ./capture
 import ./feed { WriteFailed }
 import ./gray { Encoder, Resolution }
 import ./report
-import ./session { Decoder, Session }
+import ./session { Decoder, Session, keeps_track }
 
 // Decodes a rotary encoder's Gray-coded samples into signed multi-turn positions, as CSV.
 data Options {
@@ -76,7 +76,30 @@ fn report_any_loss(session: Session) {
   if session.tally.first_loss is some(sample) { _ = report_lost_track(sample) }
 }
 
+spec fn is_told(ended: Session) -> Bool {
+  at = ended.fixes.find_where(fix => fix.verdict is :stray | :slip)
+  at is none or any report_lost_track(sample) returned _ { at == sample - 1 }
+}
+
 fn main() -> u8 {
+  // It exits with 0 just when the whole capture was decoded, and no turn count was guessed.
+  claim every feed.decode(_, _, _, ended) returned _ {
+    (result == 0) == (ended.stop is :end and keeps_track(ended.fixes))
+  }
+
+  claim if feed.decode failed _ { result != 0 }
+
+  // However the run ends, the first guess is reported.
+  claim after feed.decode(_, _, _, ended) returned _ { is_told(ended) }
+  claim after feed.decode(_, _, _, ended) failed _ { is_told(ended) }
+
+  // It only guesses if it was asked to.
+  claim before feed.decode(_, _, _, new) {
+    any cli.read<Options>(_, _, _, _, _) returned options {
+      new.keeps_going == options.keep_going and new.encoder.resolution == options.resolution
+    }
+  }
+
   options = cli.read<Options>("graydec") catch e { return cli.report(e) }
   run(options) catch e {
     return match e {
