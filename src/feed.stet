@@ -1,10 +1,15 @@
 // Reads a capture, feeds it to a session and prints the rows. A long file is shared among the
 // cores, and anything else is read in order.
+part proofs/feed
+
 import cores
 import io
+import system
 import ./capture { Format }
+import ./gray { TrackCount }
 import ./relay { Relay, Turns }
 import ./report { Show }
+import ./samples { Samples }
 import ./session { Block, Session }
 
 pub data WriteFailed { error: io.Error }
@@ -28,6 +33,8 @@ data Plan { format: Format, show: Show, block_bytes: Size }
 
 // Decodes a file, or standard input if there's no path, until the session stops.
 pub fn decode(path: Path?, format: Format, show: Show, edit session: Session) {
+  proved require session.codes.is_empty() and session.stop is none
+
   row_limit = max_block_rows * capture.usual_sample_bytes(format, session.encoder.tracks)
   is_bulky = show is :all or session.decoder is :per_sample
   block_bytes = if is_bulky { min(row_limit, max_block_bytes / 2) } else { max_block_bytes }
@@ -43,7 +50,28 @@ pub fn decode(path: Path?, format: Format, show: Show, edit session: Session) {
   }
 }
 
+// Whether the session had the file's codes, as far as it needed them, and knows if it's damaged.
+spec fn is_done_with_file(session: Session, format: Format, contents: [u8]) -> Bool {
+  all = samples.in_file(format, session.encoder.tracks, contents)
+  session.is_done_with(all.codes)
+    and (session.stopped_early() or (session.stop is :damage(_)) == (all.size < contents.size))
+}
+
 fn decode_in_order(take reader: io.Reader, plan: Plan, edit session: Session) {
+  proved require session.codes.is_empty() and session.stop is none
+  proved require reader.position() == 0 and reader.end == system.no_limit
+  proved require plan.block_bytes >= capture.max_sample_bytes
+  spec name = old reader.name
+  claim session.encoder == old session.encoder and session.keeps_going == old session.keeps_going
+
+  // However the bytes arrive, it decodes the file's samples and prints their rows.
+  claim never uses files except [files.read]
+  claim every contents: List<u8> {
+    if succeeds and io.holds(name, contents) { is_done_with_file(session, plan.format, contents) }
+  }
+
+  claim if succeeds { io.printed() == report.header + session.rows(plan.show) }
+
   if plan.format is :text
       and reader.fill(3) >= 3
       and reader.buffered().starts_with(byte_order_mark) {
@@ -54,9 +82,35 @@ fn decode_in_order(take reader: io.Reader, plan: Plan, edit session: Session) {
   tracks = session.encoder.tracks
   var block = Block(session, plan.show, max_block_rows), converted = List<u8>()
   while session.stop is none {
+    invariant reader.name == name and reader.end == system.no_limit
+    invariant block.encoder == session.encoder and block.show() == plan.show
+    invariant io.printed() == report.header + session.rows(plan.show)
+    invariant every contents: List<u8> {
+      if io.holds(name, contents) {
+        if session.stop is none {
+          has_read(plan.format, tracks, contents, session.codes, reader.position())
+        } else {
+          is_done_with_file(session, plan.format, contents)
+        }
+      }
+    }
+
     is_end = reader.fill(capture.max_sample_bytes) < capture.max_sample_bytes
     bytes = reader.buffered().first_items(plan.block_bytes)
     used = capture.parse(plan.format, tracks, bytes, is_end, edit converted)
+    spec (at, taken) = (reader.position(), session.codes)
+    spec found = samples.leading(plan.format, tracks, bytes, is_end)
+    prove every contents: List<u8> {
+      if io.holds(name, contents) {
+        has_read(plan.format, tracks, contents, taken + found.codes, at + used)
+          and (used > 0
+            or (samples.in_file(plan.format, tracks, contents) == Samples { codes: taken, size: at }
+              and bytes.is_empty() == (at == contents.size)))
+      }
+    } by {
+      one_more_block(plan.format, tracks, contents, taken, at, bytes, is_end)
+    }
+
     if used == 0 {
       session.finish(not bytes.is_empty(), edit block)
     } else {
@@ -163,6 +217,8 @@ fn read_block(file: io.File, size: Size, plan: Plan, number: Int, edit buffer: L
 }
 
 fn print(bytes: [u8]) {
+  claim if succeeds { io.printed() == bytes }
+
   if bytes.is_empty() { return }
   io.write_stdout(bytes) catch error { fail WriteFailed { error } }
 }

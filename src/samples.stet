@@ -6,6 +6,20 @@ import ./gray { TrackCount }
 // The codes of some samples, and how many bytes they take up.
 pub spec data Samples { codes: List<u32>, size: Int }
 
+// Those of a whole file. The size counts any byte-order mark, so it's less than the file's just
+// when that's damaged.
+pub spec fn in_file(format: Format, tracks: TrackCount, contents: [u8]) -> Samples {
+  start = mark_size(format, contents)
+  all = leading(format, tracks, contents[start..], true)
+  Samples { codes: all.codes, size: start + all.size }
+}
+
+pub spec fn mark_size(format: Format, contents: [u8]) -> Int {
+  has_mark =
+    contents.size >= 3 and contents[0] == 0xef and contents[1] == 0xbb and contents[2] == 0xbf
+  if format is :text and has_mark { 3 } else { 0 }
+}
+
 // The samples up to the first that's damaged or incomplete. `is_end` says that no bytes follow.
 pub spec fn leading(format: Format, tracks: TrackCount, bytes: [u8], is_end: Bool) -> Samples {
   decreases bytes.size
