@@ -152,6 +152,38 @@ fn decode_on_cores(file: io.File, size: Size, plan: Plan, core_count: Int, edit 
 
 // Decodes one core's share of the blocks, which are dealt out in rotation.
 fn decode_share(file: io.File, size: Size, plan: Plan, core: Int, core_count: Int) {
+  proved require core >= 0 and core_count > 0 and plan.block_bytes >= 4
+  claim never uses files except [files.read]
+
+  // In a block's turn, it gives that block's codes to the session that it was handed.
+  claim before Session.decode(handed, codes, _) {
+    last relay.wait_to_decode(number) returned some(session)
+      and session == handed
+      and every contents: List<u8> {
+        if io.holds(file.name, contents) and size == contents.size {
+          codes.codes() == block_samples(plan, handed.encoder.tracks, contents, number).codes
+        }
+      }
+  }
+
+  // It passes the session on only from a block that isn't final, and otherwise finishes it.
+  claim before Relay.end_decoding(passed) {
+    last relay.wait_to_decode(number) returned _ and every contents: List<u8> {
+      if io.holds(file.name, contents) and size == contents.size {
+        not is_final_block(plan, passed.encoder.tracks, contents, number)
+      }
+    }
+  }
+
+  claim before Session.finish(ending, is_damaged, _) {
+    last relay.wait_to_decode(number) returned _ and every contents: List<u8> {
+      if io.holds(file.name, contents) and size == contents.size {
+        (ending.stop is not none or is_final_block(plan, ending.encoder.tracks, contents, number))
+          and is_damaged == is_damaged_block(plan, ending.encoder.tracks, contents, number)
+      }
+    }
+  }
+
   start = Relay.latest()
   tracks = start.encoder.tracks
   var block = Block(start, plan.show, max_block_rows), buffer = List<u8>(), converted = List<u8>()
@@ -194,8 +226,71 @@ fn print_or_stop(block: Block, session: Session) {
 // Where a block's samples are in a buffer, and whether the file ends with them.
 data Part { from: Size, to: Size, is_last: Bool }
 
-// Each end of a block of text is moved on to the start of a line.
+// Where a block starts in the file. In text, that's moved on to the start of a line.
+spec fn block_start(plan: Plan, contents: [u8], number: Int) -> Int {
+  claim 0 <= result <= contents.size
+
+  if number <= 0 { return samples.mark_size(plan.format, contents) }
+  at = min(number * plan.block_bytes, contents.size)
+  if plan.format is not :text { return at }
+  reach = contents[at..min(at + capture.max_sample_bytes, contents.size)]
+  at + if reach.find_where(byte => byte == '\n') is some(end) { end + 1 } else { reach.size }
+}
+
+spec fn bytes_of_block(plan: Plan, contents: [u8], number: Int) -> [u8] {
+  from = block_start(plan, contents, number)
+  contents[from..max(from, block_start(plan, contents, number + 1))]
+}
+
+spec fn is_last_block(plan: Plan, contents: [u8], number: Int) -> Bool {
+  block_start(plan, contents, number + 1) == contents.size
+}
+
+spec fn block_samples(plan: Plan, tracks: TrackCount, contents: [u8], number: Int) -> Samples {
+  bytes = bytes_of_block(plan, contents, number)
+  samples.leading(plan.format, tracks, bytes, is_last_block(plan, contents, number))
+}
+
+spec fn is_damaged_block(plan: Plan, tracks: TrackCount, contents: [u8], number: Int) -> Bool {
+  block_samples(plan, tracks, contents, number).size < bytes_of_block(plan, contents, number).size
+}
+
+spec fn is_final_block(plan: Plan, tracks: TrackCount, contents: [u8], number: Int) -> Bool {
+  is_last_block(plan, contents, number) or is_damaged_block(plan, tracks, contents, number)
+}
+
+spec fn codes_of_blocks(plan: Plan, tracks: TrackCount, contents: [u8], count: Int) -> [u32] {
+  if count <= 0 { return [] }
+  codes_of_blocks(plan, tracks, contents, count - 1)
+    + block_samples(plan, tracks, contents, count - 1).codes
+}
+
+// Whatever their size, the blocks up to the final one have the file's codes, each of them once.
+pub proof fn blocks_cover_the_file(plan: Plan, tracks: TrackCount, contents: [u8], final: Int) {
+  require plan.block_bytes > 0, plan.block_bytes % 4 == 0
+  require final >= 0, is_final_block(plan, tracks, contents, final)
+  require every number in 0..final { not is_final_block(plan, tracks, contents, number) }
+
+  spec all = samples.in_file(plan.format, tracks, contents)
+  claim codes_of_blocks(plan, tracks, contents, final + 1) == all.codes
+  claim is_damaged_block(plan, tracks, contents, final) == (all.size < contents.size)
+
+  whole_blocks_join(plan, tracks, contents, final)
+  nothing_follows_the_final_block(plan, tracks, contents, final)
+  block_follows(plan, tracks, contents, final)
+}
+
 fn read_block(file: io.File, size: Size, plan: Plan, number: Int, edit buffer: List<u8>) -> Part {
+  proved require number >= 0 and plan.block_bytes >= 4
+  claim never uses files except [files.read]
+  claim every contents: List<u8> {
+    if succeeds and io.holds(file.name, contents) and size == contents.size {
+      result.from <= result.to <= buffer.size
+        and buffer[result.from..result.to] == bytes_of_block(plan, contents, number)
+        and result.is_last == is_last_block(plan, contents, number)
+    }
+  }
+
   start = number * plan.block_bytes
   overhang = if plan.format is :text { capture.max_sample_bytes } else { 0 }
   wanted = min(plan.block_bytes + overhang, size - start)
@@ -211,6 +306,17 @@ fn read_block(file: io.File, size: Size, plan: Plan, number: Int, edit buffer: L
     } else if bytes.starts_with(byte_order_mark) {
       from = byte_order_mark.size
     }
+  }
+
+  prove every contents: List<u8> {
+    if io.holds(file.name, contents) and size == contents.size {
+      bytes == contents[start..start + wanted]
+        and start + from == block_start(plan, contents, number)
+        and start + to == block_start(plan, contents, number + 1)
+    }
+  } by {
+    prove bytes == contents[start..start + wanted]
+    prove (number + 1) * plan.block_bytes == start + plan.block_bytes
   }
 
   Part { from, to, is_last: start + to == size }

@@ -66,3 +66,139 @@ proof fn one_more_block(
     prove samples.first_size(format, tracks, contents[at..], true) is none
   }
 }
+
+// Samples end where a word or a line does.
+proof fn samples_end_whole(format: Format, tracks: TrackCount, bytes: [u8], is_end: Bool) {
+  spec size = samples.leading(format, tracks, bytes, is_end).size
+
+  decreases bytes.size
+
+  claim samples.first_size(format, tracks, bytes[size..], is_end) is none
+  claim match format {
+    :text => size == 0 or is_end or bytes[size - 1] == '\n'
+    :u8 => true
+    :u16 => size % 2 == 0
+    :u32 => size % 4 == 0
+  }
+
+  if samples.first_size(format, tracks, bytes, is_end) is some(taken) {
+    samples_end_whole(format, tracks, bytes[taken..], is_end)
+    prove bytes[taken..][size - taken..] == bytes[size..]
+  }
+}
+
+proof fn blocks_are_in_order(plan: Plan, contents: [u8], number: Int) {
+  require plan.block_bytes >= 4, number >= 0
+  claim block_start(plan, contents, number) <= block_start(plan, contents, number + 1)
+  claim min((number + 1) * plan.block_bytes, contents.size)
+    <= block_start(plan, contents, number + 1)
+
+  prove (number + 1) * plan.block_bytes == number * plan.block_bytes + plan.block_bytes
+}
+
+proof fn block_follows(plan: Plan, tracks: TrackCount, contents: [u8], number: Int) {
+  spec from = block_start(plan, contents, number)
+  spec codes = codes_of_blocks(plan, tracks, contents, number)
+
+  require plan.block_bytes >= 4, number >= 0
+  require has_read(plan.format, tracks, contents, codes, from)
+
+  claim has_read(
+    plan.format,
+    tracks,
+    contents,
+    codes_of_blocks(plan, tracks, contents, number + 1),
+    from + block_samples(plan, tracks, contents, number).size,
+  )
+
+  claim from + bytes_of_block(plan, contents, number).size
+    == block_start(plan, contents, number + 1)
+
+  blocks_are_in_order(plan, contents, number)
+  one_more_block(
+    plan.format,
+    tracks,
+    contents,
+    codes,
+    from,
+    bytes_of_block(plan, contents, number),
+    is_last_block(plan, contents, number),
+  )
+}
+
+spec fn starts_a_line(format: Format, contents: [u8], at: Int) -> Bool {
+  format is not :text
+    or at <= byte_order_mark.size
+    or at >= contents.size
+    or contents[at - 1] == '\n'
+}
+
+proof fn whole_blocks_join(plan: Plan, tracks: TrackCount, contents: [u8], count: Int) {
+  require plan.block_bytes >= 4, count >= 0
+  require every number in 0..count { not is_damaged_block(plan, tracks, contents, number) }
+  decreases count
+  claim starts_a_line(plan.format, contents, block_start(plan, contents, count))
+  claim has_read(
+    plan.format,
+    tracks,
+    contents,
+    codes_of_blocks(plan, tracks, contents, count),
+    block_start(plan, contents, count),
+  )
+
+  if count > 0 {
+    whole_blocks_join(plan, tracks, contents, count - 1)
+    block_follows(plan, tracks, contents, count - 1)
+    samples_end_whole(
+      plan.format,
+      tracks,
+      bytes_of_block(plan, contents, count - 1),
+      is_last_block(plan, contents, count - 1),
+    )
+  }
+}
+
+// What looks like damage in a block really is, since no sample lies across a block's end.
+proof fn nothing_follows_the_final_block(
+  plan: Plan,
+  tracks: TrackCount,
+  contents: [u8],
+  number: Int,
+) {
+  require plan.block_bytes >= 4, plan.block_bytes % 4 == 0, number >= 0
+  require is_final_block(plan, tracks, contents, number)
+  require starts_a_line(plan.format, contents, block_start(plan, contents, number))
+
+  spec at = block_start(plan, contents, number) + block_samples(plan, tracks, contents, number).size
+  claim at <= contents.size
+    and samples.first_size(plan.format, tracks, contents[at..], true) is none
+
+  spec (from, to) = (block_start(plan, contents, number), block_start(plan, contents, number + 1))
+  spec bytes = bytes_of_block(plan, contents, number)
+  blocks_are_in_order(plan, contents, number)
+  samples_end_whole(plan.format, tracks, bytes, to == contents.size)
+  prove bytes[at - from..] == contents[at..to]
+  if to < contents.size {
+    spec cut = (number + 1) * plan.block_bytes
+    if plan.format is :text {
+      prove at <= cut or contents[at - 1] == '\n'
+      no_line_crosses(tracks, contents, at, cut, to)
+    } else {
+      prove from == number * plan.block_bytes, to == cut, to - from == plan.block_bytes
+    }
+  }
+}
+
+proof fn no_line_crosses(tracks: TrackCount, contents: [u8], at: Int, cut: Int, to: Int) {
+  require 0 <= at < to < contents.size, 0 <= cut < to, at <= cut or contents[at - 1] == '\n'
+  require every i in cut..to - 1 { contents[i] != '\n' }
+  require contents[to - 1] == '\n' or to == cut + capture.max_sample_bytes
+  require samples.first_size(:text, tracks, contents[at..to], false) is none
+  claim samples.first_size(:text, tracks, contents[at..], true) is none
+
+  if samples.first_size(:text, tracks, contents[at..], true) is some(size) {
+    prove every i in at..at + tracks { contents[i] == contents[at..][..tracks][i - at] }
+    prove at + size <= to
+    prove contents[at..to][..tracks] == contents[at..][..tracks]
+  }
+}
