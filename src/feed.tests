@@ -1,37 +1,12 @@
-// Compares the cores' batch decoder with the state machine reading in order, on tiny blocks.
+// Compares the cores' batch decoder with the state machine reading in order, and with the slow
+// model, on tiny blocks.
 import random
 import system { FakeDisk, FakeStdout }
 import ./gray { Encoder }
+import ./inputs { random_capture }
+import ./model
 
 with Fs, Disk, FileInfo, FileControl = FakeDisk.new(), Stdout, Console = FakeStdout.new()
-
-// A spinning shaft with some misread tracks. The file may be damaged or cut short.
-fn random_capture(edit rng: random.Rng, format: Format, encoder: Encoder) -> List<u8> {
-  var bytes = List<u8>(), position = rng.below(20) - 10
-  if format is :text and rng.below(4) == 0 { bytes.extend(byte_order_mark) }
-  (direction, noise) = (2 * rng.below(2) - 1, 10 + rng.below(200))
-  ending = if rng.below(2) == 0 { "\n" } else { "\r\n" }
-  for _ in 0..2 + rng.below(150) {
-    position += direction * rng.below(2)
-    var code = encoder.code_at(u32(position.floor_mod(encoder.resolution)))
-    if rng.below(noise) == 0 { code ^= u32(1) << rng.below(encoder.tracks) }
-    if format is :text {
-      bytes.extend("{code.to_radix(2, encoder.tracks)}{ending}")
-    } else {
-      bytes.extend(code.le_bytes()[..format.max_tracks / 8])
-    }
-  }
-
-  match rng.below(6) {
-    0 => bytes.truncate(max(1, bytes.size - 1 - rng.below(2)))
-    1 => bytes[rng.below(bytes.size)] = u8(rng.below(256))
-    2 => bytes.insert(rng.below(bytes.size), '\n')
-    3 => bytes += List.filled(rng.below(80), '0')
-    else => {}
-  }
-
-  bytes
-}
 
 fn outcome(session: Session) -> (Text, report.Tally, session.Stop?) {
   (replace(edit Stdout.out, []).into_text_lossy(), session.tally, session.stop)
@@ -58,6 +33,28 @@ test "the cores print what the state machine does, in whatever order they run" (
   core_count = 1 + rng.below(4)
   simulate(only: [], () => decode_on_cores(io.open("in"), bytes.size, plan, core_count, edit fast))
   expect outcome(fast) == expected
+}
+
+test "the cores print what the model does, in whatever order they run" (
+  seed: u32,
+  format: Format,
+  show: Show,
+  decoder: session.Decoder,
+  keeps_going: Bool,
+) {
+  var rng = random.new(seed)
+  encoder = Encoder(min(try rng.choice([4, 6, 8, 360]), 1 << format.max_tracks))
+  bytes = random_capture(edit rng, format, encoder)
+  Fs.files["in"] = bytes
+
+  var ended = Session(encoder, decoder, keeps_going)
+  plan = Plan { format, show, block_bytes: 4 * (1 + rng.below(60)) }
+  core_count = 1 + rng.below(max_cores)
+  simulate(only: [], () => decode_on_cores(io.open("in"), bytes.size, plan, core_count, edit ended))
+  expected = model.run(encoder.resolution, format, keeps_going, show, bytes)
+  expect outcome(ended).0 == expected.stdout
+  expect (ended.stop is :end and ended.tally.first_loss is none) == (expected.exit_code == 0)
+  expect (ended.stop is :damage(_) | :bad_first_code) == (expected.exit_code == 2)
 }
 
 const four_bytes = Plan { format: :u8, show: :all, block_bytes: 4 }

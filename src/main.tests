@@ -1,5 +1,8 @@
 // These tests run the real main on a simulated machine.
+import random
 import server/scenarios { CommandResult, run_command, start_command, write_file }
+import ./inputs
+import ./model
 
 // On a disc of 8 counts, these are the angles 6, 7, 0, a glitch, 0 and 7.
 const sample_capture = "101\n100\n000\n110\n000\n100\n"
@@ -178,5 +181,26 @@ test "a reader that goes away ends the tool with 141" with scenarios {
     process = start_command("-r 8 in")
     process.close_output()
     expect process.wait_for_exit(1m) == 141
+  })
+}
+
+test "the whole command matches the model, from a file or a pipe" (
+  seed: u32,
+  format: capture.Format,
+  show: report.Show,
+  keeps_going: Bool,
+  per_sample: Bool,
+) with scenarios {
+  var rng = random.new(seed)
+  resolution = min(try rng.choice([4, 6, 8, 256, 360, 4096]), 1 << format.max_tracks)
+  input = inputs.random_capture(edit rng, format, Encoder(resolution))
+  flags = (if keeps_going { " -k" } else { "" }) + if per_sample { " --per-sample" } else { "" }
+  command = "-r {resolution} -f {format.name} -s {show.name}{flags}"
+  model.Outcome { exit_code, stdout, stderr } =
+    model.run(resolution, format, keeps_going, show, input)
+  with_tool(() => {
+    write_file("in", input)
+    expect run_command("{command} in") == CommandResult { exit_code, stdout, stderr }
+    expect run_command(command, input: input) == CommandResult { exit_code, stdout, stderr }
   })
 }

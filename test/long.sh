@@ -51,6 +51,17 @@ for name in damaged jumpy; do
 done
 printf 'exit 2\nexit 1\n' | diff - codes
 
+# However many cores there are, they give a pipe's answers, with slips and strays all along.
+awk 'BEGIN { srand(1); for (i = 0; i < 2200000; i++) printf "%c", 48 + int(rand() * 8) }' > noise
+{ printf '\0\0\0\0'; tr '0-7' '\0\0\0\0\0\0\1\3' < noise; printf '\0'; } > noisy
+for format in u8 u16 u32; do
+  cat noisy | { "$PROGRAM" -r 8 -k -f $format 2>&1 || echo "exit $?"; } | cksum > piped
+  for count in 1 3; do
+    { STET_CORES=$count "$PROGRAM" -r 8 -k -f $format noisy 2>&1 || echo "exit $?"; } | cksum > out
+    cmp piped out
+  done
+done
+
 # Every core stops once nobody is reading.
 { "$PROGRAM" -r 8 < lines || echo $? > code; } | head -n 100000 > /dev/null
 echo 141 | diff - code

@@ -1,0 +1,131 @@
+// A slow model of the command, which is written from README.md and NOTES.md. It keeps just a
+// position, finds angles by searching the disc, and calls none of the program's code.
+import ./capture { Format }
+import ./report { Show }
+
+// The code at each angle, from the middle of a Gray code that is built by reflection, and the
+// number of tracks.
+pub fn disc_of(resolution: Int) -> (List<u32>, Int) {
+  var codes: List<u32> = [0], tracks = 0
+  while codes.size < resolution {
+    codes += codes.reversed().map(code => code + (u32(1) << tracks))
+    tracks += 1
+  }
+
+  unused = (codes.size - resolution) / 2
+  (copy codes[unused..unused + resolution], tracks)
+}
+
+// The position that's at most `reach` counts away and shows the code. A tie stays in the turn.
+fn find(disc: [u32], position: Int, code: u32?, reach: Int) -> Int? {
+  List
+    .filled_by(2 * reach + 1, i => position - reach + i)
+    .filter(place => disc[place.floor_mod(disc.size)] == code)
+    .min_by(place => (place.floor_div(disc.size) - position.floor_div(disc.size)).abs())
+}
+
+pub fn rows(resolution: Int, codes: [u32], keeps_going: Bool, show: Show) -> Text {
+  (disc, tracks) = disc_of(resolution)
+  var position = disc.find(codes.first() else return "") else panic("the first code is on the disc")
+  var text = "", fault = ""
+  for at, code in codes {
+    (last_turn, was_clean, next) = (position.floor_div(resolution), fault == "", codes.get(at + 1))
+    if find(disc, position, code, 1) is some(place) {
+      (position, fault) = (place, "")
+    } else if find(disc, position, next, 1) is not none {
+      fault = if was_clean { "glitch" } else { "stray" }
+    } else if find(disc, position, code, resolution / 2) is some(place)
+        and find(disc, place, next, 1) is not none {
+      (position, fault) = (place, "slip")
+    } else {
+      fault = "stray"
+    }
+
+    if (fault == "stray" or fault == "slip") and not keeps_going {
+      return text + "lost at {at + 1}"
+    }
+
+    (turn, angle) = (position.floor_div(resolution), position.floor_mod(resolution))
+    boundary = if turn == last_turn { "" } else if turn > last_turn { "up" } else { "down" }
+    reading = if fault == "" { "" } else { code.to_radix(2, tracks) }
+    is_shown = match show {
+      :all => true
+      :events => boundary != "" or fault != ""
+      :turns => boundary != ""
+      :glitches => fault == "glitch"
+    }
+
+    if is_shown {
+      text.add("{at + 1},{position},{turn},{angle},{boundary},{fault},{reading}\n")
+    }
+  }
+
+  text
+}
+
+// The codes before any damage, and whether there is some.
+fn codes_in(format: Format, tracks: Int, file: [u8]) -> (List<u32>, Bool) {
+  if format is not :text {
+    width = if format is :u8 { 1 } else if format is :u16 { 2 } else { 4 }
+    codes = List.filled_by(file.size / width, at => {
+      var code: u32 = 0
+      for byte in file[at * width..(at + 1) * width].reversed() { code = code * 256 + byte }
+      code
+    })
+
+    return (codes, file.size % width != 0)
+  }
+
+  var codes = List<u32>()
+  for line in (file.strip_prefix("\u{feff}") else file).split_inclusive('\n') {
+    digits = line.strip_suffix("\r\n") else line.strip_suffix("\n") else line
+    if digits.size != tracks { return (codes, true) }
+    codes.push(u32(digits.parse_digits(2) else return (codes, true)))
+  }
+
+  (codes, false)
+}
+
+pub data Outcome { exit_code: Int, stdout: Text, stderr: Text }
+
+pub fn run(resolution: Int, format: Format, keeps_going: Bool, show: Show, file: [u8]) -> Outcome {
+  (disc, tracks) = disc_of(resolution)
+  (codes, is_damaged) = codes_in(format, tracks, file)
+  var stdout = "sample,position,turn,angle,boundary,fault,reading\n", stderr = ""
+  if codes.first() is some(code) and not disc.has(code) {
+    stderr = "graydec: the first sample isn't a code of this encoder\n"
+    return Outcome { exit_code: 2, stdout, stderr }
+  }
+
+  (shown, _) = rows(resolution, codes, keeps_going, show).cut_text("lost at ")
+  stdout.add(shown)
+  all = rows(resolution, codes, true, :all)
+  loss = all.lines().find_where(line => line.contains("stray") or line.contains("slip"))
+  told = if loss is some(at) {
+    "graydec: lost track at sample {at + 1}, a jump that isn't a glitch\n"
+  } else {
+    ""
+  }
+
+  // Damage counts ahead of a jump just before it.
+  if not keeps_going and loss is some(at) and not (is_damaged and at == codes.size - 1) {
+    return Outcome { exit_code: 1, stdout, stderr: told }
+  }
+
+  if is_damaged {
+    problem = if format is :text {
+      "line {codes.size + 1} should have {tracks} digits, each 0 or 1"
+    } else {
+      "the file ends partway through sample {codes.size + 1}"
+    }
+
+    stderr = "{if keeps_going { told } else { "" }}graydec: {problem}\n"
+    return Outcome { exit_code: 2, stdout, stderr }
+  }
+
+  boundaries = all.count(",up,") + all.count(",down,")
+  stderr = "{codes.size.with_noun("sample", "samples")}, "
+    + "{boundaries.with_noun("turn boundary", "turn boundaries")}, "
+    + "{all.count("glitch").with_noun("glitch", "glitches")}\n{told}"
+  Outcome { exit_code: if loss is none { 0 } else { 1 }, stdout, stderr }
+}
