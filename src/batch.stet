@@ -114,7 +114,6 @@ pub fn decode(
       at = end
       angle = angle_of(encoder, codes.at(at - 1))
       prove 0 <= angle < encoder.resolution
-      if not (0 <= angle < encoder.resolution) { panic("only a suspect leaves the disc") }
       state.angle = u32(angle)
     }
   }
