@@ -86,15 +86,14 @@ pub fn decode(
   var state = before, at: Size = 0, passed: Size = 0
   fixes = proof_only([])
   while at < count {
+    // The two decoders agree after every sample so far.
     invariant at <= count and machine.is_run(encoder, before, all[..at], all[at], fixes)
     invariant machine.lists_events(events, before.turn, fixes)
     invariant state == (fixes.last() else before) and state.angle < encoder.resolution
     invariant passed <= suspects.size and every suspect in suspects[..passed] { suspect < at }
 
     fix = step(encoder, state, codes.at(at), codes.at(at + 1))
-    proof machine.one_more_fix(events, before.turn, fixes, fix)
     proof machine.runs_join(encoder, before, all[..at], fixes, [all[at]], all[at + 1], [fix])
-    prove all[..at] + [all[at]] == all[..at + 1]
     if fix.is_event(state.turn) { events.push(Event { at, fix }) }
     fixes = proof_only(fixes + [fix])
     state = fix
@@ -108,12 +107,9 @@ pub fn decode(
       prove every i in at..end { scan.is_small_move(encoder, all[i - 1], all[i]) }
       proof small_moves_are_quiet(encoder, state, all[at..end], all[end])
       proof machine.runs_join(encoder, before, all[..at], fixes, all[at..end], all[end], quiet)
-      prove all[..at] + all[at..end] == all[..end]
-      proof machine.more_quiet_fixes(events, before.turn, fixes, quiet)
       fixes = proof_only(fixes + quiet)
       at = end
       angle = angle_of(encoder, codes.at(at - 1))
-      prove 0 <= angle < encoder.resolution
       state.angle = u32(angle)
     }
   }
@@ -137,6 +133,8 @@ proof fn small_moves_are_quiet(encoder: Encoder, before: Fix, codes: [u32], next
   claim machine.is_run(encoder, before, codes, next, quiet_fixes(encoder, before.turn, codes))
 
   gray.every_angle_reads_back(encoder, before.angle)
+
+  // Each is on the disc because the one before it is.
   prove every at in 0..codes.size { encoder.angle_of(codes[at]) is not none }
 }
 

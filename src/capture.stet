@@ -91,12 +91,7 @@ simd fn widen(bytes: [u8], edit converted: List<u8>) -> Size {
 
   converted.truncate(2 * bytes.size)
   converted.grow_to(2 * bytes.size, 0)
-  for at, byte in bytes {
-    invariant every i in 0..at { converted.load_le16(2 * i) == bytes[i] }
-
-    converted.store_le16(2 * at, byte)
-  }
-
+  for at, byte in bytes { converted.store_le16(2 * at, byte) }
   bytes.size
 }
 
@@ -115,6 +110,7 @@ fn parse_lines(tracks: TrackCount, bytes: [u8], is_end: Bool, edit converted: Li
   var at: Size = 0, stored: Size = 0, singly = 1
   spec var codes: List<u32> = []
   while at + tracks <= bytes.size and stored + width <= converted.size {
+    // The words so far are the codes of the lines so far.
     invariant has_read(:text, tracks, bytes, is_end, codes, at)
     invariant stored == codes.size * width and holds_codes(converted, is_wide, codes)
 
@@ -130,11 +126,9 @@ fn parse_lines(tracks: TrackCount, bytes: [u8], is_end: Bool, edit converted: Li
       converted.store_le16(stored, u16.wrap(code))
     }
 
-    prove bytes[at..][..tracks] == bytes[at..at + tracks]
     proof one_more_sample(:text, tracks, bytes, is_end, codes, at, line_size)
     spec codes = codes + [code]
     prove is_wide or code <= 0xffff by { few_digits(bytes[at..at + tracks]) }
-    prove holds_codes(converted, is_wide, codes)
     at += line_size
     stored += width
     singly -= 1
@@ -144,7 +138,6 @@ fn parse_lines(tracks: TrackCount, bytes: [u8], is_end: Bool, edit converted: Li
       spec more = Words { bytes: converted[stored..], is_wide }.codes()[..lines]
       proof more_lines(tracks, bytes, is_end, codes, at, line_size, more)
       spec codes = codes + more
-      prove holds_codes(converted, is_wide, codes)
       at += lines * line_size
       stored += lines * width
       singly = group_lines
@@ -153,7 +146,6 @@ fn parse_lines(tracks: TrackCount, bytes: [u8], is_end: Bool, edit converted: Li
 
   prove samples.first_size(:text, tracks, bytes[at..], is_end) is none
   converted.truncate(stored)
-  prove Words { bytes: converted, is_wide }.codes() == codes
   at
 }
 
@@ -187,8 +179,6 @@ inline fn parse_groups_in<slot>(
   // track that's set. Past its line a slot need only be ASCII, which keeps it from matching `one`.
   var pattern = [u8(0); 32], fixed = [u8(0); 32], one = [u8(0); 32]
   for k in 0..32 {
-    invariant are_lanes(tracks, line_size, slot, pattern[..k], fixed[..k], one[..k])
-
     column = k % slot
     pattern[k] = if column < tracks { '0' } else if column == line_size - 1 { '\n' } else { '\r' }
     fixed[k] = if column < tracks { 0xfe } else if column < line_size { 0xff } else { 0x80 }
@@ -208,19 +198,18 @@ inline fn parse_groups_in<slot>(
     edit codes = out[stored..stored + group_out]
     var wrong = [u8(0); 32]
     for index in 0..group_lines / lines_per_row {
+      // The words are stored before the group is checked, so they only count if it passes.
       invariant if is_clean(wrong, fixed) {
         has_lines(tracks, line_size, group, codes, index * lines_per_row)
       }
 
       from = index * lines_per_row * line_size
       row = load_row<slot>(group, from, line_size)
-      spec (was_wrong, earlier) = (wrong, codes)
       note_wrong_bits(row, pattern, proof_only(fixed), edit wrong)
       ones = find_ones<slot>(row, one)
       codes.store_le32(4 * index, ones >> spare_bits)
       proof if is_clean(wrong, fixed) {
         row_has_lines(tracks, line_size, slot, pattern, fixed, one, group, from, row, ones)
-        lines_so_far(tracks, line_size, group, earlier, codes, index, ones >> spare_bits)
       }
     }
 
@@ -273,8 +262,6 @@ fn parse_tracks(digits: [u8]) -> u32? {
 
   var code: u32 = 0, seen: u64 = 0, at: Size = 0
   while at + 8 <= digits.size {
-    invariant at <= digits.size and has_digits(digits[..at], seen, code)
-
     proof eight_more_digits(digits, at, seen, code)
     bits = digits.load_le64(at) ^ 0x3030_3030_3030_3030
     seen |= bits
@@ -285,10 +272,7 @@ fn parse_tracks(digits: [u8]) -> u32? {
   }
 
   for _done, digit in digits[at..] {
-    invariant has_digits(digits[..at + _done], seen, code)
-
     proof one_more_digit(digits[..at + _done], digit, seen, code)
-    prove digits[..at + _done] + [digit] == digits[..at + _done + 1]
     seen |= digit ^ '0'
     code = (code <<% 1) | (digit & 1)
   }

@@ -82,8 +82,6 @@ fn decode_in_order(take reader: io.Reader, plan: Plan, edit session: Session) {
   tracks = session.encoder.tracks
   var block = Block(session, plan.show, max_block_rows), converted = List<u8>()
   while session.stop is none {
-    invariant reader.name == name and reader.end == system.no_limit
-    invariant block.encoder == session.encoder and block.show() == plan.show
     invariant io.printed() == report.header + session.rows(plan.show)
     invariant every contents: List<u8> {
       if io.holds(name, contents) {
@@ -316,7 +314,6 @@ fn read_block(file: io.File, size: Size, plan: Plan, number: Int, edit buffer: L
     }
   } by {
     prove bytes == contents[start..start + wanted]
-    prove (number + 1) * plan.block_bytes == start + plan.block_bytes
   }
 
   Part { from, to, is_last: start + to == size }

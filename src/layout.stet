@@ -123,9 +123,6 @@ pub proof fn rows_split(
   spec last = fixes.size - 1
   if at <= last {
     rows_split(encoder, show, first_sample, first_turn, codes[..last], fixes[..last], at)
-    prove codes[..last][..at] == codes[..at], fixes[..last][..at] == fixes[..at]
-    prove codes[..last][at..] == codes[at..][..last - at],
-      fixes[..last][at..] == fixes[at..][..last - at]
   }
 }
 

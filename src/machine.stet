@@ -88,7 +88,6 @@ pub fn step(encoder: Encoder, last: Fix, code: u32, next: u32?) -> Fix {
   // The claims speak of codes and `advance` of angles, for both this sample and the next.
   proof near_is_within_one(encoder, last.angle, code)
   proof near_is_within_one(encoder, last.angle, next else code)
-  proof near_is_within_one(encoder, encoder.angle_of(code) else 0, next else code)
 
   next_reading = if next is some(next_code) { encoder.angle_of(next_code) } else { none }
   advance(encoder.resolution, last, encoder.angle_of(code), next_reading)
@@ -228,6 +227,7 @@ pub spec fn is_quiet_until(
     and every at in from..end { fixes[at].verdict is :accepted and fixes[at].turn == turn }
 }
 
+// A run that starts where another ends makes one run with it.
 pub proof fn runs_join(
   encoder: Encoder,
   before: Fix,
@@ -240,26 +240,4 @@ pub proof fn runs_join(
   require is_run(encoder, before, codes, more_codes.first() else next, fixes)
   require is_run(encoder, fixes.last() else before, more_codes, next, more_fixes)
   claim is_run(encoder, before, codes + more_codes, next, fixes + more_fixes)
-}
-
-pub proof fn one_more_fix(events: [Event], first_turn: Int, fixes: [Fix], fix: Fix) {
-  require lists_events(events, first_turn, fixes), fixes.size < 1 << 56
-
-  spec last_turn = fixes.last()?.turn else first_turn
-  spec more = if fix.is_event(last_turn) {
-    events + [Event { at: fixes.size, fix }]
-  } else {
-    events
-  }
-
-  claim lists_events(more, first_turn, fixes + [fix])
-}
-
-pub proof fn more_quiet_fixes(events: [Event], first_turn: Int, fixes: [Fix], quiet: [Fix]) {
-  require lists_events(events, first_turn, fixes)
-  require every fix in quiet {
-    fix.verdict is :accepted and fix.turn == (fixes.last()?.turn else first_turn)
-  }
-
-  claim lists_events(events, first_turn, fixes + quiet)
 }

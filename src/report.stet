@@ -67,9 +67,6 @@ pub fn Report.add(edit self, sample: Int, code: u32, last_turn: Int, fix: Fix) {
   }
 
   @line.push('\n')
-  prove @line
-    == layout.numbers(@encoder.resolution, sample, fix.turn, fix.angle)
-      + layout.remarks(@encoder, code, last_turn, fix)
   @add_line()
 }
 
@@ -84,7 +81,6 @@ pub fn Report.add_quiet(edit self, first_sample: Int, turn: Int, codes: Words) {
 
   var at: Size = 0, short_runs = 0
   while at < codes.size() {
-    invariant at <= codes.size()
     invariant @rows()
       == (old self).rows()
         + layout.quiet_rows(@encoder.resolution, first_sample, turn, angles[..at])
@@ -94,7 +90,6 @@ pub fn Report.add_quiet(edit self, first_sample: Int, turn: Int, codes: Words) {
     (sample_end, position_end, angle_end) = @start_line(sample, fix)
     @line.extend(",,,\n")
     @add_line()
-    prove angles[..at + 1][..at] == angles[..at]
     at += 1
 
     // A shaft that trembles between, say, 999 and 1,000 stops every stamp at once, so try fewer.
@@ -118,9 +113,6 @@ pub fn Report.add_quiet(edit self, first_sample: Int, turn: Int, codes: Words) {
         + layout.quiet_rows(@encoder.resolution, first_sample, turn, angles[..at])
     stamped = stamp.write_rows(@encoder, model, rest, edit @bytes[@size..])
     prove batch.angles_of(@encoder, rest)[..stamped] == angles[at..at + stamped]
-    prove @bytes[..@size + stamped * @line.size]
-      == before
-        + layout.quiet_rows(@encoder.resolution, first_sample + at, turn, angles[at..at + stamped])
     proof layout.quiet_rows_join(
       @encoder.resolution,
       first_sample,
@@ -128,7 +120,6 @@ pub fn Report.add_quiet(edit self, first_sample: Int, turn: Int, codes: Words) {
       angles[..at],
       angles[at..at + stamped],
     )
-    prove angles[..at] + angles[at..at + stamped] == angles[..at + stamped]
     @size += stamped * @line.size
     at += stamped
     short_runs = if stamped < stamp.group_rows { short_runs + 1 } else { 0 }
@@ -273,20 +264,18 @@ pub fn Tally.add(
   spec var from = 0
   for index, event in events {
     invariant from == if index == 0 { 0 } else { events[index - 1].at + 1 }
-    invariant turn == if index == 0 { first_turn } else { events[index - 1].fix.turn }
-    invariant from <= size and @counts_events(earlier + fixes[..from])
     invariant turn == turn_after(earlier + fixes[..from])
 
+    // Every sample up to the latest event is counted.
+    invariant from <= size and @counts_events(earlier + fixes[..from])
+
     proof quiet_fixes_count_for_nothing(self, earlier + fixes[..from], fixes[from..event.at])
-    prove earlier + fixes[..from] + fixes[from..event.at] == earlier + fixes[..event.at]
-    prove earlier + fixes[..event.at] + [event.fix] == earlier + fixes[..event.at + 1]
     @count_event(@samples + event.at + 1, turn, event.fix, proof_only(earlier + fixes[..event.at]))
     turn = event.fix.turn
     spec from = event.at + 1
   }
 
   proof quiet_fixes_count_for_nothing(self, earlier + fixes[..from], fixes[from..])
-  prove earlier + fixes[..from] + fixes[from..] == earlier + fixes
   @samples += size
 }
 
@@ -315,7 +304,6 @@ proof fn quiet_fixes_count_for_nothing(tally: Tally, earlier: [Fix], quiet: [Fix
 
   if quiet.last() is some(last) {
     quiet_fixes_count_for_nothing(tally, earlier, quiet[..quiet.size - 1])
-    prove earlier + quiet == earlier + quiet[..quiet.size - 1] + [last]
   }
 }
 

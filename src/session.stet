@@ -108,8 +108,6 @@ pub proof fn answers_are_the_same(capture: [u32], one: Session, other: Session) 
   claim one.fixes == other.fixes and one.tally == other.tally
   claim every show: Show { one.rows(show) == other.rows(show) }
 
-  prove is_decoded(one.encoder, capture, one.fixes), is_decoded(one.encoder, capture, other.fixes)
-
   if one.fixes.size <= other.fixes.size {
     fixes_agree(one.encoder, capture, one.fixes, other.fixes)
   } else {
@@ -323,7 +321,6 @@ fn Session.decode_rest(edit self, codes: Words, edit block: Block) {
     codes.at(block.size),
     block.run,
   )
-  prove block.run[..block.size] == block.run
   @tally.add(block.events, before.turn, block.size, @fixes, block.run)
   (@codes, @fixes) = (proof_only(@codes + codes.codes()[1..]), proof_only(@fixes + block.run))
 }
@@ -371,11 +368,8 @@ fn Block.find_events(edit self, before: Fix, codes: Words) -> Fix {
   @run = proof_only(fixes)
   var turn = before.turn
   for at, fix in fixes {
-    invariant machine.lists_events(@events, before.turn, fixes[..at])
     invariant turn == (fixes[..at].last()?.turn else before.turn)
 
-    proof machine.one_more_fix(@events, before.turn, fixes[..at], fix)
-    prove fixes[..at] + [fix] == fixes[..at + 1]
     if fix.is_event(turn) { @events.push(Event { at, fix }) }
     turn = fix.turn
   }
@@ -425,7 +419,6 @@ fn Block.write_quiet_rows(edit self, codes: Words, from: Size, to: Size, turn: I
       @run[..to],
       from,
     )
-    prove codes.codes()[..to][..from] == codes.codes()[..from], @run[..to][..from] == @run[..from]
     layout.rows_of_quiet_fixes(
       @encoder,
       @show(),
@@ -436,7 +429,6 @@ fn Block.write_quiet_rows(edit self, codes: Words, from: Size, to: Size, turn: I
       angles,
     )
     prove batch.angles_of(@encoder, codes.slice(from, to)) == angles
-    prove @decoder is :batch or @fixes[from..to] == @run[from..to]
   }
 
   match @decoder {

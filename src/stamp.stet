@@ -88,10 +88,6 @@ const quads = Quads()
 fn Quads.new() -> Quads {
   var all = [u32(0); 2 * quad_count]
   for at in 0..2 * quad_count {
-    invariant every i in 0..at {
-      digits_of(all[i]) == four_digits(if i < quad_count { i } else { 2 * quad_count - 1 - i })
-    }
-
     all[at] = quad_of(if at < quad_count { at } else { 2 * quad_count - 1 - at })
   }
 
@@ -134,8 +130,6 @@ inline fn Band.new(field: Field) -> Band {
     decimal(near)
       == decimal(magnitude)[..decimal(magnitude).size - size]
         + four_digits(near - magnitude + last_four)[4 - size..]
-  } by {
-    last_digits(near)
   }
 
   if field.value >= 0 {
@@ -192,24 +186,18 @@ inline fn write_run_in<lanes, width>(
   var at: Size = 0, index: Size = 0
   while index + group_rows <= samples.size and at + group_rows * lanes <= out.size {
     invariant run.covers(encoder, all, index) and at == index * size and at <= out.size
-    invariant out[..at] == stamped_rows(encoder, stamp, run, all, index)
 
     for _ in 0..group_rows {
-      invariant run.covers(encoder, all, index) and at == index * size and at <= out.size
       invariant out[..at] == stamped_rows(encoder, stamp, run, all, index)
 
       code = if width == 4 { codes.load_le32(4 * index) } else { codes.load_le16(2 * index) }
-      prove code == all.at(index)
 
       // An angle below the lowest wraps around, so that one test finds both ends.
       place = batch.number_of(code) -% lowest
       if place >= angles.size { return index }
 
-      prove place == run.place(encoder, code)
       filling = [samples[index], positions[place], angles[place], 0]
-      spec before = out[..at]
       write_row<lanes>(proof_only(stamp), text, picks, filling, edit out[at..at + lanes])
-      prove out[..at + size] == before + stamp.row(samples[index], positions[place], angles[place])
       at += size
       index += 1
     }
@@ -226,14 +214,8 @@ inline fn lay_out<lanes>(stamp: Stamp) -> ([u8; lanes], [u8; lanes]) {
 
   var text = [u8(0); lanes], picks = [u8(15); lanes]
   for index in 0..3 {
-    invariant every lane in 0..lanes { picks[lane] == stamp.pick(lane, index) }
-
     gap = stamp.gaps[index]
     for k in 0..lanes {
-      invariant every lane in 0..lanes {
-        picks[lane] == stamp.pick(lane, if lane < k { index + 1 } else { index })
-      }
-
       from_end = gap.end -% 1 -% u8(k)
       picks[k] = if from_end < gap.size { u8(4 * index + 3) -% from_end } else { picks[k] }
     }

@@ -30,8 +30,6 @@ proof fn one_more_sample(
 
   spec code = samples.first_code(format, tracks, bytes[at..])
   claim has_read(format, tracks, bytes, is_end, codes + [code], at + size)
-
-  prove bytes[at..][size..] == bytes[at + size..]
 }
 
 proof fn raw_words(format: Format, tracks: TrackCount, bytes: [u8], is_end: Bool, codes: [u32]) {
@@ -45,11 +43,7 @@ proof fn raw_words(format: Format, tracks: TrackCount, bytes: [u8], is_end: Bool
   claim has_read(format, tracks, bytes, is_end, codes, codes.size * width)
 
   spec last = codes.size - 1
-  if last >= 0 {
-    raw_words(format, tracks, bytes, is_end, codes[..last])
-    one_more_sample(format, tracks, bytes, is_end, codes[..last], last * width, width)
-    prove codes[..last] + [codes[last]] == codes
-  }
+  if last >= 0 { raw_words(format, tracks, bytes, is_end, codes[..last]) }
 }
 
 // Whether a line of `line_size` bytes starts at `at`, and has this code.
@@ -88,12 +82,7 @@ proof fn more_lines(
 
   spec last = more.size - 1
   if last >= 0 {
-    spec start = at + last * line_size
     more_lines(tracks, bytes, is_end, codes, at, line_size, more[..last])
-    prove is_line(tracks, line_size, bytes[at..], last * line_size, more[last])
-    prove bytes[at..][last * line_size..last * line_size + tracks] == bytes[start..][..tracks]
-    one_more_sample(:text, tracks, bytes, is_end, codes + more[..last], start, line_size)
-    prove codes + more[..last] + [more[last]] == codes + more
   }
 }
 
@@ -103,31 +92,11 @@ proof fn bits_of_digits(digits: [u8]) {
       == (bit < digits.size and digits[digits.size - 1 - bit] == '1')
   }
 
-  if digits.last() is some(last) {
-    bits_of_digits(digits[..digits.size - 1])
-    shift_in(samples.binary_value(digits[..digits.size - 1]), last == '1')
-  }
-}
-
-proof fn shift_in(code: u32, is_set: Bool) {
-  claim every bit in 0..32 {
-    has_bit32((code <<% 1) | if is_set { 1 } else { 0 }, bit)
-      == if bit == 0 { is_set } else { has_bit32(code, bit - 1) }
-  } by bits
-}
-
-proof fn same_bits(one: u32, other: u32) {
-  claim if every bit in 0..32 { has_bit32(one, bit) == has_bit32(other, bit) } {
-    one == other
-  } by bits
+  if digits.last() is some(last) { bits_of_digits(digits[..digits.size - 1]) }
 }
 
 proof fn few_digits(digits: [u8]) {
   claim digits.size > 16 or samples.binary_value(digits) <= 0xffff
-
-  spec code = samples.binary_value(digits)
-  bits_of_digits(digits)
-  prove if every bit in 16..32 { not has_bit32(code, bit) } { code <= 0xffff } by bits
 }
 
 spec fn holds_codes(bytes: [u8], is_wide: Bool, codes: [u32]) -> Bool {
@@ -144,9 +113,6 @@ spec fn has_digits(digits: [u8], seen: u64, code: u32) -> Bool {
 proof fn one_more_digit(digits: [u8], digit: u8, seen: u64, code: u32) {
   require has_digits(digits, seen, code)
   claim has_digits(digits + [digit], seen | (digit ^ '0'), (code <<% 1) | (digit & 1))
-
-  prove ((seen | (digit ^ '0')) & 0xfefe_fefe_fefe_fefe == 0)
-    == (seen & 0xfefe_fefe_fefe_fefe == 0 and digit is '0' | '1') by bits
 }
 
 proof fn eight_more_digits(digits: [u8], at: Int, seen: u64, code: u32) {
@@ -160,15 +126,11 @@ proof fn eight_more_digits(digits: [u8], at: Int, seen: u64, code: u32) {
   )
 
   spec word = digits.load_le64(at)
-  prove every k in 0..8 { digits[at + k] == byte_of(word, k) } by { cases k }
+  prove every k in 0..8 { digits[at + k] == byte_of(word, k) }
   gathers_eight_digits(word, seen, code)
-  prove samples.is_binary(digits[..at + 8])
-    == (samples.is_binary(digits[..at]) and every k in 0..8 { byte_of(word, k) is '0' | '1' })
   prove every k in 0..8 {
     samples.binary_value(digits[..at + k + 1])
       == shifted_in(samples.binary_value(digits[..at + k]), word, k)
-  } by {
-    prove digits[..at + k + 1][..at + k] == digits[..at + k]
   }
 }
 
@@ -296,12 +258,9 @@ proof fn row_has_lines(
     matching_byte(row[k], pattern[k], fixed[k])
   }
 
-  shifted_bits(ones, slot - tracks)
   if slot == 32 {
     prove every k in 0..32 { group[from + k] == row[k] }
-    line_from_bits(tracks, line_size, group, from, word)
   } else {
-    halves(word)
     prove every k in 0..16 {
       group[from + k] == row[k] and group[from + line_size + k] == row[16 + k]
     }
@@ -319,23 +278,6 @@ proof fn matching_byte(byte: u8, pattern: u8, fixed: u8) {
   } by bits
 }
 
-proof fn shifted_bits(word: u32, count: Int) {
-  require 0 <= count < 32
-  claim every bit in 0..32 {
-    has_bit32(word >> count, bit) == (bit + count < 32 and has_bit32(word, bit + count))
-  } by bits
-}
-
-proof fn halves(word: u32) {
-  claim every bit in 0..32 {
-    has_bit32(word & 0xffff, bit) == (bit < 16 and has_bit32(word, bit))
-  } by bits
-
-  claim every bit in 0..32 {
-    has_bit32(word >> 16, bit) == (bit < 16 and has_bit32(word, bit + 16))
-  } by bits
-}
-
 proof fn line_from_bits(tracks: TrackCount, line_size: Int, bytes: [u8], at: Int, code: u32) {
   require 0 <= at, tracks < line_size <= min(tracks + 2, bytes.size - at)
   require every k in 0..tracks { bytes[at + k] is '0' | '1' }
@@ -347,34 +289,6 @@ proof fn line_from_bits(tracks: TrackCount, line_size: Int, bytes: [u8], at: Int
   claim is_line(tracks, line_size, bytes, at, code)
 
   bits_of_digits(bytes[at..at + tracks])
-  same_bits(code, samples.binary_value(bytes[at..at + tracks]))
-}
-
-// Storing a row's word adds its lines to those before it.
-proof fn lines_so_far(
-  tracks: TrackCount,
-  line_size: Int,
-  group: [u8],
-  earlier: [u8],
-  codes: [u8],
-  index: Int,
-  word: u32,
-) {
-  spec per_row = if has_wide_lines(tracks) { 1 } else { 2 }
-
-  require 0 <= index, 4 * index + 4 <= codes.size, earlier.size == codes.size, codes.size <= 128
-  require codes[..4 * index] == earlier[..4 * index], codes.load_le32(4 * index) == word
-  require has_lines(tracks, line_size, group, earlier, index * per_row)
-  require word_has_lines(tracks, line_size, group, index * per_row * line_size, word)
-
-  claim has_lines(tracks, line_size, group, codes, (index + 1) * per_row)
-
-  spec is_wide = has_wide_lines(tracks)
-  prove every line in 0..index * per_row {
-    Words { bytes: codes, is_wide }.at(line) == Words { bytes: earlier, is_wide }.at(line)
-  }
-
-  prove codes.load_le16(4 * index) == word & 0xffff, codes.load_le16(4 * index + 2) == word >> 16
 }
 
 proof fn groups_join(
@@ -410,13 +324,11 @@ proof fn groups_join(
   spec is_wide = has_wide_lines(tracks)
   spec all = Words { bytes: out, is_wide }
   spec group = bytes[at..at + group_size]
-  prove every line in 0..lines { all.at(line) == Words { bytes: before, is_wide }.at(line) }
   prove every line in lines..lines + group_lines {
     is_line(tracks, line_size, bytes, line * line_size, all.at(line))
   } by {
     spec code = Words { bytes: out[stored..stored + group_lines * width], is_wide }.at(line - lines)
     spec start = (line - lines) * line_size
     prove code == all.at(line), is_line(tracks, line_size, group, start, code)
-    prove group[start..start + tracks] == bytes[line * line_size..line * line_size + tracks]
   }
 }

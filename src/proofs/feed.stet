@@ -28,14 +28,7 @@ proof fn samples_go_on(format: Format, tracks: TrackCount, bytes: [u8], size: In
     == Samples { codes: first.codes + rest.codes, size: first.size + rest.size }
 
   if samples.first_size(format, tracks, bytes[..size], is_end) is some(taken) {
-    prove bytes[..size][..samples.code_size(format, tracks)]
-      == bytes[..samples.code_size(format, tracks)]
-    prove samples.first_size(format, tracks, bytes, true) == taken
-    prove samples.first_code(format, tracks, bytes)
-      == samples.first_code(format, tracks, bytes[..size])
     samples_go_on(format, tracks, bytes[taken..], size - taken, is_end)
-    prove bytes[taken..][..size - taken] == bytes[..size][taken..]
-    prove bytes[taken..][first.size - taken..] == bytes[first.size..]
   }
 }
 
@@ -59,12 +52,7 @@ proof fn one_more_block(
     samples.in_file(format, tracks, contents) == Samples { codes, size: at }
   }
 
-  prove contents[at..][..bytes.size] == bytes
   samples_go_on(format, tracks, contents[at..], bytes.size, is_end)
-  prove contents[at..][block.size..] == contents[at + block.size..]
-  if block.size == 0 and (is_end or bytes.size >= capture.max_sample_bytes) {
-    prove samples.first_size(format, tracks, contents[at..], true) is none
-  }
 }
 
 // Samples end where a word or a line does.
@@ -83,17 +71,7 @@ proof fn samples_end_whole(format: Format, tracks: TrackCount, bytes: [u8], is_e
 
   if samples.first_size(format, tracks, bytes, is_end) is some(taken) {
     samples_end_whole(format, tracks, bytes[taken..], is_end)
-    prove bytes[taken..][size - taken..] == bytes[size..]
   }
-}
-
-proof fn blocks_are_in_order(plan: Plan, contents: [u8], number: Int) {
-  require plan.block_bytes >= 4, number >= 0
-  claim block_start(plan, contents, number) <= block_start(plan, contents, number + 1)
-  claim min((number + 1) * plan.block_bytes, contents.size)
-    <= block_start(plan, contents, number + 1)
-
-  prove (number + 1) * plan.block_bytes == number * plan.block_bytes + plan.block_bytes
 }
 
 proof fn block_follows(plan: Plan, tracks: TrackCount, contents: [u8], number: Int) {
@@ -114,7 +92,6 @@ proof fn block_follows(plan: Plan, tracks: TrackCount, contents: [u8], number: I
   claim from + bytes_of_block(plan, contents, number).size
     == block_start(plan, contents, number + 1)
 
-  blocks_are_in_order(plan, contents, number)
   one_more_block(
     plan.format,
     tracks,
@@ -175,30 +152,5 @@ proof fn nothing_follows_the_final_block(
 
   spec (from, to) = (block_start(plan, contents, number), block_start(plan, contents, number + 1))
   spec bytes = bytes_of_block(plan, contents, number)
-  blocks_are_in_order(plan, contents, number)
   samples_end_whole(plan.format, tracks, bytes, to == contents.size)
-  prove bytes[at - from..] == contents[at..to]
-  if to < contents.size {
-    spec cut = (number + 1) * plan.block_bytes
-    if plan.format is :text {
-      prove at <= cut or contents[at - 1] == '\n'
-      no_line_crosses(tracks, contents, at, cut, to)
-    } else {
-      prove from == number * plan.block_bytes, to == cut, to - from == plan.block_bytes
-    }
-  }
-}
-
-proof fn no_line_crosses(tracks: TrackCount, contents: [u8], at: Int, cut: Int, to: Int) {
-  require 0 <= at < to < contents.size, 0 <= cut < to, at <= cut or contents[at - 1] == '\n'
-  require every i in cut..to - 1 { contents[i] != '\n' }
-  require contents[to - 1] == '\n' or to == cut + capture.max_sample_bytes
-  require samples.first_size(:text, tracks, contents[at..to], false) is none
-  claim samples.first_size(:text, tracks, contents[at..], true) is none
-
-  if samples.first_size(:text, tracks, contents[at..], true) is some(size) {
-    prove every i in at..at + tracks { contents[i] == contents[at..][..tracks][i - at] }
-    prove at + size <= to
-    prove contents[at..to][..tracks] == contents[at..][..tracks]
-  }
 }

@@ -8,10 +8,6 @@ proof fn one_more_sample(encoder: Encoder, codes: [u32], fixes: [Fix], next: u32
     and machine.is_run(encoder, last, [codes[fixes.size]], next, [fix])
 
   claim is_decoded(encoder, codes + if next is some(code) { [code] } else { [] }, fixes + [fix])
-
-  if machine.start(encoder, codes[0]) is some(first) {
-    machine.runs_join(encoder, first, codes[..fixes.size], fixes, [codes[fixes.size]], next, [fix])
-  }
 }
 
 // The session takes a block that starts with the code that waited, and reports some of its run.
@@ -22,20 +18,6 @@ proof fn more_samples(encoder: Encoder, codes: [u32], fixes: [Fix], block: [u32]
     and machine.is_run(encoder, last, block[..run.size], block[run.size], run)
 
   claim is_decoded(encoder, codes + block[1..], fixes + run)
-
-  prove (codes + block[1..])[..fixes.size + run.size] == codes[..fixes.size] + block[..run.size]
-
-  if machine.start(encoder, codes[0]) is some(first) {
-    machine.runs_join(
-      encoder,
-      first,
-      codes[..fixes.size],
-      fixes,
-      block[..run.size],
-      block[run.size],
-      run,
-    )
-  }
 }
 
 proof fn more_rows(
@@ -52,10 +34,6 @@ proof fn more_rows(
   claim layout.rows(encoder, show, 1, 0, all, fixes + run)
     == layout.rows(encoder, show, 1, 0, codes[..fixes.size], fixes)
       + layout.rows(encoder, show, fixes.size + 1, report.turn_after(fixes), block[..run.size], run)
-
-  layout.rows_split(encoder, show, 1, 0, all, fixes + run, fixes.size)
-  prove all[..fixes.size] == codes[..fixes.size], all[fixes.size..] == block[..run.size]
-  prove (fixes + run)[..fixes.size] == fixes, (fixes + run)[fixes.size..] == run
 }
 
 // A run is still one if it's cut short.
@@ -68,8 +46,6 @@ proof fn shorter_run(encoder: Encoder, before: Fix, block: [u32], run: [Fix], si
 proof fn fewer_events(events: [Event], first_turn: Int, run: [Fix], count: Int) {
   require machine.lists_events(events, first_turn, run), 0 <= count < events.size
   claim machine.lists_events(events[..count], first_turn, run[..events[count].at])
-
-  prove every index in reverse 0..count { events[index].at < events[count].at }
 }
 
 // Only an event can lose the track.

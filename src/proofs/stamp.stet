@@ -133,11 +133,6 @@ proof fn filling_replaces_the_number(
   claim signed_decimal(value + distance).size == signed_decimal(value).size
   claim filled(before + signed_decimal(value) + after, band.gap, quads.all[band.quad_at + distance])
     == before + signed_decimal(value + distance) + after
-
-  spec text = signed_decimal(value)
-  prove signed_decimal(value + distance)
-    == text[..text.size - band.gap.size]
-      + digits_of(quads.all[band.quad_at + distance])[4 - band.gap.size..]
 }
 
 spec fn is_stamp_of(stamp: Stamp, model: Model, bands: [Band; 3]) -> Bool {
@@ -175,7 +170,6 @@ proof fn stamped_row_is_right(
   spec middle = [','] + signed_decimal(turn) + [',']
   spec tail = middle + signed_decimal(angle) + ",,,\n"
   spec head = signed_decimal(sample + later) + [',']
-  filling_replaces_the_number([], sample, [','] + signed_decimal(position) + tail, bands[0], later)
   spec first = filled(model.text, bands[0].gap, quads.all[bands[0].quad_at + later])
   prove model.text == signed_decimal(sample) + ([','] + signed_decimal(position) + tail)
   prove first == head + signed_decimal(position) + tail
@@ -225,7 +219,5 @@ proof fn stamped_rows_are_right(
     stamped_rows_are_right(encoder, turn, model, stamp, bands, run, codes, count - 1)
     spec moved = run.place(encoder, codes.at(count - 1)) - below
     stamped_row_is_right(encoder.resolution, turn, model, stamp, bands, count, moved)
-    prove batch.angles_of(encoder, codes)[..count][..count - 1]
-      == batch.angles_of(encoder, codes)[..count - 1]
   }
 }
