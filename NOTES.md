@@ -13,6 +13,9 @@
    each sample, or raw little-endian words. A file holds one encoder's samples.
 4. **What is the resolution?** We take it as counts per turn, and not as bits. If it isn't a power
    of two, we assume the usual Gray excess code.
+5. **Should a disc of 4 counts be allowed?** On it, one bad reading can cost a turn with no warning,
+   since misreading the 1 in the angles 0, 1, 2 as a 3 looks just like turning backward. No decoder
+   could tell. We allow it, as the spec sets no minimum. It can't happen with 6 counts or more.
 
 ## Rules that must always hold
 1. The batch decoder gives the same position as the per-sample state machine after every sample.
@@ -29,6 +32,8 @@
 - A code that the encoder doesn't have counts as a jump.
 - The first sample is taken on trust, as an angle in turn 0. If the encoder has no such code, the
   file is refused.
+- With `--keep-going`, a lost track is named on standard error as the run ends. A run that's killed
+  by a signal prints no message, so only the rows of `--show all` or `--show events` mark it then.
 - A jump in the last sample is a stray, since nothing shows that it came back.
 - A slip of exactly half a turn stays in the same turn.
 - A blank line in a text capture is damage, since it may be a dropped sample. So a sample's number is

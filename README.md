@@ -40,7 +40,9 @@ just before it. With `--keep-going`, such a sample gets a row with one of these 
 
 The exit code is 0 if the whole capture was decoded, with or without glitches. It's 1 if the track
 was lost, even with `--keep-going`, 2 for a bad option or a file that's unreadable or damaged, and 3
-if the output couldn't be written. The samples before any damage are still printed.
+if the output couldn't be written. The samples before any damage are still printed. If the reader
+leaves early, as `head` does, the code is 141. In each of these cases, a lost track is named on
+standard error if any row rested on it.
 
 ## Speed
 The batch decoder scans the codes with vector instructions for the few that aren't a small move
@@ -56,12 +58,16 @@ These times are on four cores, with the file already in memory and the rows sent
 | Twenty minutes as text (120 million lines) | 105 ms, 4.6 MB | 75 ms, 3.8 MB |
 
 The hour's rows are 11 GB, so in practice the wait is for whatever takes them, such as 3.5 s for a
-pipe. Memory doesn't grow with the capture, but it does with how dense the events are, to about 14 MB
-a core for pure noise. To make those logs and time one:
+pipe. To make those logs and time one:
 
     stet build bench/rig.stet -o tmp/rig
     tmp/rig 60 > tmp/hour.u16 && tmp/rig 20 --text > tmp/twenty.txt
     time tmp/graydec -r 4096 -k -f u16 tmp/hour.u16 > /dev/null
+
+Memory depends on how dense the events are, since each core holds a block's events and their rows.
+The most that we've measured is for a file of random bytes with `-r 256 -f u8 -k -s events`: about
+20 MB a core, or 81 MB on four. That's for 40 MB of them. For 1 GB it's 87 MB, as the rows' numbers
+get longer. With every row shown, or from a pipe, the same noise takes under 9 MB in all.
 
 On one core, the batch decoder alone handles 3 to 13 billion samples a second, which is 10 to 45
 times as many as the state machine. To time the two:
@@ -69,24 +75,59 @@ times as many as the state machine. To time the two:
     stet build bench/speed.stet -o tmp/speed && tmp/speed
 
 ## What's proved
-These hold of the per-sample state machine, for every resolution and any codes, short of 2^63 turns:
+These hold for every resolution and any input, of runs that stay short of 2^63 turns or samples.
+
+**The state machine** (src/machine.stet, src/shaft.stet)
 - A sample is accepted exactly when it's within one count of the position. It then moves the
   position by one count at most, to the angle that it shows.
 - A sample is a glitch exactly when it jumps, the one before was accepted, and the next is back
-  within one count. A glitch or a stray leaves the position exactly as it was.
+  within one count. It's a slip exactly when it jumps to an angle of the disc, and the next is within
+  one count of that and didn't come back. Any other jump is a stray.
+- A glitch or a stray leaves the position exactly as it was. A slip goes the shorter way.
 - A position is its turn times the resolution plus its angle, and the angle is below the resolution.
 - If the shaft moves by one count at most and every reading is true, the state machine follows it
   exactly, through any number of turns either way.
+- One bad reading among true ones never costs a turn unnoticed: two samples later, the position is
+  right again or the track has been lost. This needs more than 4 counts per turn (see NOTES.md).
 
-It's also proved that the batch decoder's tables convert every code correctly, and that no bytes can
-make the sample parser crash.
+**The batch decoder** (src/scan.stet, src/batch.stet)
+- It has the state machine's turn, angle and verdict after every sample, so the rules above hold
+  with or without `--per-sample`. That includes that the scan misses no sample that needs the state
+  machine, and that the tables convert every code correctly.
+
+**From the bytes to the rows** (src/samples.stet and src/layout.stet say what those are)
+- The parser gives just the codes that its bytes hold, in every format, and stops at the first
+  sample that's damaged or incomplete. No bytes can make it crash.
+- The positions, the rows and the summary's counts are those of the state machine's run over the
+  whole capture. They depend neither on the decoder nor on where the blocks end.
+- Each row that `--show` asks for is written once, in order, and no other. Its position is its turn
+  times the resolution plus its angle, digit for digit, whether it's formatted or stamped from tables.
+- For a pipe or a short file, all of this is joined up: unless a read or a write fails, standard
+  output is the header and then just the rows of the file's samples, up to any stop.
+- For a long file, the blocks that the cores read hold the file's codes, each of them once, and each
+  core decodes the block whose turn it has. The rest of what the cores do is only tested.
+
+What's said of a file supposes that it doesn't change while it's read.
+
+**Losing track** (src/session.stet, src/main.stet)
+- Without `--keep-going`, decoding stops just before the first slip or stray, and no row rests on it.
+  Otherwise it stops only for the end, damage, a bad first code, or a failed read or write.
+- Once decoding has begun, the exit code is 0 exactly when it reached an undamaged end with no slip
+  or stray.
+- With any exit code, the first slip or stray that was decoded past is reported, with its number.
+
+These three are about the decoder's state as the run ends. That the cores hand back the right one
+is only tested.
 
 ## What's only tested
-**That the batch decoder gives the same turn, angle and verdict as the state machine after every
-sample is only tested.** So the rules above are only tested of a run without `--per-sample`.
+- **That the cores take their turns in order.** That covers passing the decoder's state from each
+  block to the next, printing each block's rows in its turn, and handing back the last state, even
+  after a failed read or write. It's tested with up to eight simulated cores in varied orders, and
+  with long captures through the built program.
+- Opening the file, that the options reach the decoder, and the choice among the exit codes other
+  than 0.
+- The header's words, and writing out the summary and the messages.
+- That the command as a whole never crashes or hangs.
 
-The proofs are about decoding one block of codes. These are tested too, with examples, plain
-versions and a slow model on generated captures, and long captures through the built program:
-- reading the right codes from a file, joining the blocks, and keeping the cores' blocks in order;
-- the rows, their turn boundaries and the summary;
-- telling a slip from a stray, stopping when the track is lost, and the exit codes.
+The tests compare the whole command, and the cores by themselves, with a slow model that shares no
+code with the program (src/model.tests). Speed and memory are measured by hand.
