@@ -1,6 +1,6 @@
 // These tests run the real main on a simulated machine.
 import random
-import server/scenarios { CommandResult, run_command, start_command, write_file }
+import server/scenarios { CommandResult, becomes_true, run_command, start_command, write_file }
 import ./inputs
 import ./model
 
@@ -113,6 +113,17 @@ test "a guessed turn is reported even if the output is then lost" with scenarios
       exit_code: 141,
       stderr: "graydec: lost track at sample 2, a jump that isn't a glitch\n",
     }
+  })
+}
+
+test "a guessed turn is reported even if the run is then killed" with scenarios {
+  with_tool(() => {
+    process = start_command("-r 8 -k -s turns")
+    process.type_text("000\n110\n110\n111\n101\n100\n" + "000\n".repeat(20))
+    expect becomes_true(1m, () => process.stdout() == rows(["7,8,1,0,up,,"]))
+    process.signal(each(:int, :term, :kill))
+    _ = process.wait_for_exit(1m)
+    expect process.stderr() == "graydec: guessing the turn count from sample 2 on\n"
   })
 }
 

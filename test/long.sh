@@ -73,3 +73,9 @@ told='graydec: lost track at sample 3, a jump that isn'"'"'t a glitch'
 echo "$told" | diff - err
 cat slipped | "$PROGRAM" -r 8 -k -s turns 2> err | head -n 3 > /dev/null
 echo "$told" | diff - err
+
+# Nor if the run is killed, while the cores wait for the reader.
+mkfifo rows
+"$PROGRAM" -r 8 -k -s turns slipped > rows 2> err &
+{ head -n 3 > /dev/null; kill -KILL $!; wait $! || true; } < rows 2> /dev/null
+echo 'graydec: guessing the turn count from sample 3 on' | diff - err
