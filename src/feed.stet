@@ -57,6 +57,9 @@ spec fn is_done_with_file(session: Session, format: Format, contents: [u8]) -> B
     and (session.stopped_early() or (session.stop is :damage(_)) == (all.size < contents.size))
 }
 
+// Whether the user has been warned, if any of the session's turn counts is a guess.
+spec fn has_warned(session: Session) -> Bool { session.tally.first_loss is none or Log.line called }
+
 fn decode_in_order(take reader: io.Reader, plan: Plan, edit session: Session) {
   proved require session.codes.is_empty() and session.stop is none
   proved require reader.position() == 0 and reader.end == system.no_limit
@@ -71,6 +74,12 @@ fn decode_in_order(take reader: io.Reader, plan: Plan, edit session: Session) {
   }
 
   claim if succeeds { io.printed() == report.header + session.rows(plan.show) }
+
+  // The run may be killed at any time, so no row that rests on a guess goes out before the warning.
+  claim before io.write_stdout(_) {
+    (every Session.add(added, _, _) returned _ { has_warned(added) })
+      and every Session.finish(ended, _, _) returned _ { has_warned(ended) }
+  }
 
   if plan.format is :text
       and reader.fill(3) >= 3
@@ -180,6 +189,15 @@ fn decode_share(file: io.File, size: Size, plan: Plan, core: Int, core_count: In
           and is_damaged == is_damaged_block(plan, ending.encoder.tracks, contents, number)
       }
     }
+  }
+
+  // If the first guess is in its block, it warns before it prints that block's rows.
+  claim before io.write_stdout(_) {
+    last relay.wait_to_decode(_) returned some(handed)
+      and (handed.tally.first_loss is not none
+        or (last Session.decode(decoded, _, _) returned _
+          and has_warned(decoded)
+          and every Session.finish(ended, _, _) returned _ { has_warned(ended) }))
   }
 
   start = Relay.latest()

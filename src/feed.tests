@@ -1,7 +1,8 @@
 // Compares the cores' batch decoder with the state machine reading in order, and with the slow
 // model, on tiny blocks.
 import random
-import system { FakeDisk, FakeStdout }
+import sim { always }
+import system { FakeDisk, FakeLog, FakeStdout }
 import ./gray { Encoder }
 import ./inputs { random_capture }
 import ./model
@@ -55,6 +56,45 @@ test "the cores print what the model does, in whatever order they run" (
   expect outcome(ended).0 == expected.stdout
   expect (ended.stop is :end and ended.tally.first_loss is none) == (expected.exit_code == 0)
   expect (ended.stop is :damage(_) | :bad_first_code) == (expected.exit_code == 2)
+}
+
+// The number of the last sample whose row has been printed, or 0.
+fn last_printed() -> Int {
+  last = Stdout.out.split('\n').filter(line => not line.is_empty()).last() else return 0
+  last.cut(',').0.to_int() else 0
+}
+
+test "at no moment has a guessed row gone out without a warning, which comes just once" (
+  seed: u32,
+  format: Format,
+  show: Show,
+  keeps_going: Bool,
+  is_shared: Bool,
+) with Log = FakeLog.new() {
+  var rng = random.new(seed)
+  encoder = Encoder(try rng.choice([6, 8, 200]))
+  bytes = random_capture(edit rng, format, encoder)
+  Fs.files["in"] = bytes
+  guess = model.first_guess(encoder.resolution, format, keeps_going, bytes)
+  warnings = if guess is some(sample) { [model.warning(sample)] } else { List<Text>() }
+
+  var session = Session(encoder, :batch, keeps_going)
+  plan = Plan { format, show, block_bytes: 4 * (9 + rng.below(20)) }
+  core_count = 1 + rng.below(max_cores)
+  always(
+    () => guess is none or last_printed() < (guess else 0) or Log.lines == warnings,
+    () => {
+      if is_shared {
+        simulate(only: [], () => {
+          decode_on_cores(io.open("in"), bytes.size, plan, core_count, edit session)
+        })
+      } else {
+        decode_in_order(io.reader("in"), plan, edit session)
+      }
+    },
+  )
+
+  expect Log.lines == warnings
 }
 
 const four_bytes = Plan { format: :u8, show: :all, block_bytes: 4 }

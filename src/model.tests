@@ -86,6 +86,17 @@ fn codes_in(format: Format, tracks: Int, file: [u8]) -> (List<u32>, Bool) {
   (codes, false)
 }
 
+// The first sample whose turn count is a guess, if the run carries on past one.
+pub fn first_guess(resolution: Int, format: Format, keeps_going: Bool, file: [u8]) -> Int? {
+  (disc, tracks) = disc_of(resolution)
+  (codes, _) = codes_in(format, tracks, file)
+  if not keeps_going or not disc.has(try codes.first()) { return none }
+  (_, sample) = rows(resolution, codes, false, :all).cut_text("lost at ")
+  (try sample).to_int()
+}
+
+pub fn warning(sample: Int) -> Text { "graydec: guessing the turn count from sample {sample} on" }
+
 pub data Outcome { exit_code: Int, stdout: Text, stderr: Text }
 
 pub fn run(resolution: Int, format: Format, keeps_going: Bool, show: Show, file: [u8]) -> Outcome {
