@@ -32,8 +32,7 @@
 - A code that the encoder doesn't have counts as a jump.
 - The first sample is taken on trust, as an angle in turn 0. If the encoder has no such code, the
   file is refused.
-- With `--keep-going`, a lost track is named on standard error as the run ends. A run that's killed
-  by a signal prints no message, so only the rows of `--show all` or `--show events` mark it then.
+- With `--keep-going`, standard error names just the first slip or stray. `--show events` lists all.
 - A jump in the last sample is a stray, since nothing shows that it came back.
 - A slip of exactly half a turn stays in the same turn.
 - A blank line in a text capture is damage, since it may be a dropped sample. So a sample's number is

@@ -38,11 +38,14 @@ just before it. With `--keep-going`, such a sample gets a row with one of these 
   the shorter way around.
 - `stray`: any other. The position is held.
 
+At the first of them, a warning goes to standard error before any row that rests on the guess. So
+you're told even if the run is then stopped by Ctrl-C or killed.
+
 The exit code is 0 if the whole capture was decoded, with or without glitches. It's 1 if the track
 was lost, even with `--keep-going`, 2 for a bad option or a file that's unreadable or damaged, and 3
 if the output couldn't be written. The samples before any damage are still printed. If the reader
 leaves early, as `head` does, the code is 141. In each of these cases, a lost track is named on
-standard error if any row rested on it.
+standard error again as the run ends, if any row rested on it.
 
 ## Speed
 The batch decoder scans the codes with vector instructions for the few that aren't a small move
@@ -119,6 +122,11 @@ What's said of a file supposes that it doesn't change while it's read.
 These three are about the decoder's state as the run ends. That the cores hand back the right one
 is only tested.
 
+**The warning** (src/feed.stet)
+- For a pipe or a short file, no row that rests on a guess is written before a line has gone to
+  standard error. For a long file, the core that has the first guess writes that line before its
+  own rows. That the other cores wait for it is only tested.
+
 ## What's only tested
 - **That the cores take their turns in order.** That covers passing the decoder's state from each
   block to the next, printing each block's rows in its turn, and handing back the last state, even
@@ -126,7 +134,8 @@ is only tested.
   with long captures through the built program.
 - Opening the file, that the options reach the decoder, and the choice among the exit codes other
   than 0.
-- The header's words, and writing out the summary and the messages.
+- The header's words, and writing out the summary and the messages. That includes what the warning
+  says, and that it comes just once, and only for a guess.
 - That the command as a whole never crashes or hangs.
 
 The tests compare the whole command, and the cores by themselves, with a slow model that shares no

@@ -8,7 +8,7 @@ import system
 import ./capture { Format }
 import ./gray { TrackCount }
 import ./relay { Relay, Turns }
-import ./report { Show }
+import ./report { Show, Tally }
 import ./samples { Samples }
 import ./session { Block, Session }
 
@@ -92,6 +92,9 @@ fn decode_in_order(take reader: io.Reader, plan: Plan, edit session: Session) {
   var block = Block(session, plan.show, max_block_rows), converted = List<u8>()
   while session.stop is none {
     invariant io.printed() == report.header + session.rows(plan.show)
+    invariant has_warned(session)
+    invariant every Session.add(added, _, _) returned _ { has_warned(added) }
+    invariant every Session.finish(ended, _, _) returned _ { has_warned(ended) }
     invariant every contents: List<u8> {
       if io.holds(name, contents) {
         if session.stop is none {
@@ -118,6 +121,7 @@ fn decode_in_order(take reader: io.Reader, plan: Plan, edit session: Session) {
       one_more_block(plan.format, tracks, contents, taken, at, bytes, is_end)
     }
 
+    earlier = session.tally
     if used == 0 {
       session.finish(not bytes.is_empty(), edit block)
     } else {
@@ -125,7 +129,7 @@ fn decode_in_order(take reader: io.Reader, plan: Plan, edit session: Session) {
       reader.skip(used)
     }
 
-    print(block.rows())
+    print_rows(block, earlier, session.tally)
   }
 }
 
@@ -205,6 +209,8 @@ fn decode_share(file: io.File, size: Size, plan: Plan, core: Int, core_count: In
   var block = Block(start, plan.show, max_block_rows), buffer = List<u8>(), converted = List<u8>()
   block_count = size.ceil_div(plan.block_bytes)
   for number in core..block_count by core_count {
+    invariant Session.finish never called
+
     part = read_block(file, size, plan, number, edit buffer) catch e {
       // The rows before it come first, and the session may stop among them.
       if relay.wait_to_print(number) { fail e }
@@ -217,6 +223,7 @@ fn decode_share(file: io.File, size: Size, plan: Plan, core: Int, core_count: In
     block.scan(codes)
 
     var session = relay.wait_to_decode(number) else return
+    earlier = session.tally
     session.decode(codes, edit block)
     is_damaged = used < bytes.size
     is_final = part.is_last or is_damaged or session.stop is not none
@@ -224,10 +231,11 @@ fn decode_share(file: io.File, size: Size, plan: Plan, core: Int, core_count: In
 
     block.write_rows(codes)
     if not relay.wait_to_print(number) { return }
-    print_or_stop(block, session)
+    print_or_stop(block, earlier, session)
     if is_final {
+      unfinished = session.tally
       session.finish(is_damaged, edit block)
-      print_or_stop(block, session)
+      print_or_stop(block, unfinished, session)
       fail Stopped { session }
     }
 
@@ -235,8 +243,8 @@ fn decode_share(file: io.File, size: Size, plan: Plan, core: Int, core_count: In
   }
 }
 
-fn print_or_stop(block: Block, session: Session) {
-  print(block.rows()) catch failure { fail Stopped { session, failure } }
+fn print_or_stop(block: Block, earlier: Tally, session: Session) {
+  print_rows(block, earlier, session.tally) catch failure { fail Stopped { session, failure } }
 }
 
 // Where a block's samples are in a buffer, and whether the file ends with them.
@@ -335,6 +343,16 @@ fn read_block(file: io.File, size: Size, plan: Plan, number: Int, edit buffer: L
   }
 
   Part { from, to, is_last: start + to == size }
+}
+
+// Prints a block's rows, after a warning if it has the first guess. The tallies are from before and
+// after the block.
+fn print_rows(block: Block, earlier: Tally, tally: Tally) {
+  if earlier.first_loss is none and tally.first_loss is some(sample) {
+    Log.line("graydec: guessing the turn count from sample {sample} on")
+  }
+
+  print(block.rows())
 }
 
 fn print(bytes: [u8]) {

@@ -71,7 +71,8 @@ fn report_lost_track(sample: Int) -> u8 {
   report_error(1, "lost track at sample {sample}, a jump that isn't a glitch")
 }
 
-// A guessed turn count is reported even if something else then ends the run.
+// The warning of a guess may have scrolled away, so the lost track is named again as the run ends,
+// even if something else ends it.
 fn report_any_loss(session: Session) {
   if session.tally.first_loss is some(sample) { _ = report_lost_track(sample) }
 }

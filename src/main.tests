@@ -75,7 +75,9 @@ test "--keep-going marks each jump, and still fails" with scenarios {
         "1,6,0,6,,,", "2,6,0,6,,stray,010", "3,9,1,1,up,slip,001", "4,9,1,1,,,",
         "5,9,1,1,,stray,111",
       ]),
-      stderr: "5 samples, 1 turn boundary, 0 glitches\ngraydec: lost track at sample 2, a jump that isn't a glitch\n",
+      stderr: "graydec: guessing the turn count from sample 2 on\n"
+        + "5 samples, 1 turn boundary, 0 glitches\n"
+        + "graydec: lost track at sample 2, a jump that isn't a glitch\n",
     }
 
     expect run_command("-r 8 -k in") == run_command("-r 8 in")
@@ -97,7 +99,8 @@ test "a guessed turn is reported even if the file then turns out to be damaged" 
     expect run_command("-r 8 -k -s turns", input: "101\n001\n001\n0\n") == CommandResult {
       exit_code: 2,
       stdout: rows(["2,9,1,1,up,slip,001"]),
-      stderr: "graydec: lost track at sample 2, a jump that isn't a glitch\n"
+      stderr: "graydec: guessing the turn count from sample 2 on\n"
+        + "graydec: lost track at sample 2, a jump that isn't a glitch\n"
         + "graydec: line 4 should have 3 digits, each 0 or 1\n",
     }
   })
@@ -111,7 +114,8 @@ test "a guessed turn is reported even if the output is then lost" with scenarios
     Stdout.write_unbuffered.answer_next(:failed(:closed))
     expect run_command("-r 8 -k -s turns spin") == CommandResult {
       exit_code: 141,
-      stderr: "graydec: lost track at sample 2, a jump that isn't a glitch\n",
+      stderr: "graydec: guessing the turn count from sample 2 on\n"
+        + "graydec: lost track at sample 2, a jump that isn't a glitch\n",
     }
   })
 }

@@ -123,6 +123,7 @@ pub fn run(resolution: Int, format: Format, keeps_going: Bool, show: Show, file:
     return Outcome { exit_code: 1, stdout, stderr: told }
   }
 
+  if keeps_going and loss is some(at) { stderr = "{warning(at + 1)}\n" }
   if is_damaged {
     problem = if format is :text {
       "line {codes.size + 1} should have {tracks} digits, each 0 or 1"
@@ -130,12 +131,12 @@ pub fn run(resolution: Int, format: Format, keeps_going: Bool, show: Show, file:
       "the file ends partway through sample {codes.size + 1}"
     }
 
-    stderr = "{if keeps_going { told } else { "" }}graydec: {problem}\n"
+    stderr += "{if keeps_going { told } else { "" }}graydec: {problem}\n"
     return Outcome { exit_code: 2, stdout, stderr }
   }
 
   boundaries = all.count(",up,") + all.count(",down,")
-  stderr = "{codes.size.with_noun("sample", "samples")}, "
+  stderr += "{codes.size.with_noun("sample", "samples")}, "
     + "{boundaries.with_noun("turn boundary", "turn boundaries")}, "
     + "{all.count("glitch").with_noun("glitch", "glitches")}\n{told}"
   Outcome { exit_code: if loss is none { 0 } else { 1 }, stdout, stderr }

@@ -68,14 +68,15 @@ echo 141 | diff - code
 
 # Rows that rest on a guessed turn never go out in silence, even if the reader leaves.
 { printf '%s\n' 110 110; cat lines; } > slipped
+warned='graydec: guessing the turn count from sample 3 on'
 told='graydec: lost track at sample 3, a jump that isn'"'"'t a glitch'
 "$PROGRAM" -r 8 -k -s turns slipped 2> err | head -n 3 > /dev/null
-echo "$told" | diff - err
+printf '%s\n' "$warned" "$told" | diff - err
 cat slipped | "$PROGRAM" -r 8 -k -s turns 2> err | head -n 3 > /dev/null
-echo "$told" | diff - err
+printf '%s\n' "$warned" "$told" | diff - err
 
 # Nor if the run is killed, while the cores wait for the reader.
 mkfifo rows
 "$PROGRAM" -r 8 -k -s turns slipped > rows 2> err &
 { head -n 3 > /dev/null; kill -KILL $!; wait $! || true; } < rows 2> /dev/null
-echo 'graydec: guessing the turn count from sample 3 on' | diff - err
+echo "$warned" | diff - err
