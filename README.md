@@ -132,8 +132,9 @@ is only tested.
   block to the next, printing each block's rows in its turn, and handing back the last state, even
   after a failed read or write. It's tested with up to eight simulated cores in varied orders, and
   with long captures through the built program.
-- Opening the file, that the options reach the decoder, and the choice among the exit codes other
-  than 0.
+- Opening the file, and handing it to the code that reads it in order or on the cores, along with
+  the options. That main passes those options on unchanged is proved.
+- The choice among the exit codes other than 0.
 - The header's words, and writing out the summary and the messages. That includes what the warning
   says, and that it comes just once, and only for a guess.
 - That the command as a whole never crashes or hangs.

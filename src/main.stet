@@ -94,10 +94,14 @@ fn main() -> u8 {
   claim after feed.decode(_, _, _, ended) returned _ { is_told(ended) }
   claim after feed.decode(_, _, _, ended) failed _ { is_told(ended) }
 
-  // It only guesses if it was asked to.
-  claim before feed.decode(_, _, _, new) {
+  // It decodes as the options say, so it only guesses if it was asked to.
+  claim before feed.decode(_, format, show, new) {
     any cli.read<Options>(_, _, _, _, _) returned options {
-      new.keeps_going == options.keep_going and new.encoder.resolution == options.resolution
+      new.keeps_going == options.keep_going
+        and new.encoder.resolution == options.resolution
+        and (new.decoder is :per_sample) == options.per_sample
+        and format == options.format
+        and show == options.show
     }
   }
 

@@ -121,7 +121,7 @@ pub proof fn answers_are_the_same(capture: [u32], one: Session, other: Session) 
 // What's known about one block. It's used again for the next, to save allocating.
 pub type Block {
   pub readonly encoder: Encoder,
-  decoder: Decoder,
+  pub readonly decoder: Decoder,
   suspects: List<Size> = [],
   first_sample: Int = 1,
   first_turn: Int = 0,  // The turn of the sample before the first.
@@ -170,6 +170,7 @@ pub spec fn Block.rows_to_be(self, codes: Words) -> [u8] {
 pub fn Session.new(encoder: Encoder, decoder: Decoder, keeps_going: Bool) -> Session {
   claim result.codes.is_empty() and result.stop is none
   claim result.encoder == encoder and result.keeps_going == keeps_going
+  claim result.decoder == decoder
 
   Session { encoder, decoder, keeps_going }
 }
@@ -177,6 +178,7 @@ pub fn Session.new(encoder: Encoder, decoder: Decoder, keeps_going: Bool) -> Ses
 // It can take more samples than `expected_samples`.
 pub fn Block.new(session: Session, show: Show, expected_samples: Size = 0) -> Block {
   claim result.encoder == session.encoder and result.show() == show
+  claim result.decoder == session.decoder
 
   var report = Report(session.encoder, show)
   report.reserve(expected_samples)
@@ -355,6 +357,9 @@ fn Block.find_events(edit self, before: Fix, codes: Words) -> Fix {
   claim machine.lists_events(@events, before.turn, @run)
   claim @decoder is :batch or @run.is_prefix_of(@fixes)
   claim result == (@run.last() else before) and result.angle < @encoder.resolution
+
+  // No answer shows which decoder ran, so only this keeps `--per-sample` a real check.
+  claim if old @decoder is :batch { machine.decode never called } else { batch.decode never called }
 
   if @decoder is :batch {
     return batch.decode(@encoder, before, codes, @suspects, edit @events, edit @run)
