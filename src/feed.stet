@@ -92,9 +92,6 @@ fn decode_in_order(take reader: io.Reader, plan: Plan, edit session: Session) {
   var block = Block(session, plan.show, max_block_rows), converted = List<u8>()
   while session.stop is none {
     invariant io.printed() == report.header + session.rows(plan.show)
-    invariant has_warned(session)
-    invariant every Session.add(added, _, _) returned _ { has_warned(added) }
-    invariant every Session.finish(ended, _, _) returned _ { has_warned(ended) }
     invariant every contents: List<u8> {
       if io.holds(name, contents) {
         if session.stop is none {
@@ -104,6 +101,11 @@ fn decode_in_order(take reader: io.Reader, plan: Plan, edit session: Session) {
         }
       }
     }
+
+    // Any guess in an earlier block has been warned of.
+    invariant has_warned(session)
+    invariant every Session.add(added, _, _) returned _ { has_warned(added) }
+    invariant every Session.finish(ended, _, _) returned _ { has_warned(ended) }
 
     is_end = reader.fill(capture.max_sample_bytes) < capture.max_sample_bytes
     bytes = reader.buffered().first_items(plan.block_bytes)

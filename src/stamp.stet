@@ -188,6 +188,7 @@ inline fn write_run_in<lanes, width>(
     invariant run.covers(encoder, all, index) and at == index * size and at <= out.size
 
     for _ in 0..group_rows {
+      // Each store runs past its row, but leaves the rows before it alone.
       invariant out[..at] == stamped_rows(encoder, stamp, run, all, index)
 
       code = if width == 4 { codes.load_le32(4 * index) } else { codes.load_le16(2 * index) }
