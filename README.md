@@ -91,7 +91,8 @@ These hold for every resolution and any input, of runs that stay short of 2^63 t
 - If the shaft moves by one count at most and every reading is true, the state machine follows it
   exactly, through any number of turns either way.
 - One bad reading among true ones never costs a turn unnoticed: two samples later, the position is
-  right again or the track has been lost. This needs more than 4 counts per turn (see NOTES.md).
+  right again or the track has been lost. This doesn't hold of the capture's first sample, or of a
+  disc of just 4 counts (see NOTES.md).
 
 **The batch decoder** (src/scan.stet, src/batch.stet)
 - It has the state machine's turn, angle and verdict after every sample, so the rules above hold
