@@ -1,32 +1,7 @@
 # Notes
 
 ## Open questions about the spec
-1. **What happens when a reading jumps and doesn't come straight back?** It isn't a glitch, and it
-   can't be accepted, since it would move the position by more than one count. The turn count is
-   a guess from there on, so the command stops and says where. With `--keep-going` it carries on,
-   and marks each such sample as a *slip* or a *stray*. Only a slip moves the position by more
-   than one count.
-2. **How close is "straight back"?** We take it as within one count of the angle before the jump.
-   So a bad reading that hides a step, as in the angles 4, 5, ?, 7, loses the track. Calling it a
-   glitch would make the 7 move the position by two counts.
-3. **What does a sample file look like?** The spec doesn't say. We read a line of 0s and 1s for
-   each sample, or raw little-endian words. A file holds one encoder's samples.
-4. **What is the resolution?** We take it as counts per turn, and not as bits. If it isn't a power
-   of two, we assume the usual Gray excess code.
-5. **Should a disc of 4 counts be allowed?** On it, one bad reading can cost a turn with no warning,
-   since misreading the 1 in the angles 0, 1, 2 as a 3 looks just like turning backward. No decoder
-   could tell. We allow it, as the spec sets no minimum. It can't happen with 6 counts or more,
-   except in the first sample.
-6. **Should the first sample be taken on trust?** We do, as an angle in turn 0. If it's a wild
-   reading, the track is lost at sample 2, which was good. If it's one count off across zero, as when
-   0, 0, 1 is read as 7, 0, 1 on a disc of 8, every later turn count is one higher, with no warning.
-   We could wait for two samples that agree, but then the first rows would have no position.
-7. **Is it meant for watching a live rig?** We assume not, since the spec speaks of logs. From a
-   pipe, up to 33 bytes wait for more input, so the latest rows lag, and they're never printed if
-   the run is killed or a read fails. We could decode each sample as soon as it's whole.
-8. **Should a file that changes while it's read be refused?** We allow it, so that a log can be
-   decoded while the rig still adds to it. But if the rig overwrites it in place, the old and the new
-   samples are read as one capture, and only a jump where they meet would show it.
+None.
 
 ## Rules that must always hold
 1. The batch decoder gives the same position as the per-sample state machine after every sample.
@@ -37,8 +12,49 @@
 5. A sample is called a glitch exactly when it's a single reading that jumps and comes straight back.
 6. A clean capture decodes to where the shaft really was, however many turns it makes either way.
 7. I'm never given a guessed turn count without being told.
+8. Bridging never costs a turn unnoticed. Suppose the shaft moves one count a sample at most, and a
+   sample is accepted at its true position. If up to N wrong readings follow, whatever they are, and
+   then N + 1 true ones, then at the last of those the position is the shaft's again, or the track
+   has been lost.
+9. A dropout leaves the position exactly as it was, and a catchup moves it by N + 3 counts at most.
+
+N is the value of `--bridge`. Rules 1 to 7 hold with it or without.
 
 ## Other rules
+### Decisions
+The owner has settled these, which the spec left open.
+- **A jump that isn't a glitch, and isn't bridged, loses the track.** The command stops and says
+  where. With `--keep-going` it carries on, and marks each such sample as a *slip* or a *stray*.
+- **"Straight back" is within one count** of the angle before the jump. So a bad reading that hides a
+  step, as in the angles 4, 5, ?, 7, isn't a glitch. `--bridge` is the way to ride through it.
+- **A sample file** has a line of 0s and 1s for each sample, or raw little-endian words. It holds one
+  encoder's samples.
+- **The resolution is counts per turn,** and not bits. If it isn't a power of two, the disc has the
+  usual Gray excess code.
+- **A disc of 4 counts is allowed,** though on it one bad reading can cost a turn with no warning:
+  misreading the 1 in the angles 0, 1, 2 as a 3 looks just like turning backward.
+- **The first sample is taken on trust,** as an angle in turn 0. If it's a wild reading, the track is
+  lost at the good samples after it. If it's one count off across zero, as when 0, 0, 1 is read as
+  7, 0, 1 on a disc of 8, every later turn count is off by one, with no warning. With `--bridge`,
+  that can happen to one that's as far off as a catchup reaches.
+- **It's for logs, and not for watching a live rig.** From a pipe, up to 33 bytes wait for more input,
+  so the latest rows lag, and they're never printed if the run is killed or a read fails.
+- **A file may change while it's read,** so that a log can be decoded while the rig still adds to it.
+  If the rig overwrites it in place, the old and the new samples are read as one capture.
+
+### Bridging
+- `--bridge N` takes a whole number from 1 to a sixteenth of the resolution, so a disc of fewer than
+  16 counts can't be bridged. Any other is a bad option.
+- Accepted samples and glitches are decided first. Any other sample's *gap* is the number of dropouts
+  and strays in a row just before it, and it's the first of these that fits:
+  1. A *catchup*, if its gap is at most N, it's at most gap + 3 counts from the position, and the next
+     sample is within one count of it. The position moves to it, by the shorter way.
+  2. A *dropout*, if its gap is less than N and it isn't the last sample, or just before damage.
+  3. A slip or a stray.
+- Dropouts and catchups don't lose the track. They're events, and the summary counts them.
+- The summary's longest gap counts only dropouts, and has commas like its other numbers.
+
+### Details
 - A reading that's one count off and then returns can't be told from real movement, so it's accepted.
 - A code that the encoder doesn't have counts as a jump.
 - If the encoder doesn't have the first sample's code, the file is refused.
