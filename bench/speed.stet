@@ -42,7 +42,7 @@ fn decode_per_sample(encoder: Encoder, codes: [u32]) -> Fix {
   var state = start, fixes = List.filled(block_samples, start)
   for from in 0..codes.size - 1 by block_samples {
     to = min(from + block_samples, codes.size - 1)
-    state = machine.decode(encoder, state, codes[from..to], codes[to], edit fixes[..to - from])
+    state = machine.decode(encoder, 0, state, codes[from..to], codes[to], edit fixes[..to - from])
   }
 
   state
@@ -55,7 +55,7 @@ fn decode_in_batches(encoder: Encoder, codes: Words) -> Fix {
     block = codes.slice(from, min(from + block_samples + 1, codes.size()))
     events.clear()
     scan.find_suspects(encoder, block, edit suspects)
-    state = batch.decode(encoder, state, block, suspects, edit events, edit fixes)
+    state = batch.decode(encoder, 0, state, block, suspects, edit events, edit fixes)
   }
 
   state

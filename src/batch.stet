@@ -1,7 +1,7 @@
 // The fast path, which converts codes by table. Nearly every sample is a small move within a turn,
 // so it passes over runs of those, and only the rest go to the state machine.
 import ./gray { Encoder }
-import ./machine { Event, Fix }
+import ./machine { Bridge, Event, Fix }
 import ./scan
 import ./words { Words }
 
@@ -58,6 +58,7 @@ pub spec fn angles_of(encoder: Encoder, codes: Words) -> [Int] {
 // It never stores the fix of each sample, so only proofs see `fixes`. The events stand for them.
 pub fn decode(
   encoder: Encoder,
+  bridge: Bridge,
   before: Fix,
   codes: Words,
   suspects: [Size],
@@ -69,7 +70,7 @@ pub fn decode(
   spec all = codes.codes()
 
   // It has the state machine's fix after every sample.
-  claim machine.is_run(encoder, before, all[..all.size - 1], all[all.size - 1], fixes)
+  claim machine.is_run(encoder, bridge, before, all[..all.size - 1], all[all.size - 1], fixes)
   claim machine.lists_events(events, before.turn, fixes)
   claim result == (fixes.last() else before) and result.angle < encoder.resolution
 
@@ -87,13 +88,15 @@ pub fn decode(
   fixes = proof_only([])
   while at < count {
     // The two decoders agree after every sample so far.
-    invariant at <= count and machine.is_run(encoder, before, all[..at], all[at], fixes)
+    invariant at <= count and machine.is_run(encoder, bridge, before, all[..at], all[at], fixes)
     invariant machine.lists_events(events, before.turn, fixes)
     invariant state == (fixes.last() else before) and state.angle < encoder.resolution
     invariant passed <= suspects.size and every suspect in suspects[..passed] { suspect < at }
 
-    fix = step(encoder, state, codes.at(at), codes.at(at + 1))
-    proof machine.runs_join(encoder, before, all[..at], fixes, [all[at]], all[at + 1], [fix])
+    fix = step(encoder, bridge, state, codes.at(at), codes.at(at + 1))
+    proof machine.runs_join(encoder, bridge, before, all[..at], fixes, [all[at]], all[at + 1], [
+      fix,
+    ])
     if fix.is_event(state.turn) { events.push(Event { at, fix }) }
     fixes = proof_only(fixes + [fix])
     state = fix
@@ -105,8 +108,17 @@ pub fn decode(
       end = suspects.get(passed) else count
       spec quiet = quiet_fixes(encoder, state.turn, all[at..end])
       prove every i in at..end { scan.is_small_move(encoder, all[i - 1], all[i]) }
-      proof small_moves_are_quiet(encoder, state, all[at..end], all[end])
-      proof machine.runs_join(encoder, before, all[..at], fixes, all[at..end], all[end], quiet)
+      proof small_moves_are_quiet(encoder, bridge, state, all[at..end], all[end])
+      proof machine.runs_join(
+        encoder,
+        bridge,
+        before,
+        all[..at],
+        fixes,
+        all[at..end],
+        all[end],
+        quiet,
+      )
       fixes = proof_only(fixes + quiet)
       at = end
       angle = angle_of(encoder, codes.at(at - 1))
@@ -114,7 +126,7 @@ pub fn decode(
     }
   }
 
-  proof accepted_angles_are_by_table(encoder, before, all[..count], all[count], fixes)
+  proof accepted_angles_are_by_table(encoder, bridge, before, all[..count], all[count], fixes)
   state
 }
 
@@ -122,7 +134,13 @@ spec fn quiet_fixes(encoder: Encoder, turn: Int, codes: [u32]) -> [Fix] {
   codes.map(code => Fix { turn, angle: encoder.angle_of(code) else 0, verdict: :accepted })
 }
 
-proof fn small_moves_are_quiet(encoder: Encoder, before: Fix, codes: [u32], next: u32) {
+proof fn small_moves_are_quiet(
+  encoder: Encoder,
+  bridge: Bridge,
+  before: Fix,
+  codes: [u32],
+  next: u32,
+) {
   require before.angle < encoder.resolution,
     every at in 0..codes.size {
       last = if at == 0 { encoder.code_at(before.angle) } else { codes[at - 1] }
@@ -130,7 +148,14 @@ proof fn small_moves_are_quiet(encoder: Encoder, before: Fix, codes: [u32], next
     }
 
   claim every code in codes { encoder.angle_of(code) is not none }
-  claim machine.is_run(encoder, before, codes, next, quiet_fixes(encoder, before.turn, codes))
+  claim machine.is_run(
+    encoder,
+    bridge,
+    before,
+    codes,
+    next,
+    quiet_fixes(encoder, before.turn, codes),
+  )
 
   gray.every_angle_reads_back(encoder, before.angle)
 
@@ -140,12 +165,13 @@ proof fn small_moves_are_quiet(encoder: Encoder, before: Fix, codes: [u32], next
 
 pub proof fn accepted_angles_are_by_table(
   encoder: Encoder,
+  bridge: Bridge,
   before: Fix,
   codes: [u32],
   next: u32?,
   fixes: [Fix],
 ) {
-  require machine.is_run(encoder, before, codes, next, fixes)
+  require machine.is_run(encoder, bridge, before, codes, next, fixes)
   claim every at, fix in fixes {
     if fix.verdict is :accepted { fix.angle == angle_of(encoder, codes[at]) }
   } by {
@@ -153,14 +179,14 @@ pub proof fn accepted_angles_are_by_table(
   }
 }
 
-inline fn step(encoder: Encoder, last: Fix, code: u32, next: u32) -> Fix {
+inline fn step(encoder: Encoder, bridge: Bridge, last: Fix, code: u32, next: u32) -> Fix {
   require last.angle < encoder.resolution
-  claim result == machine.step(encoder, last, code, next)
+  claim result == machine.step(encoder, bridge, last, code, next)
 
   angle = angle_of(encoder, code)
   if 0 <= angle < encoder.resolution and -1 <= angle - last.angle <= 1 {
     Fix { turn: last.turn, angle: u32(angle), verdict: :accepted }
   } else {
-    machine.step(encoder, last, code, next)
+    machine.step(encoder, bridge, last, code, next)
   }
 }

@@ -4,6 +4,7 @@ import random
 // `machine.decode` does. This runs the real vector code, which a proof only reads.
 fn decode_each(
   encoder: Encoder,
+  bridge: Bridge,
   before: Fix,
   codes: [u32],
   next: u32?,
@@ -22,7 +23,7 @@ fn decode_each(
   var suspects = List<Size>(), events = List<Event>()
   var run: ProofOnly<List<Fix>> = proof_only([])
   scan.find_suspects(encoder, packed, edit suspects)
-  after = decode(encoder, before, packed, suspects, edit events, edit run)
+  after = decode(encoder, bridge, before, packed, suspects, edit events, edit run)
 
   var turn = before.turn, passed: Size = 0
   for at in 0..all.size - 1 {
@@ -35,7 +36,7 @@ fn decode_each(
   }
 
   if next is not none { return after }
-  fixes[codes.size - 1] = machine.step(encoder, after, codes[codes.size - 1], none)
+  fixes[codes.size - 1] = machine.step(encoder, bridge, after, codes[codes.size - 1], none)
   fixes[codes.size - 1]
 }
 
@@ -44,6 +45,7 @@ test "the tables convert any code" (code: u32) { expect gray.to_gray(tables.look
 // The readings wander near the end of a turn, where the numbers just outside it aren't angles.
 test "the two decoders agree" (changes: List<i8>, next: u32?) {
   encoder = Encoder(each(4, 6, 360, 1 << 17, (1 << 32) - 2, 1 << 32))
+  bridge = min(each(0, 2), encoder.resolution / 16)
   before = Fix { turn: 0, angle: 0, verdict: :accepted }
   var number = Int(encoder.excess), codes = List<u32>()
   for change in changes {
@@ -52,14 +54,15 @@ test "the two decoders agree" (changes: List<i8>, next: u32?) {
   }
 
   var fast = List.filled(codes.size, before), plain = List.filled(codes.size, before)
-  expect decode_each(encoder, before, codes, next, edit fast, each(false, true))
-    == machine.decode(encoder, before, codes, next, edit plain)
+  expect decode_each(encoder, bridge, before, codes, next, edit fast, each(false, true))
+    == machine.decode(encoder, bridge, before, codes, next, edit plain)
   expect fast == plain
 }
 
 // These are long enough for the scan's vectors, and start near the end of a turn.
 test "the two decoders agree on a spinning shaft with misread tracks" (seed: u32, next: u32?) {
   encoder = Encoder(each(4, 6, 360, 4096, 65_534, 1 << 16, 1 << 17, (1 << 32) - 2, 1 << 32))
+  bridge = min(each(0, 2), encoder.resolution / 16)
   var rng = random.new(seed), codes = List<u32>()
   direction = 2 * rng.below(2) - 1
   var position = -direction * rng.below(100)
@@ -72,7 +75,7 @@ test "the two decoders agree on a spinning shaft with misread tracks" (seed: u32
 
   before = Fix { turn: 0, angle, verdict: :accepted }
   var fast = List.filled(codes.size, before), plain = List.filled(codes.size, before)
-  expect decode_each(encoder, before, codes, next, edit fast, rng.below(4) > 0)
-    == machine.decode(encoder, before, codes, next, edit plain)
+  expect decode_each(encoder, bridge, before, codes, next, edit fast, rng.below(4) > 0)
+    == machine.decode(encoder, bridge, before, codes, next, edit plain)
   expect fast == plain
 }

@@ -31,6 +31,8 @@ pub spec fn remarks(encoder: Encoder, code: u32, last_turn: Int, fix: Fix) -> [u
   fault: [u8] = match fix.verdict {
     :accepted => ","
     :glitch => "glitch," + reading
+    :catchup => "catchup," + reading
+    :dropout(_) => "dropout," + reading
     :stray => "stray," + reading
     :slip => "slip," + reading
   }

@@ -4,11 +4,17 @@ part shaft
 
 import ./gray { Encoder, Resolution }
 
+// How many bad samples in a row to ride through. With 0, no jump is a dropout or a catchup.
+pub type Bridge = Int where 0 <= it <= (1 << 32) / 16
+
+// A sample has the first of these that fits. A dropout has its place in its gap, counting from 1.
 pub type Verdict =
   | accepted  // It's within one count of the position.
-  | glitch    // It alone jumped, and the next one came straight back. The position is held.
-  | stray     // Any other jump that the next sample doesn't confirm. The position is held.
-  | slip      // It jumped, and the next one stayed there. The position follows, by the shorter way.
+  | glitch  // It alone jumped, and the next one came straight back. The position is held.
+  | catchup  // It's within the shaft's reach, and the next one stayed there. The position follows.
+  | dropout(place: Bridge)  // It's in a gap that may yet be bridged. The position is held.
+  | stray  // Any other jump that the next sample doesn't confirm. The position is held.
+  | slip  // It jumped, and the next one stayed there. The position follows, by the shorter way.
 
 // Where the shaft is after a sample, and what was made of that sample.
 pub data Fix { turn: Int, angle: u32, verdict: Verdict }
@@ -29,6 +35,11 @@ pub fn Fix.is_event(self, last_turn: Int) -> Bool {
 // Whether the turn count can only be guessed from here on.
 pub fn Verdict.loses_track(self) -> Bool { self is :stray | :slip }
 
+// How many dropouts in a row end with this sample.
+pub fn Verdict.dropouts(self) -> Bridge {
+  if self is :dropout(place) { place } else { 0 }
+}
+
 // The state before the first sample, whose code is taken on trust.
 pub fn start(encoder: Encoder, first_code: u32) -> Fix? {
   claim if result is some(fix) {
@@ -40,8 +51,9 @@ pub fn start(encoder: Encoder, first_code: u32) -> Fix? {
   Fix { turn: 0, angle: try encoder.angle_of(first_code), verdict: :accepted }
 }
 
-// Decodes one sample. `next` is the code after it, or none at the end of the capture.
-pub fn step(encoder: Encoder, last: Fix, code: u32, next: u32?) -> Fix {
+// Decodes one sample. `next` is the code after it, or none at the end of the capture. It's inline
+// because a Fix is too large to pass in registers.
+pub inline fn step(encoder: Encoder, bridge: Bridge, last: Fix, code: u32, next: u32?) -> Fix {
   proved require last.angle < encoder.resolution
   spec moved = result.position(encoder.resolution) - last.position(encoder.resolution)
 
@@ -60,22 +72,45 @@ pub fn step(encoder: Encoder, last: Fix, code: u32, next: u32?) -> Fix {
       and next is some(next_code)
       and shows_within_one(encoder, last.angle, next_code))
 
+  // Any other jump may be bridged, unless it follows a stray. `gaps_are_counted` shows that this is
+  // the same as asking for a gap of at most `bridge` dropouts and strays.
+  spec gap = last.verdict.dropouts()
+  spec may_bridge =
+    result.verdict is not :accepted | :glitch and bridge > 0 and last.verdict is not :stray
+
+  // A catchup is at most gap + 3 counts away, by either way around, and the next sample stays with
+  // it.
+  claim (result.verdict is :catchup)
+    == (may_bridge
+      and encoder.angle_of(code) is some(angle)
+      and not (gap + 3 < (Int(angle) - last.angle).abs() < encoder.resolution - gap - 3)
+      and next is some(next_code)
+      and shows_within_one(encoder, angle, next_code))
+  claim if result.verdict is :catchup { moved.abs() <= gap + 3 }
+
+  // Failing that, it's a dropout if the gap has room for it, and a sample follows.
+  claim (result.verdict is :dropout(_))
+    == (may_bridge and result.verdict is not :catchup and gap < bridge and next is not none)
+  claim if result.verdict is :dropout(place) { place == gap + 1 }
+
   // A rejected sample leaves the position exactly as it was.
-  claim if result.verdict is :glitch | :stray {
+  claim if result.verdict is :glitch | :dropout(_) | :stray {
     result.turn == last.turn and result.angle == last.angle
   }
 
-  // A slip is a jump that the next sample stays with, and doesn't come back from. That leaves the
-  // strays as every other jump.
+  // A slip is a jump that isn't bridged, and that the next sample stays with and doesn't come back
+  // from. That leaves the strays as every other jump.
   claim (result.verdict is :slip)
     == (not shows_within_one(encoder, last.angle, code)
+      and result.verdict is not :catchup | :dropout(_)
       and next is some(next_code)
       and not shows_within_one(encoder, last.angle, next_code)
       and encoder.angle_of(code) is some(angle)
       and shows_within_one(encoder, angle, next_code))
 
-  // A slip goes the shorter way to the angle that it shows, and only if the next sample agrees.
-  claim if result.verdict is :slip {
+  // A slip or a catchup goes the shorter way to the angle that it shows, and only if the next
+  // sample agrees.
+  claim if result.verdict is :slip | :catchup {
     2 * moved.abs() <= encoder.resolution
       and encoder.code_at(result.angle) == code
       and next is some(next_code)
@@ -90,7 +125,7 @@ pub fn step(encoder: Encoder, last: Fix, code: u32, next: u32?) -> Fix {
   proof near_is_within_one(encoder, last.angle, next else code)
 
   next_reading = if next is some(next_code) { encoder.angle_of(next_code) } else { none }
-  advance(encoder.resolution, last, encoder.angle_of(code), next_reading)
+  advance(encoder.resolution, bridge, last, encoder.angle_of(code), next_reading, next is none)
 }
 
 // Whether the disc shows this code at the angle, or one count to either side of it.
@@ -105,16 +140,34 @@ pub spec fn shows_within_one(encoder: Encoder, angle: u32, code: u32) -> Bool {
 }
 
 // Like `step`, for codes that are already angles. A reading is none if there's no such angle.
-fn advance(resolution: Resolution, last: Fix, reading: u32?, next_reading: u32?) -> Fix {
+inline fn advance(
+  resolution: Resolution,
+  bridge: Bridge,
+  last: Fix,
+  reading: u32?,
+  next_reading: u32?,
+  is_last: Bool,
+) -> Fix {
   if reading is some(angle) and is_near(resolution, last.angle, angle) {
     return move_to(resolution, last, angle, :accepted)
   }
 
-  if is_near(resolution, last.angle, next_reading) {
-    return Fix { ..last, verdict: if last.verdict is :accepted { :glitch } else { :stray } }
+  comes_back = is_near(resolution, last.angle, next_reading)
+  if comes_back and last.verdict is :accepted { return Fix { ..last, verdict: :glitch } }
+
+  // A stray shows that the gap has outlasted the bridge, so only dropouts need counting.
+  if bridge > 0 and last.verdict is not :stray {
+    gap = last.verdict.dropouts()
+    if reading is some(angle)
+        and is_within(resolution, gap + 3, last.angle, angle)
+        and is_near(resolution, angle, next_reading) {
+      return move_to(resolution, last, angle, :catchup)
+    }
+
+    if gap < bridge and not is_last { return Fix { ..last, verdict: :dropout(gap + 1) } }
   }
 
-  if reading is some(angle) and is_near(resolution, angle, next_reading) {
+  if not comes_back and reading is some(angle) and is_near(resolution, angle, next_reading) {
     return move_to(resolution, last, angle, :slip)
   }
 
@@ -125,6 +178,12 @@ fn is_near(resolution: Resolution, angle: u32, reading: u32?) -> Bool {
   other = reading else return false
   distance = (Int(other) - Int(angle)).abs()
   distance <= 1 or distance == resolution - 1
+}
+
+// Whether the angles are at most this many counts apart, by the shorter way.
+fn is_within(resolution: Resolution, counts: Int, angle: u32, other: u32) -> Bool {
+  distance = (Int(other) - Int(angle)).abs()
+  min(distance, resolution - distance) <= counts
 }
 
 proof fn near_is_within_one(encoder: Encoder, angle: u32, code: u32) {
@@ -155,18 +214,25 @@ pub fn code_after(codes: [u32], at: Size, next: u32?) -> u32? {
 
 // Decodes a block of a capture into `fixes`, and returns the state for the next block. `next` is
 // that block's first code, or none if there's no more.
-pub fn decode(encoder: Encoder, before: Fix, codes: [u32], next: u32?, edit fixes: [Fix]) -> Fix {
+pub fn decode(
+  encoder: Encoder,
+  bridge: Bridge,
+  before: Fix,
+  codes: [u32],
+  next: u32?,
+  edit fixes: [Fix],
+) -> Fix {
   require fixes.size == codes.size, before.angle < encoder.resolution
 
-  claim is_run(encoder, before, codes, next, fixes)
+  claim is_run(encoder, bridge, before, codes, next, fixes)
   claim result == (fixes.last() else before) and result.angle < encoder.resolution
 
   var state = before
   for at, code in codes {
-    invariant is_run(encoder, before, codes[..at], codes.get(at) else next, fixes[..at])
+    invariant is_run(encoder, bridge, before, codes[..at], codes.get(at) else next, fixes[..at])
     invariant state == (fixes[..at].last() else before) and state.angle < encoder.resolution
 
-    state = step(encoder, state, code, code_after(codes, at, next))
+    state = step(encoder, bridge, state, code, code_after(codes, at, next))
     fixes[at] = state
   }
 
@@ -174,26 +240,35 @@ pub fn decode(encoder: Encoder, before: Fix, codes: [u32], next: u32?, edit fixe
 }
 
 // Whether each sample's fix is one step on from the fix before it.
-pub spec fn is_run(encoder: Encoder, before: Fix, codes: [u32], next: u32?, fixes: [Fix]) -> Bool {
+pub spec fn is_run(
+  encoder: Encoder,
+  bridge: Bridge,
+  before: Fix,
+  codes: [u32],
+  next: u32?,
+  fixes: [Fix],
+) -> Bool {
   fixes.size == codes.size and every at in 0..codes.size {
     last = if at == 0 { before } else { fixes[at - 1] }
     following = if at + 1 < codes.size { some(codes[at + 1]) } else { next }
     last.angle < encoder.resolution
-      and step(encoder, last, codes[at], following) returns _
-      and fixes[at] == step(encoder, last, codes[at], following)
+      and step(encoder, bridge, last, codes[at], following) returns _
+      and fixes[at] == step(encoder, bridge, last, codes[at], following)
   }
 }
 
 // The same codes have only one run, so whatever gives a run agrees with `decode` at every sample.
 pub proof fn run_is_unique(
   encoder: Encoder,
+  bridge: Bridge,
   before: Fix,
   codes: [u32],
   next: u32?,
   fixes: [Fix],
   others: [Fix],
 ) {
-  require is_run(encoder, before, codes, next, fixes), is_run(encoder, before, codes, next, others)
+  require is_run(encoder, bridge, before, codes, next, fixes),
+    is_run(encoder, bridge, before, codes, next, others)
   claim fixes == others
 
   prove every at in 0..codes.size { fixes[at] == others[at] }
@@ -230,6 +305,7 @@ pub spec fn is_quiet_until(
 // A run that starts where another ends makes one run with it.
 pub proof fn runs_join(
   encoder: Encoder,
+  bridge: Bridge,
   before: Fix,
   codes: [u32],
   fixes: [Fix],
@@ -237,7 +313,7 @@ pub proof fn runs_join(
   next: u32?,
   more_fixes: [Fix],
 ) {
-  require is_run(encoder, before, codes, more_codes.first() else next, fixes)
-  require is_run(encoder, fixes.last() else before, more_codes, next, more_fixes)
-  claim is_run(encoder, before, codes + more_codes, next, fixes + more_fixes)
+  require is_run(encoder, bridge, before, codes, more_codes.first() else next, fixes)
+  require is_run(encoder, bridge, fixes.last() else before, more_codes, next, more_fixes)
+  claim is_run(encoder, bridge, before, codes + more_codes, next, fixes + more_fixes)
 }

@@ -1,19 +1,19 @@
 // Decodes a whole capture, and shows each sample's position and any verdict but `accepted`.
-fn decoded_codes(resolution: Resolution, codes: [u32]) -> Text {
+fn decoded_codes(resolution: Resolution, codes: [u32], bridge: Bridge = 0) -> Text {
   encoder = Encoder(resolution)
   before = start(encoder, codes[0]) else panic("the first code is on the disc")
   var fixes = List.filled(codes.size, before)
-  _ = decode(encoder, before, codes, none, edit fixes)
+  _ = decode(encoder, bridge, before, codes, none, edit fixes)
   fixes
     .map(fix => {
       position = fix.position(resolution)
-      if fix.verdict is :accepted { "{position}" } else { "{position}:{fix.verdict.name}" }
+      if fix.verdict is :accepted { "{position}" } else { "{position}:{fix.verdict}" }
     })
     .join(" ")
 }
 
-fn decoded(resolution: Resolution, angles: [u32]) -> Text {
-  decoded_codes(resolution, angles.map(angle => Encoder(resolution).code_at(angle)))
+fn decoded(resolution: Resolution, angles: [u32], bridge: Bridge = 0) -> Text {
+  decoded_codes(resolution, angles.map(angle => Encoder(resolution).code_at(angle)), bridge)
 }
 
 test "turns are counted in both directions" {
@@ -83,4 +83,33 @@ test "glitches never change where the shaft is found" (half: u8, motions: List<(
 test "on a disc of 4 counts, one bad reading can look like turning backward" {
   expect decoded(4, [0, 3, 2]) == "0 -1 -2"
   expect decoded(6, [0, 5, 2, 2]) == "0 -1 -4:slip -4"
+}
+
+test "a bridge rides through a hidden step, and through an upset of two samples" {
+  expect decoded(16, [4, 5, 12, 7, 8], 1) == "4 5 5:dropout(1) 7:catchup 8"
+  expect decoded(32, [9, 22, 22, 9], 2) == "9 9:dropout(1) 9:dropout(2) 9"
+}
+
+test "a catchup reaches gap + 3 counts, by the shorter way, if the next sample stays with it" {
+  expect decoded(32, [30, 1, 1], 2) == "30 33:catchup 33"
+  expect decoded(32, [1, 29, 29, 29], 2) == "1 1:dropout(1) -3:catchup -3"
+  expect decoded(32, [0, 5, 5, 5, 5], 2) == "0 0:dropout(1) 0:dropout(2) 5:catchup 5"
+  expect decoded(32, [0, 6, 6, 6, 6], 2) == "0 0:dropout(1) 0:dropout(2) 6:slip 6"
+  expect decoded(32, [0, 2, 4, 4], 2) == "0 0:dropout(1) 4:catchup 4"
+}
+
+test "a glitch comes before a catchup, and a catchup before a dropout" {
+  expect decoded(32, [5, 7, 6], 2) == "5 5:glitch 6"
+  expect decoded(32, [5, 20, 7, 6], 2) == "5 5:dropout(1) 7:catchup 6"
+}
+
+test "a gap that outlasts the bridge can't be bridged until a sample is accepted" {
+  expect decoded(16, [2, 9, 13, 4, 4, 6, 6], 1) == "2 2:dropout(1) 2:stray 4:slip 4 6:catchup 6"
+  expect decoded(16, [2, 9, 13, 4, 3], 1) == "2 2:dropout(1) 2:stray 2:stray 3"
+}
+
+test "a code that the disc doesn't have can be a dropout, but the last sample can't" {
+  code = Encoder(360).code_at(0)
+  expect decoded_codes(360, [code, 0, 0, code], 22) == "0 0:dropout(1) 0:dropout(2) 0"
+  expect decoded(360, [0, 90, 2], 22) == "0 0:dropout(1) 0:stray"
 }

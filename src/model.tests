@@ -24,16 +24,25 @@ fn find(disc: [u32], position: Int, code: u32?, reach: Int) -> Int? {
     .min_by(place => (place.floor_div(disc.size) - position.floor_div(disc.size)).abs())
 }
 
-pub fn rows(resolution: Int, codes: [u32], keeps_going: Bool, show: Show) -> Text {
+pub fn rows(resolution: Int, codes: [u32], keeps_going: Bool, show: Show, bridge: Int) -> Text {
   (disc, tracks) = disc_of(resolution)
   var position = disc.find(codes.first() else return "") else panic("the first code is on the disc")
-  var text = "", fault = ""
+  var text = "", fault = "", gap = 0
   for at, code in codes {
     (last_turn, was_clean, next) = (position.floor_div(resolution), fault == "", codes.get(at + 1))
     if find(disc, position, code, 1) is some(place) {
       (position, fault) = (place, "")
+    } else if was_clean and find(disc, position, next, 1) is not none {
+      fault = "glitch"
+    } else if bridge > 0
+        and gap <= bridge
+        and find(disc, position, code, gap + 3) is some(place)
+        and find(disc, place, next, 1) is not none {
+      (position, fault) = (place, "catchup")
+    } else if gap < bridge and at < codes.size - 1 {
+      fault = "dropout"
     } else if find(disc, position, next, 1) is not none {
-      fault = if was_clean { "glitch" } else { "stray" }
+      fault = "stray"
     } else if find(disc, position, code, resolution / 2) is some(place)
         and find(disc, place, next, 1) is not none {
       (position, fault) = (place, "slip")
@@ -41,6 +50,7 @@ pub fn rows(resolution: Int, codes: [u32], keeps_going: Bool, show: Show) -> Tex
       fault = "stray"
     }
 
+    gap = if fault == "dropout" or fault == "stray" { gap + 1 } else { 0 }
     if (fault == "stray" or fault == "slip") and not keeps_going {
       return text + "lost at {at + 1}"
     }
@@ -91,7 +101,7 @@ pub fn first_guess(resolution: Int, format: Format, keeps_going: Bool, file: [u8
   (disc, tracks) = disc_of(resolution)
   (codes, _) = codes_in(format, tracks, file)
   if not keeps_going or not disc.has(try codes.first()) { return none }
-  (_, sample) = rows(resolution, codes, false, :all).cut_text("lost at ")
+  (_, sample) = rows(resolution, codes, false, :all, 0).cut_text("lost at ")
   (try sample).to_int()
 }
 
@@ -108,9 +118,9 @@ pub fn run(resolution: Int, format: Format, keeps_going: Bool, show: Show, file:
     return Outcome { exit_code: 2, stdout, stderr }
   }
 
-  (shown, _) = rows(resolution, codes, keeps_going, show).cut_text("lost at ")
+  (shown, _) = rows(resolution, codes, keeps_going, show, 0).cut_text("lost at ")
   stdout.add(shown)
-  all = rows(resolution, codes, true, :all)
+  all = rows(resolution, codes, true, :all, 0)
   loss = all.lines().find_where(line => line.contains("stray") or line.contains("slip"))
   told = if loss is some(at) {
     "graydec: lost track at sample {at + 1}, a jump that isn't a glitch\n"

@@ -11,11 +11,12 @@ pub const header = "sample,position,turn,angle,boundary,fault,reading\n"
 pub type Show = all | events | turns | glitches
 
 table is_shown(show: Show, verdict: Verdict, is_boundary: Bool) -> Bool {
-  :all                 | _               | _    => true
-  :events or :turns    | _               | true => true
-  :events or :glitches | :glitch         | _    => true
-  :events              | :stray or :slip | _    => true
-  _                    | _               | _    => false
+  :all                 | _                       | _    => true
+  :events or :turns    | _                       | true => true
+  :events or :glitches | :glitch                 | _    => true
+  :events              | :stray or :slip         | _    => true
+  :events              | :catchup or :dropout(_) | _    => true
+  _                    | _                       | _    => false
 }
 
 // Rows that are waiting to be printed.
@@ -58,6 +59,8 @@ pub fn Report.add(edit self, sample: Int, code: u32, last_turn: Int, fix: Fix) {
   match fix.verdict {
     :accepted => @line.push(',')
     :glitch => @line.extend("glitch,")
+    :catchup => @line.extend("catchup,")
+    :dropout(_) => @line.extend("dropout,")
     :stray => @line.extend("stray,")
     :slip => @line.extend("slip,")
   }

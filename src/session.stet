@@ -7,7 +7,7 @@ part proofs/session
 import ./batch
 import ./gray { Encoder }
 import ./layout
-import ./machine { Event, Fix }
+import ./machine { Bridge, Event, Fix }
 import ./report { Report, Show, Tally }
 import ./scan
 import ./words { Words }
@@ -25,6 +25,7 @@ pub type Session {
   pub readonly encoder: Encoder,
   pub readonly decoder: Decoder,
   pub readonly keeps_going: Bool,  // Whether to carry on after losing track.
+  pub readonly bridge: Bridge,
   waiting: Waiting? = none,
   pub readonly tally: Tally = Tally {},
   pub readonly stop: Stop? = none,
@@ -34,7 +35,7 @@ pub type Session {
   pub readonly fixes: ProofOnly<List<Fix>> = proof_only([]),
 }
   // Whichever the decoder, and wherever the blocks ended, the fixes are the state machine's.
-  claim is_decoded(@encoder, @codes, @fixes)
+  claim is_decoded(@encoder, @bridge, @codes, @fixes)
   claim @tally.counts(@fixes)
 
   // A guessed turn count is only reported on request.
@@ -45,25 +46,26 @@ pub type Session {
     none => is_waiting(@encoder, @codes, @fixes, @waiting)
     some(:end) => @fixes.size == @codes.size
     some(:bad_first_code) => @codes.size > 0 and @encoder.angle_of(@codes[0]) is none
-    some(:lost_track(sample)) =>
-      sample == @fixes.size + 1 and not @keeps_going and next_loses_track(@encoder, @codes, @fixes)
+    some(:lost_track(sample)) => sample == @fixes.size + 1
+      and not @keeps_going
+      and next_loses_track(@encoder, @bridge, @codes, @fixes)
     some(:damage(sample)) => sample == @codes.size + 1
       and (@fixes.size == @codes.size
         or (@fixes.size + 1 == @codes.size
           and not @keeps_going
-          and next_loses_track(@encoder, @codes, @fixes)))
+          and next_loses_track(@encoder, @bridge, @codes, @fixes)))
   }
 
 // Whether these are the state machine's fixes for the first samples of a whole capture.
-pub spec fn is_decoded(encoder: Encoder, codes: [u32], fixes: [Fix]) -> Bool {
+pub spec fn is_decoded(encoder: Encoder, bridge: Bridge, codes: [u32], fixes: [Fix]) -> Bool {
   if fixes.is_empty() { return true }
   fixes.size <= codes.size
     and machine.start(encoder, codes[0]) is some(first)
-    and machine.is_run(encoder, first, codes[..fixes.size], codes.get(fixes.size), fixes)
+    and machine.is_run(encoder, bridge, first, codes[..fixes.size], codes.get(fixes.size), fixes)
 }
 
 pub spec fn keeps_track(fixes: [Fix]) -> Bool {
-  every fix in fixes { fix.verdict is :accepted | :glitch }
+  every fix in fixes { fix.verdict is :accepted | :glitch | :catchup | :dropout(_) }
 }
 
 spec fn state_after(encoder: Encoder, codes: [u32], fixes: [Fix]) -> Fix? {
@@ -79,12 +81,12 @@ spec fn is_waiting(encoder: Encoder, codes: [u32], fixes: [Fix], waiting: Waitin
 }
 
 // Whether the state machine loses track at the first sample that has no fix.
-spec fn next_loses_track(encoder: Encoder, codes: [u32], fixes: [Fix]) -> Bool {
+spec fn next_loses_track(encoder: Encoder, bridge: Bridge, codes: [u32], fixes: [Fix]) -> Bool {
   at = fixes.size
   at < codes.size
     and state_after(encoder, codes, fixes) is some(last)
     and last.angle < encoder.resolution
-    and machine.step(encoder, last, codes[at], codes.get(at + 1)).verdict is :stray | :slip
+    and machine.step(encoder, bridge, last, codes[at], codes.get(at + 1)).verdict is :stray | :slip
 }
 
 // The rows of every sample that it has reported.
@@ -103,15 +105,17 @@ pub spec fn Session.stopped_early(self) -> Bool {
 
 // The answers depend neither on the decoder nor on where the blocks ended.
 pub proof fn answers_are_the_same(capture: [u32], one: Session, other: Session) {
-  require one.encoder == other.encoder, one.keeps_going == other.keeps_going
+  require one.encoder == other.encoder,
+    one.keeps_going == other.keeps_going,
+    one.bridge == other.bridge
   require one.is_done_with(capture), other.is_done_with(capture)
   claim one.fixes == other.fixes and one.tally == other.tally
   claim every show: Show { one.rows(show) == other.rows(show) }
 
   if one.fixes.size <= other.fixes.size {
-    fixes_agree(one.encoder, capture, one.fixes, other.fixes)
+    fixes_agree(one.encoder, one.bridge, capture, one.fixes, other.fixes)
   } else {
-    fixes_agree(one.encoder, capture, other.fixes, one.fixes)
+    fixes_agree(one.encoder, one.bridge, capture, other.fixes, one.fixes)
   }
 
   prove one.fixes.size == other.fixes.size
@@ -167,12 +171,17 @@ pub spec fn Block.rows_to_be(self, codes: Words) -> [u8] {
   @report.rows() + @rows_until(codes, @size)
 }
 
-pub fn Session.new(encoder: Encoder, decoder: Decoder, keeps_going: Bool) -> Session {
+pub fn Session.new(
+  encoder: Encoder,
+  decoder: Decoder,
+  keeps_going: Bool,
+  bridge: Bridge = 0,
+) -> Session {
   claim result.codes.is_empty() and result.stop is none
   claim result.encoder == encoder and result.keeps_going == keeps_going
-  claim result.decoder == decoder
+  claim result.decoder == decoder and result.bridge == bridge
 
-  Session { encoder, decoder, keeps_going }
+  Session { encoder, decoder, keeps_going, bridge }
 }
 
 // It can take more samples than `expected_samples`.
@@ -261,14 +270,14 @@ fn Session.advance(edit self, next: u32?, edit report: Report) {
   prove @codes[..fixes.size] == codes[..fixes.size]
   var before: Fix? = none
   if @waiting is some(waiting) {
-    fix = machine.step(@encoder, waiting.before, waiting.code, next)
+    fix = machine.step(@encoder, @bridge, waiting.before, waiting.code, next)
     sample = @tally.samples + 1
     if reportable_count([Event { at: 0, fix }], @keeps_going) == 0 {
       @stop = :lost_track(sample)
       return
     }
 
-    proof one_more_sample(@encoder, codes, fixes, next, fix)
+    proof one_more_sample(@encoder, @bridge, codes, fixes, next, fix)
     @tally.add([Event { at: 0, fix }], waiting.before.turn, 1, @fixes, proof_only([fix]))
     @fixes = proof_only(fixes + [fix])
     report.add(sample, waiting.code, waiting.before.turn, fix)
@@ -298,7 +307,7 @@ fn Session.decode_rest(edit self, codes: Words, edit block: Block) {
 
   waiting = @waiting else panic("a code is waiting")
   before = waiting.before
-  after = block.find_events(before, codes)
+  after = block.find_events(@bridge, before, codes)
   @waiting = Waiting { before: after, code: codes.at(codes.size() - 1) }
 
   (block.first_sample, block.first_turn) = (@tally.samples + 1, before.turn)
@@ -307,17 +316,18 @@ fn Session.decode_rest(edit self, codes: Words, edit block: Block) {
   if block.events.get(count) is some(loss) {
     block.size = loss.at
     @stop = :lost_track(block.first_sample + loss.at)
-    proof shorter_run(@encoder, before, codes.codes(), block.run, loss.at)
+    proof shorter_run(@encoder, @bridge, before, codes.codes(), block.run, loss.at)
     proof fewer_events(block.events, before.turn, block.run, count)
     block.run = proof_only(block.run[..loss.at])
   }
 
   block.events.truncate(count)
-  proof more_samples(@encoder, @codes, @fixes, codes.codes(), block.run)
+  proof more_samples(@encoder, @bridge, @codes, @fixes, codes.codes(), block.run)
   proof if not @keeps_going { losses_are_events(block.events, before.turn, block.run) }
   proof more_rows(@encoder, block.show(), @codes, @fixes, codes.codes(), block.run)
   proof batch.accepted_angles_are_by_table(
     @encoder,
+    @bridge,
     before,
     codes.codes()[..block.size],
     codes.at(block.size),
@@ -332,7 +342,10 @@ fn reportable_count(events: [Event], keeps_going: Bool) -> Size {
   claim result <= events.size
 
   // A guessed turn count is only printed on request, and nothing else stops the run.
-  claim keeps_going or every event in events[..result] { event.fix.verdict is :accepted | :glitch }
+  claim keeps_going or every event in events[..result] {
+    event.fix.verdict is :accepted | :glitch | :catchup | :dropout(_)
+  }
+
   claim if result < events.size {
     not keeps_going and events[result].fix.verdict is :stray | :slip
   }
@@ -349,11 +362,11 @@ fn Block.clear(edit self) {
 }
 
 // Decodes all but the last of the codes, and returns the last fix.
-fn Block.find_events(edit self, before: Fix, codes: Words) -> Fix {
+fn Block.find_events(edit self, bridge: Bridge, before: Fix, codes: Words) -> Fix {
   proved require @events.is_empty(), @is_scanned(codes)
   proved require codes.size() > 0, before.angle < @encoder.resolution
   spec all = codes.codes()
-  claim machine.is_run(@encoder, before, all[..all.size - 1], all[all.size - 1], @run)
+  claim machine.is_run(@encoder, bridge, before, all[..all.size - 1], all[all.size - 1], @run)
   claim machine.lists_events(@events, before.turn, @run)
   claim @decoder is :batch or @run.is_prefix_of(@fixes)
   claim result == (@run.last() else before) and result.angle < @encoder.resolution
@@ -362,14 +375,20 @@ fn Block.find_events(edit self, before: Fix, codes: Words) -> Fix {
   claim if old @decoder is :batch { machine.decode never called } else { batch.decode never called }
 
   if @decoder is :batch {
-    return batch.decode(@encoder, before, codes, @suspects, edit @events, edit @run)
+    return batch.decode(@encoder, bridge, before, codes, @suspects, edit @events, edit @run)
   }
 
   count = codes.size() - 1
   @fixes.grow_to(count, before)
   edit fixes = @fixes[..count]
-  after =
-    machine.decode(@encoder, before, codes.slice(0, count).list(), codes.at(count), edit fixes)
+  after = machine.decode(
+    @encoder,
+    bridge,
+    before,
+    codes.slice(0, count).list(),
+    codes.at(count),
+    edit fixes,
+  )
   @run = proof_only(fixes)
   var turn = before.turn
   for at, fix in fixes {

@@ -28,6 +28,26 @@ fn session_rows(
 
 type Happening = rest | forward | backward | leap(i8) | noise(u8)
 
+// A leap is cut down to less than `leap_limit` counts.
+fn codes_after(happenings: [Happening], resolution: Int, leap_limit: Int) -> List<u32> {
+  (disc, _) = model.disc_of(resolution)
+  var position = 0, codes: List<u32> = [disc[0]]
+  for happening in happenings {
+    position += match happening {
+      :rest | :noise(_) => 0
+      :forward => 1
+      :backward => -1
+      :leap(counts) => Int(counts) % leap_limit
+    }
+
+    codes.push(
+      if happening is :noise(code) { code % 20 } else { disc[position.floor_mod(resolution)] }
+    )
+  }
+
+  codes
+}
+
 test "any capture, cut into any blocks, matches the model" (
   happenings: List<Happening>,
   block_sizes: List<u8>,
@@ -38,22 +58,24 @@ test "any capture, cut into any blocks, matches the model" (
   is_wide: Bool,
 ) {
   resolution = 4 + 2 * Int(half % 7)
-  (disc, _) = model.disc_of(resolution)
-  var position = 0, codes: List<u32> = [disc[0]]
-  for happening in happenings {
-    position += match happening {
-      :rest | :noise(_) => 0
-      :forward => 1
-      :backward => -1
-      :leap(counts) => Int(counts)
-    }
-
-    codes.push(
-      if happening is :noise(code) { code % 20 } else { disc[position.floor_mod(resolution)] }
-    )
-  }
-
+  codes = codes_after(happenings, resolution, 256)
   session = Session(Encoder(resolution), decoder, keeps_going)
   expect session_rows(session, show, codes, is_wide, block_sizes)
-    == model.rows(resolution, codes, keeps_going, show)
+    == model.rows(resolution, codes, keeps_going, show, 0)
+}
+
+test "any bridged capture, cut into any blocks, matches the model" (
+  happenings: List<Happening>,
+  block_sizes: List<u8>,
+  size: u8,
+  decoder: Decoder,
+  keeps_going: Bool,
+  show: Show,
+  is_wide: Bool,
+) {
+  (resolution, bridge) = [(16, 1), (18, 1), (32, 2), (50, 2), (50, 3), (64, 4)][size % 6]
+  codes = codes_after(happenings, resolution, bridge + 6)
+  session = Session(Encoder(resolution), decoder, keeps_going, bridge)
+  expect session_rows(session, show, codes, is_wide, block_sizes)
+    == model.rows(resolution, codes, keeps_going, show, bridge)
 }

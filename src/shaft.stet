@@ -5,13 +5,14 @@ part of machine
 // its true place at each sample, and it starts from `before`.
 pub proof fn clean_capture_is_exact(
   encoder: Encoder,
+  bridge: Bridge,
   before: Fix,
   shaft: [Fix],
   codes: [u32],
   next: u32?,
   fixes: [Fix],
 ) {
-  require shaft.size == codes.size, is_run(encoder, before, codes, next, fixes)
+  require shaft.size == codes.size, is_run(encoder, bridge, before, codes, next, fixes)
   require every at in 0..shaft.size {
     is_clean_sample(encoder, if at == 0 { before } else { shaft[at - 1] }, shaft[at], codes[at])
   }
@@ -21,6 +22,7 @@ pub proof fn clean_capture_is_exact(
   prove every at in 0..shaft.size { fixes[at] == shaft[at] } by {
     clean_step_is_exact(
       encoder,
+      bridge,
       if at == 0 { before } else { shaft[at - 1] },
       shaft[at],
       codes[at],
@@ -39,9 +41,16 @@ pub spec fn is_clean_sample(encoder: Encoder, from: Fix, to: Fix, code: u32) -> 
     and code == encoder.code_at(to.angle)
 }
 
-proof fn clean_step_is_exact(encoder: Encoder, from: Fix, to: Fix, code: u32, next: u32?) {
+proof fn clean_step_is_exact(
+  encoder: Encoder,
+  bridge: Bridge,
+  from: Fix,
+  to: Fix,
+  code: u32,
+  next: u32?,
+) {
   require is_clean_sample(encoder, from, to, code)
-  claim step(encoder, from, code, next) == to
+  claim step(encoder, bridge, from, code, next) == to
 
   gray.every_angle_reads_back(encoder, to.angle)
 }
@@ -51,6 +60,7 @@ proof fn clean_step_is_exact(encoder: Encoder, from: Fix, to: Fix, code: u32, ne
 // counts, where misreading the 1 in 0, 1, 2 as a 3 looks just like turning backward.
 pub proof fn one_misreading_is_harmless(
   encoder: Encoder,
+  bridge: Bridge,
   shaft: [Fix; 4],
   misreading: u32,
   next: u32?,
@@ -60,10 +70,10 @@ pub proof fn one_misreading_is_harmless(
     is_clean_sample(encoder, shaft[at - 1], shaft[at], encoder.code_at(shaft[at].angle))
   }
 
-  spec first = step(encoder, shaft[0], misreading, encoder.code_at(shaft[2].angle))
+  spec first = step(encoder, bridge, shaft[0], misreading, encoder.code_at(shaft[2].angle))
   spec second =
-    step(encoder, first, encoder.code_at(shaft[2].angle), encoder.code_at(shaft[3].angle))
-  spec third = step(encoder, second, encoder.code_at(shaft[3].angle), next)
+    step(encoder, bridge, first, encoder.code_at(shaft[2].angle), encoder.code_at(shaft[3].angle))
+  spec third = step(encoder, bridge, second, encoder.code_at(shaft[3].angle), next)
   claim third == shaft[3]
     or first.verdict.loses_track()
     or second.verdict.loses_track()

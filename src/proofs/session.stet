@@ -2,22 +2,41 @@
 part of session
 
 // The session takes one more code, or none at the end, and reports the fix of the one that waited.
-proof fn one_more_sample(encoder: Encoder, codes: [u32], fixes: [Fix], next: u32?, fix: Fix) {
-  require fixes.size + 1 == codes.size, is_decoded(encoder, codes, fixes)
+proof fn one_more_sample(
+  encoder: Encoder,
+  bridge: Bridge,
+  codes: [u32],
+  fixes: [Fix],
+  next: u32?,
+  fix: Fix,
+) {
+  require fixes.size + 1 == codes.size, is_decoded(encoder, bridge, codes, fixes)
   require state_after(encoder, codes, fixes) is some(last)
-    and machine.is_run(encoder, last, [codes[fixes.size]], next, [fix])
+    and machine.is_run(encoder, bridge, last, [codes[fixes.size]], next, [fix])
 
-  claim is_decoded(encoder, codes + if next is some(code) { [code] } else { [] }, fixes + [fix])
+  claim is_decoded(
+    encoder,
+    bridge,
+    codes + if next is some(code) { [code] } else { [] },
+    fixes + [fix],
+  )
 }
 
 // The session takes a block that starts with the code that waited, and reports some of its run.
-proof fn more_samples(encoder: Encoder, codes: [u32], fixes: [Fix], block: [u32], run: [Fix]) {
-  require fixes.size + 1 == codes.size, is_decoded(encoder, codes, fixes)
+proof fn more_samples(
+  encoder: Encoder,
+  bridge: Bridge,
+  codes: [u32],
+  fixes: [Fix],
+  block: [u32],
+  run: [Fix],
+) {
+  require fixes.size + 1 == codes.size, is_decoded(encoder, bridge, codes, fixes)
   require run.size < block.size, block[0] == codes[fixes.size]
   require state_after(encoder, codes, fixes) is some(last)
-    and machine.is_run(encoder, last, block[..run.size], block[run.size], run)
+    and machine.is_run(encoder, bridge, last, block[..run.size], block[run.size], run)
 
-  claim is_decoded(encoder, codes + block[1..], fixes + run)
+  claim is_decoded(encoder, bridge, codes + block[1..], fixes + run)
 }
 
 proof fn more_rows(
@@ -37,10 +56,17 @@ proof fn more_rows(
 }
 
 // A run is still one if it's cut short.
-proof fn shorter_run(encoder: Encoder, before: Fix, block: [u32], run: [Fix], size: Int) {
+proof fn shorter_run(
+  encoder: Encoder,
+  bridge: Bridge,
+  before: Fix,
+  block: [u32],
+  run: [Fix],
+  size: Int,
+) {
   require 0 <= size <= run.size, run.size + 1 == block.size
-  require machine.is_run(encoder, before, block[..run.size], block[run.size], run)
-  claim machine.is_run(encoder, before, block[..size], block[size], run[..size])
+  require machine.is_run(encoder, bridge, before, block[..run.size], block[run.size], run)
+  claim machine.is_run(encoder, bridge, before, block[..size], block[size], run[..size])
 }
 
 proof fn fewer_events(events: [Event], first_turn: Int, run: [Fix], count: Int) {
@@ -58,8 +84,14 @@ proof fn losses_are_events(events: [Event], first_turn: Int, run: [Fix]) {
 }
 
 // The decoders have only one answer for each sample.
-proof fn fixes_agree(encoder: Encoder, capture: [u32], fixes: [Fix], others: [Fix]) {
-  require is_decoded(encoder, capture, fixes), is_decoded(encoder, capture, others)
+proof fn fixes_agree(
+  encoder: Encoder,
+  bridge: Bridge,
+  capture: [u32],
+  fixes: [Fix],
+  others: [Fix],
+) {
+  require is_decoded(encoder, bridge, capture, fixes), is_decoded(encoder, bridge, capture, others)
   require fixes.size <= others.size
   claim fixes == others[..fixes.size]
 
