@@ -66,6 +66,7 @@ fn decode_in_order(take reader: io.Reader, plan: Plan, edit session: Session) {
   proved require plan.block_bytes >= capture.max_sample_bytes
   spec name = old reader.name
   claim session.encoder == old session.encoder and session.keeps_going == old session.keeps_going
+  claim session.bridge == old session.bridge
 
   // However the bytes arrive, it decodes the file's samples and prints their rows.
   claim never uses files except [files.read]

@@ -12,19 +12,23 @@ import ./session { Decoder, Session, keeps_track }
 
 // Decodes a rotary encoder's Gray-coded samples into signed multi-turn positions, as CSV.
 data Options {
-  file: cli.FileOrDash?,           // the capture, or standard input if there's none
-  resolution: Resolution,          // the encoder's counts per turn
+  file: cli.FileOrDash?,  // the capture, or standard input if there's none
+  resolution: Resolution,  // the encoder's counts per turn
   format: capture.Format = :text,  // a line of 0s and 1s for each sample, or little-endian words
-  show: report.Show = :all,        // which samples to print. Events are turn boundaries and faults
-  keep_going: Bool,                // carry on after a jump that isn't a glitch, and guess the turn
-  per_sample: Bool,                // use the slower state machine, to check the batch decoder
+  show: report.Show = :all,  // which samples to print. Events are turn boundaries and faults
+  bridge: Int?,  // ride through up to N bad samples in a row, from 1 to COUNTS / 16
+  keep_going: Bool,  // carry on after a jump that isn't a glitch, and guess the turn
+  per_sample: Bool,  // use the slower state machine, to check the batch decoder
 }
+  where bridge is none or (bridge is some(n) and 1 <= n <= resolution / 16),
+    "--bridge has to be from 1 to a sixteenth of the resolution"
 
 Options is cli.Cli {
   file as "FILE",
   resolution as "-r --resolution COUNTS",
   format as "-f --format",
   show as "-s --show",
+  bridge as "-b --bridge N",
   keep_going as "-k --keep-going"
 }
 
@@ -41,7 +45,7 @@ fn run(options: Options) {
   }
 
   decoder: Decoder = if options.per_sample { :per_sample } else { :batch }
-  var session = Session(encoder, decoder, options.keep_going)
+  var session = Session(encoder, decoder, options.keep_going, options.bridge else 0)
   feed.decode(options.file?.path(), options.format, options.show, edit session) catch e {
     report_any_loss(session)
     fail e
@@ -50,7 +54,7 @@ fn run(options: Options) {
   stop = session.stop else panic("a session is fed until it stops")
   match stop {
     :end => {
-      io.print_error(session.tally.summary())
+      io.print_error(session.tally.summary(options.bridge is not none))
       if session.tally.first_loss is some(sample) { fail LostTrack { sample } }
     }
     :lost_track(sample) => fail LostTrack { sample }
@@ -98,6 +102,7 @@ fn main() -> u8 {
   claim before feed.decode(_, format, show, new) {
     any cli.read<Options>(_, _, _, _, _) returned options {
       new.keeps_going == options.keep_going
+        and new.bridge == (options.bridge else 0)
         and new.encoder.resolution == options.resolution
         and (new.decoder is :per_sample) == options.per_sample
         and format == options.format

@@ -2,7 +2,7 @@
 import ./batch
 import ./gray { Encoder, Resolution }
 import ./layout
-import ./machine { Event, Fix, Verdict }
+import ./machine { Bridge, Event, Fix, Verdict }
 import ./stamp { Field, Model }
 import ./words { Words }
 
@@ -223,6 +223,9 @@ pub data Tally {
   samples: Int = 0,
   boundaries: Int = 0,
   glitches: Int = 0,
+  dropouts: Int = 0,
+  catchups: Int = 0,
+  longest_gap: Bridge = 0,  // The most dropouts in a row.
   first_loss: Int? = none,  // The sample at which the track was first lost.
 }
 
@@ -234,6 +237,9 @@ pub spec fn Tally.counts(self, fixes: [Fix]) -> Bool {
 pub spec fn Tally.counts_events(self, fixes: [Fix]) -> Bool {
   @boundaries == boundaries_in(fixes)
     and @glitches == fixes.count(fix => fix.verdict is :glitch)
+    and @dropouts == fixes.count(fix => fix.verdict is :dropout(_))
+    and @catchups == fixes.count(fix => fix.verdict is :catchup)
+    and @longest_gap == longest_gap_in(fixes)
     and match fixes.find_where(fix => fix.verdict is :stray | :slip) {
       some(at) => @first_loss is some(sample) and sample == at + 1
       none => @first_loss is none
@@ -244,6 +250,11 @@ pub spec fn boundaries_in(fixes: [Fix]) -> Int {
   last = fixes.last() else return 0
   earlier = fixes[..fixes.size - 1]
   boundaries_in(earlier) + if last.turn != turn_after(earlier) { 1 } else { 0 }
+}
+
+pub spec fn longest_gap_in(fixes: [Fix]) -> Int {
+  last = fixes.last() else return 0
+  max(longest_gap_in(fixes[..fixes.size - 1]), Int(last.verdict.dropouts()))
 }
 
 // A capture starts in turn 0.
@@ -296,8 +307,13 @@ inline fn Tally.count_event(
   claim @counts_events(earlier + [fix])
 
   if fix.turn != last_turn { @boundaries += 1 }
-  if fix.verdict is :glitch { @glitches += 1 }
-  if fix.verdict.loses_track() and @first_loss is none { @first_loss = sample }
+  match fix.verdict {
+    :accepted => {}
+    :glitch => @glitches += 1
+    :catchup => @catchups += 1
+    :dropout(place) => (@dropouts, @longest_gap) = (@dropouts + 1, max(@longest_gap, place))
+    :stray | :slip => if @first_loss is none { @first_loss = sample }
+  }
 }
 
 proof fn quiet_fixes_count_for_nothing(tally: Tally, earlier: [Fix], quiet: [Fix]) {
@@ -310,10 +326,18 @@ proof fn quiet_fixes_count_for_nothing(tally: Tally, earlier: [Fix], quiet: [Fix
   }
 }
 
-pub fn Tally.summary(self) -> Text {
-  [
+pub fn Tally.summary(self, is_bridged: Bool) -> Text {
+  var parts: List<Text> = [
     @samples.with_noun("sample", "samples"),
     @boundaries.with_noun("turn boundary", "turn boundaries"),
     @glitches.with_noun("glitch", "glitches"),
-  ].join(", ")
+  ]
+
+  if is_bridged {
+    parts.push(@dropouts.with_noun("dropout", "dropouts"))
+    parts.push(@catchups.with_noun("catchup", "catchups"))
+    parts.push("longest gap {@longest_gap.with_commas()}")
+  }
+
+  parts.join(", ")
 }
