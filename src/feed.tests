@@ -4,7 +4,7 @@ import random
 import sim { always }
 import system { FakeDisk, FakeLog, FakeStdout }
 import ./gray { Encoder }
-import ./inputs { random_capture }
+import ./inputs { random_bridge, random_capture }
 import ./model
 
 with Fs, Disk, FileInfo, FileControl = FakeDisk.new(), Stdout, Console = FakeStdout.new()
@@ -22,14 +22,15 @@ test "the cores print what the state machine does, in whatever order they run" (
   var rng = random.new(seed)
   encoder =
     Encoder(min(try rng.choice([6, 8, 360, 4096, 1 << 16, 1 << 32]), 1 << format.max_tracks))
-  bytes = random_capture(edit rng, format, encoder)
+  bridge = if each(false, true) { random_bridge(edit rng, encoder.resolution) } else { 0 }
+  bytes = random_capture(edit rng, format, encoder, bridge)
   Fs.files["in"] = bytes
 
-  var plain = Session(encoder, :per_sample, keeps_going)
+  var plain = Session(encoder, :per_sample, keeps_going, bridge)
   decode_in_order(io.reader("in"), Plan { format, show, block_bytes: 1 << 16 }, edit plain)
   expected = outcome(plain)
 
-  var fast = Session(encoder, :batch, keeps_going)
+  var fast = Session(encoder, :batch, keeps_going, bridge)
   plan = Plan { format, show, block_bytes: 4 * (1 + rng.below(60)) }
   core_count = 1 + rng.below(4)
   simulate(only: [], () => decode_on_cores(io.open("in"), bytes.size, plan, core_count, edit fast))
@@ -45,14 +46,15 @@ test "the cores print what the model does, in whatever order they run" (
 ) {
   var rng = random.new(seed)
   encoder = Encoder(min(try rng.choice([4, 6, 8, 360]), 1 << format.max_tracks))
-  bytes = random_capture(edit rng, format, encoder)
+  bridge = if each(false, true) { random_bridge(edit rng, encoder.resolution) } else { 0 }
+  bytes = random_capture(edit rng, format, encoder, bridge)
   Fs.files["in"] = bytes
 
-  var ended = Session(encoder, decoder, keeps_going)
+  var ended = Session(encoder, decoder, keeps_going, bridge)
   plan = Plan { format, show, block_bytes: 4 * (1 + rng.below(60)) }
   core_count = 1 + rng.below(max_cores)
   simulate(only: [], () => decode_on_cores(io.open("in"), bytes.size, plan, core_count, edit ended))
-  expected = model.run(encoder.resolution, format, keeps_going, show, bytes)
+  expected = model.run(encoder.resolution, format, keeps_going, show, bytes, bridge)
   expect outcome(ended).0 == expected.stdout
   expect (ended.stop is :end and ended.tally.first_loss is none) == (expected.exit_code == 0)
   expect (ended.stop is :damage(_) | :bad_first_code) == (expected.exit_code == 2)
@@ -73,12 +75,13 @@ test "at no moment has a guessed row gone out without a warning, which comes jus
 ) with Log = FakeLog.new() {
   var rng = random.new(seed)
   encoder = Encoder(try rng.choice([6, 8, 200]))
-  bytes = random_capture(edit rng, format, encoder)
+  bridge = if each(false, true) { random_bridge(edit rng, encoder.resolution) } else { 0 }
+  bytes = random_capture(edit rng, format, encoder, bridge)
   Fs.files["in"] = bytes
-  guess = model.first_guess(encoder.resolution, format, keeps_going, bytes)
+  guess = model.first_guess(encoder.resolution, format, keeps_going, bytes, bridge)
   warnings = if guess is some(sample) { [model.warning(sample)] } else { List<Text>() }
 
-  var session = Session(encoder, :batch, keeps_going)
+  var session = Session(encoder, :batch, keeps_going, bridge)
   plan = Plan { format, show, block_bytes: 4 * (9 + rng.below(20)) }
   core_count = 1 + rng.below(max_cores)
   always(

@@ -3,9 +3,20 @@ import random
 import ./capture { Format }
 import ./gray { Encoder }
 
-// A spinning shaft with some misread tracks and slips. The file may be damaged or cut short.
-pub fn random_capture(edit rng: random.Rng, format: Format, encoder: Encoder) -> List<u8> {
-  var bytes = List<u8>(), position = rng.below(20) - 10
+// A short bridge, or 0 if the disc is too small for one.
+pub fn random_bridge(edit rng: random.Rng, resolution: Int) -> Int {
+  min(1 + rng.below(6), resolution / 16)
+}
+
+// A spinning shaft with some misread tracks and slips. The file may be damaged or cut short. For a
+// bridge, it also has upsets, some of them a little too long for that.
+pub fn random_capture(
+  edit rng: random.Rng,
+  format: Format,
+  encoder: Encoder,
+  bridge: Int = 0,
+) -> List<u8> {
+  var bytes = List<u8>(), position = rng.below(20) - 10, upset_left = 0
   if format is :text and rng.below(4) == 0 { bytes.extend("\u{feff}") }
   (direction, noise) = (2 * rng.below(2) - 1, 10 + rng.below(200))
   ending = if rng.below(2) == 0 { "\n" } else { "\r\n" }
@@ -13,6 +24,12 @@ pub fn random_capture(edit rng: random.Rng, format: Format, encoder: Encoder) ->
     position += if rng.below(4 * noise) == 0 { rng.below(9) - 4 } else { direction * rng.below(2) }
     var code = encoder.code_at(u32(position.floor_mod(encoder.resolution)))
     if rng.below(noise) == 0 { code ^= u32(1) << rng.below(encoder.tracks) }
+    if bridge > 0 and rng.below(noise / 4) == 0 { upset_left = 1 + rng.below(bridge + 1) }
+    if upset_left > 0 {
+      code ^= u32(1) << rng.below(encoder.tracks)
+      upset_left -= 1
+    }
+
     if format is :text {
       bytes.extend("{code.to_radix(2, encoder.tracks)}{ending}")
     } else {

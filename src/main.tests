@@ -337,11 +337,13 @@ test "the whole command matches the model, from a file or a pipe" (
 ) with scenarios {
   var rng = random.new(seed)
   resolution = min(try rng.choice([4, 6, 8, 256, 360, 4096]), 1 << format.max_tracks)
-  input = inputs.random_capture(edit rng, format, Encoder(resolution))
+  bridge = if each(false, true) { inputs.random_bridge(edit rng, resolution) } else { 0 }
+  input = inputs.random_capture(edit rng, format, Encoder(resolution), bridge)
   flags = (if keeps_going { " -k" } else { "" }) + if per_sample { " --per-sample" } else { "" }
   command = "-r {resolution} -f {format.name} -s {show.name}{flags}"
+    + if bridge > 0 { " -b {bridge}" } else { "" }
   model.Outcome { exit_code, stdout, stderr } =
-    model.run(resolution, format, keeps_going, show, input)
+    model.run(resolution, format, keeps_going, show, input, bridge)
   with_tool(() => {
     write_file("in", input)
     expect run_command("{command} in") == CommandResult { exit_code, stdout, stderr }

@@ -97,11 +97,17 @@ fn codes_in(format: Format, tracks: Int, file: [u8]) -> (List<u32>, Bool) {
 }
 
 // The first sample whose turn count is a guess, if the run carries on past one.
-pub fn first_guess(resolution: Int, format: Format, keeps_going: Bool, file: [u8]) -> Int? {
+pub fn first_guess(
+  resolution: Int,
+  format: Format,
+  keeps_going: Bool,
+  file: [u8],
+  bridge: Int,
+) -> Int? {
   (disc, tracks) = disc_of(resolution)
   (codes, _) = codes_in(format, tracks, file)
   if not keeps_going or not disc.has(try codes.first()) { return none }
-  (_, sample) = rows(resolution, codes, false, :all, 0).cut_text("lost at ")
+  (_, sample) = rows(resolution, codes, false, :all, bridge).cut_text("lost at ")
   (try sample).to_int()
 }
 
@@ -109,7 +115,14 @@ pub fn warning(sample: Int) -> Text { "graydec: guessing the turn count from sam
 
 pub data Outcome { exit_code: Int, stdout: Text, stderr: Text }
 
-pub fn run(resolution: Int, format: Format, keeps_going: Bool, show: Show, file: [u8]) -> Outcome {
+pub fn run(
+  resolution: Int,
+  format: Format,
+  keeps_going: Bool,
+  show: Show,
+  file: [u8],
+  bridge: Int,
+) -> Outcome {
   (disc, tracks) = disc_of(resolution)
   (codes, is_damaged) = codes_in(format, tracks, file)
   var stdout = "sample,position,turn,angle,boundary,fault,reading\n", stderr = ""
@@ -118,9 +131,9 @@ pub fn run(resolution: Int, format: Format, keeps_going: Bool, show: Show, file:
     return Outcome { exit_code: 2, stdout, stderr }
   }
 
-  (shown, _) = rows(resolution, codes, keeps_going, show, 0).cut_text("lost at ")
+  (shown, _) = rows(resolution, codes, keeps_going, show, bridge).cut_text("lost at ")
   stdout.add(shown)
-  all = rows(resolution, codes, true, :all, 0)
+  all = rows(resolution, codes, true, :all, bridge)
   loss = all.lines().find_where(line => line.contains("stray") or line.contains("slip"))
   told = if loss is some(at) {
     "graydec: lost track at sample {at + 1}, a jump that isn't a glitch\n"
@@ -148,6 +161,19 @@ pub fn run(resolution: Int, format: Format, keeps_going: Bool, show: Show, file:
   boundaries = all.count(",up,") + all.count(",down,")
   stderr += "{codes.size.with_noun("sample", "samples")}, "
     + "{boundaries.with_noun("turn boundary", "turn boundaries")}, "
-    + "{all.count("glitch").with_noun("glitch", "glitches")}\n{told}"
+    + "{all.count("glitch").with_noun("glitch", "glitches")}"
+  if bridge > 0 {
+    var run_size = 0, longest = 0
+    for line in all.lines() {
+      run_size = if line.contains("dropout") { run_size + 1 } else { 0 }
+      longest = max(longest, run_size)
+    }
+
+    stderr += ", {all.count("dropout").with_noun("dropout", "dropouts")}, "
+      + "{all.count("catchup").with_noun("catchup", "catchups")}, "
+      + "longest gap {longest.with_commas()}"
+  }
+
+  stderr += "\n{told}"
   Outcome { exit_code: if loss is none { 0 } else { 1 }, stdout, stderr }
 }

@@ -62,6 +62,25 @@ for format in u8 u16 u32; do
   done
 done
 
+# A bridge carries a gap from block to block. This catchup goes as far as it may, from the largest
+# disc's last angle to 1,000,002, which has the code 0x8e363.
+printf '\0\0\0\100' > upset
+lengthen upset 10 100 1000 10000 100000 1000000
+{ printf '\0\0\0\200'; cat upset; printf '\143\343\10\0\143\343\10\0'; } > gap
+cat > bridged <<END
+sample,position,turn,angle,boundary,fault,reading
+1000002,4295967298,1,1000002,up,catchup,00000000000010001110001101100011
+1,000,003 samples, 1 turn boundary, 0 glitches, 1,000,000 dropouts, 1 catchup, longest gap 1,000,000
+END
+for options in "-b 1000000" "-b 268435456" "-b 1000000 --per-sample"; do
+  "$PROGRAM" -r 4294967296 -f u32 -s turns $options gap > out 2>&1
+  diff bridged out
+  cat gap | "$PROGRAM" -r 4294967296 -f u32 -s turns $options > out 2>&1
+  diff bridged out
+done
+"$PROGRAM" -r 4294967296 -f u32 -s turns -b 999999 gap > /dev/null 2> err || echo "exit $?" >> err
+printf '%s\n' 'graydec: lost track at sample 1000001, a jump that isn'"'"'t a glitch' 'exit 1' | diff - err
+
 # Every core stops once nobody is reading.
 { "$PROGRAM" -r 8 < lines || echo $? > code; } | head -n 100000 > /dev/null
 echo 141 | diff - code
