@@ -257,6 +257,47 @@ pub spec fn is_run(
   }
 }
 
+// How many dropouts and strays in a row end these fixes, which is the next sample's gap.
+pub spec fn gap_after(fixes: [Fix]) -> Int {
+  last = fixes.last() else return 0
+  if last.verdict is :dropout(_) | :stray { gap_after(fixes[..fixes.size - 1]) + 1 } else { 0 }
+}
+
+pub spec fn dropouts_ending(fixes: [Fix]) -> Int {
+  last = fixes.last() else return 0
+  if last.verdict is :dropout(_) { dropouts_ending(fixes[..fixes.size - 1]) + 1 } else { 0 }
+}
+
+// The last fix says all that matters of the gap so far, so `step` needs no more than that.
+pub proof fn gaps_are_counted(
+  encoder: Encoder,
+  bridge: Bridge,
+  before: Fix,
+  codes: [u32],
+  next: u32,
+  fixes: [Fix],
+) {
+  require bridge > 0,
+    before.verdict is :accepted,
+    is_run(encoder, bridge, before, codes, next, fixes)
+
+  spec last = (fixes.last() else before).verdict
+
+  decreases fixes.size
+
+  claim last.dropouts() == dropouts_ending(fixes)
+  claim if last is :stray {
+    gap_after(fixes) > bridge
+  } else {
+    gap_after(fixes) == last.dropouts() and gap_after(fixes) <= bridge
+  }
+
+  spec size = fixes.size - 1
+  if size >= 0 {
+    gaps_are_counted(encoder, bridge, before, codes[..size], codes[size], fixes[..size])
+  }
+}
+
 // The same codes have only one run, so whatever gives a run agrees with `decode` at every sample.
 pub proof fn run_is_unique(
   encoder: Encoder,

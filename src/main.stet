@@ -110,6 +110,9 @@ fn main() -> u8 {
     }
   }
 
+  // What src/shaft.stet promises doesn't hold of a longer bridge.
+  claim before feed.decode(_, _, _, new) { 16 * new.bridge <= new.encoder.resolution }
+
   options = cli.read<Options>("graydec") catch e { return cli.report(e) }
   run(options) catch e {
     return match e {
