@@ -82,16 +82,10 @@ pub proof fn one_misreading_is_harmless(
 
   gray.every_angle_reads_back(encoder, shaft[2].angle)
   gray.every_angle_reads_back(encoder, shaft[3].angle)
-  prove first.verdict.loses_track() or counts_between(encoder, shaft[0], first).abs() <= 3 by {
-    cases first.verdict
-  }
 
-  prove first.verdict.loses_track()
-      or second.verdict.loses_track()
-      or third.verdict is :accepted by {
-    cases first.verdict
-  }
-
+  // The misreading can't take the position far, so a true angle puts it in the right turn.
+  prove first.verdict.loses_track() or counts_between(encoder, shaft[0], first).abs() <= 3
+  prove first.verdict.loses_track() or second.verdict.loses_track() or third.verdict is :accepted
   same_angle_nearby(encoder, third, shaft[3])
 }
 
@@ -116,6 +110,7 @@ pub proof fn bridging_moves_little(
     }
   }
 
+  // No gap that's still open is longer than the bridge.
   prove every fix in fixes { fix.verdict.dropouts() <= bridge }
 }
 
@@ -192,6 +187,8 @@ pub proof fn bridging_is_harmless(
   }
 }
 
+// Each sample adds 3 at most to how far the position is, or a catchup could take it, from the
+// origin.
 proof fn step_is_short(
   encoder: Encoder,
   bridge: Bridge,
