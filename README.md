@@ -1,7 +1,8 @@
 # graydec
 
 Turns a log of an absolute rotary encoder's Gray-coded samples into signed multi-turn positions. It
-marks turn boundaries, and rejects glitches: single readings that jump and come straight back.
+marks turn boundaries, and rejects glitches: single readings that jump and come straight back. The
+shaft is supposed to move one count a sample at most, so sample it at least that fast.
 
     stet build -o tmp/graydec
 
@@ -28,12 +29,46 @@ The last line goes to standard error. With no file, or `-`, it reads standard in
 | `-r`, `--resolution` | Counts per turn: an even number from 4 to 2^32. One that isn't a power of two uses Gray excess code, so 360 has the codes of 76 to 435. |
 | `-f`, `--format` | `text` (the default) has a line for each sample, with a 0 or a 1 for each track, coarsest first. `u8`, `u16` and `u32` are raw little-endian words. |
 | `-s`, `--show` | Which rows to print: `all` (the default), `turns`, `glitches`, or `events` for every boundary and fault. |
+| `-b`, `--bridge` | Ride through up to N bad samples in a row. N is from 1 to a sixteenth of the resolution. |
 | `-k`, `--keep-going` | Carry on after losing track. |
 | `--per-sample` | Use the state machine in place of the batch decoder, to check it. |
 
+## Bridging short gaps
+On a moving shaft, one bad reading often hides a step, and an upset may last for several samples.
+Neither is a glitch, but at one count a sample the shaft can't have got far. `--bridge N` waits for it
+to show up again nearby:
+
+    $ printf '%s\n' 0110 0111 1010 0100 1100 | tmp/graydec -r 16 --bridge 1
+    sample,position,turn,angle,boundary,fault,reading
+    1,4,0,4,,,
+    2,5,0,5,,,
+    3,5,0,5,,dropout,1010
+    4,7,0,7,,catchup,0100
+    5,8,0,8,,,
+    5 samples, 0 turn boundaries, 0 glitches, 1 dropout, 1 catchup, longest gap 1
+
+Accepted samples and glitches are decided first. Any other sample's *gap* is the number of dropouts
+and strays in a row just before it, and it's the first of these that fits:
+1. `catchup`: its gap is at most N, it's at most gap + 3 counts from the position, and the next
+   sample is within one count of it. The position follows, by the shorter way around.
+2. `dropout`: its gap is less than N, and it isn't the last sample or just before damage. The position
+   is held. Its code needn't be one of the encoder's.
+3. A slip or a stray, which loses the track. A gap that outlasts N can't be bridged later, but the
+   next accepted sample starts afresh.
+
+Dropouts and catchups don't stop the run, bring a warning or change the exit code. `--show events`
+lists both, and `--show turns` lists a catchup into another turn. The summary counts them, and its
+longest gap is the most dropouts in a row.
+
+**To choose N,** take the longest upset that you expect, in samples, and add a little. 1 is enough
+for most single bad readings. If you don't know, try a large N with `-s events`, and look at the
+longest gap. Don't leave N much larger than you need, since a real fault that shifts the angle by up
+to N + 3 counts, such as a slipped coupling, can pass for a catchup. And if the shaft moves by more
+than a count a sample, a gap may hide whole turns.
+
 ## Losing track
-A jump of more than one count that isn't a glitch makes the turn count a guess, so the run stops
-just before it. With `--keep-going`, such a sample gets a row with one of these faults:
+A jump of more than one count that isn't a glitch, and isn't bridged, makes the turn count a guess, so
+the run stops just before it. With `--keep-going`, such a sample gets a row with one of these faults:
 - `slip`: the next sample is within one count of it, and didn't come back. The position follows, by
   the shorter way around.
 - `stray`: any other. The position is held.
@@ -41,17 +76,17 @@ just before it. With `--keep-going`, such a sample gets a row with one of these 
 At the first of them, a warning goes to standard error before any row that rests on the guess. So
 you're told even if the run is then stopped by Ctrl-C or killed.
 
-The exit code is 0 if the whole capture was decoded, with or without glitches. It's 1 if the track
-was lost, even with `--keep-going`, 2 for a bad option or a file that's unreadable or damaged, and 3
-if the output couldn't be written. The samples before any damage are still printed. If the reader
-leaves early, as `head` does, the code is 141. In each of these cases, a lost track is named on
-standard error again as the run ends, if any row rested on it.
+The exit code is 0 if the whole capture was decoded, with any glitches or bridged gaps. It's 1 if
+the track was lost, even with `--keep-going`, 2 for a bad option or a file that's unreadable or
+damaged, and 3 if the output couldn't be written. The samples before any damage are still printed.
+If the reader leaves early, as `head` does, the code is 141. In each of these cases, a lost track is
+named on standard error again as the run ends, if any row rested on it.
 
 ## Speed
 The batch decoder scans the codes with vector instructions for the few that aren't a small move
 within a turn. Only those go to the state machine, and the rest become angles by table. A long file
 is shared among the cores, up to eight of them, or fewer if `STET_CORES` says so. A pipe is read on
-one core.
+one core. With few faults, `--bridge` takes no longer, and memory doesn't depend on its N.
 
 These times are on four cores, with the file already in memory and the rows sent to /dev/null:
 
@@ -69,7 +104,7 @@ pipe. To make those logs and time one:
 
 Memory depends on how dense the events are, since each core holds a block's events and their rows.
 The most that we've measured is for a file of random bytes with `-r 256 -f u8 -k -s events`: about
-20 MB a core, or 81 MB on four. That's for 40 MB of them. For 1 GB it's 87 MB, as the rows' numbers
+22 MB a core, or 87 MB on four. That's for 40 MB of them. For 1 GB it's 96 MB, as the rows' numbers
 get longer. With every row shown, or from a pipe, the same noise takes under 9 MB in all.
 
 On one core, the batch decoder alone handles 3 to 13 billion samples a second, which is 10 to 45
@@ -78,21 +113,29 @@ times as many as the state machine. To time the two:
     stet build bench/speed.stet -o tmp/speed && tmp/speed
 
 ## What's proved
-These hold for every resolution and any input, of runs that stay short of 2^63 turns or samples.
+These hold for every resolution and any input, with or without `--bridge`, of runs that stay short of
+2^63 turns or samples.
 
 **The state machine** (src/machine.stet, src/shaft.stet)
 - A sample is accepted exactly when it's within one count of the position. It then moves the
   position by one count at most, to the angle that it shows.
 - A sample is a glitch exactly when it jumps, the one before was accepted, and the next is back
-  within one count. It's a slip exactly when it jumps to an angle of the disc, and the next is within
-  one count of that and didn't come back. Any other jump is a stray.
-- A glitch or a stray leaves the position exactly as it was. A slip goes the shorter way.
+  within one count.
+- Any other jump is a catchup or a dropout exactly when the rules of bridging say so, and never
+  without `--bridge`. Failing that, it's a slip exactly when it jumps to an angle of the disc, and the
+  next is within one count of that and didn't come back. The rest are strays.
+- A glitch, a dropout or a stray leaves the position exactly as it was. A slip or a catchup goes the
+  shorter way, and a catchup by N + 3 counts at most.
 - A position is its turn times the resolution plus its angle, and the angle is below the resolution.
 - If the shaft moves by one count at most and every reading is true, the state machine follows it
   exactly, through any number of turns either way.
 - One bad reading among true ones never costs a turn unnoticed: two samples later, the position is
   right again or the track has been lost. This doesn't hold of the capture's first sample, or of a
   disc of just 4 counts (see NOTES.md).
+- Bridging never costs a turn unnoticed. Suppose that the shaft moves by one count at most, and a
+  sample is accepted at its true position. After up to N wrong readings, whatever they are, and then
+  N + 1 true ones, the position is right again or the track has been lost. This says nothing of
+  upsets that come closer together, or of a misread first sample.
 
 **The batch decoder** (src/scan.stet, src/batch.stet)
 - It has the state machine's turn, angle and verdict after every sample, so the rules above hold
@@ -134,7 +177,9 @@ is only tested.
   after a failed read or write. It's tested with up to eight simulated cores in varied orders, and
   with long captures through the built program.
 - Opening the file, and handing it to the code that reads it in order or on the cores, along with
-  the options. That main passes those options on unchanged is proved.
+  the options. That main passes those options on unchanged, and no bridge that's over a sixteenth of
+  the resolution, is proved.
+- Refusing a bad option, and accepting every good one.
 - The choice among the exit codes other than 0.
 - The header's words, and writing out the summary and the messages. That includes what the warning
   says, and that it comes just once, and only for a guess.
