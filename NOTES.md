@@ -1,7 +1,10 @@
 # Notes
 
 ## Open questions about the spec
-None.
+1. **Should a stretch exit with 0 if the track was lost before it?** The ticket says that faults
+   outside a stretch aren't listed, and that a good stretch exits with 0. But turns count from the
+   start of the capture, so after a slip or a stray the stretch's turn counts are guesses, and rule 7
+   says that you're told. Rule 7 wins: such a stretch isn't taken to be good (see "Stretches").
 
 ## Rules that must always hold
 1. The batch decoder gives the same position as the per-sample state machine after every sample.
@@ -17,8 +20,10 @@ None.
    then N + 1 true ones, then at the last of those the position is the shaft's again, or the track
    has been lost.
 9. A dropout leaves the position exactly as it was, and a catchup moves it by N + 3 counts at most.
+10. A row is the same, byte for byte, whichever stretch it's printed in.
+11. No row from outside the stretch is printed.
 
-N is the value of `--bridge`. Rules 1 to 7 hold with it or without.
+N is the value of `--bridge`. Rules 1 to 7 hold with it or without, and in any stretch.
 
 ## Other rules
 ### Decisions
@@ -53,6 +58,21 @@ The owner has settled these, which the spec left open.
   3. A slip or a stray.
 - Dropouts and catchups don't lose the track. They're events, and the summary counts them.
 - The summary's longest gap counts only dropouts, and has commas like its other numbers.
+
+### Stretches
+- `--from A` and `--to B` choose the samples A to B, both included. Each is a whole number from 1 up,
+  and A can't be above B. Any other is a bad option. A capture may end before either.
+- Samples are decided as in the whole capture, so B is decided by the sample after it.
+- The summary counts only the stretch's samples. A gap that began before A counts from A on.
+- A slip or a stray before A loses the track for the stretch too, though it gets no row:
+  - Without `--keep-going`, the run stops there with exit code 1, before it knows whether the capture
+    reaches A.
+  - With it, the warning comes once sample A is decided, and the exit code is 1. If the capture
+    doesn't reach A, nothing rests on the guess, so it isn't reported.
+- No other fault before A, and none after B, is listed or counted, or changes the exit code.
+- Damage up to B ends the run with exit code 2, even before A. So does damage just after B if B is a
+  jump. No other damage matters.
+- From a pipe, the run ends once the sample after B has been read, or the input ends.
 
 ### Details
 - A reading that's one count off and then returns can't be told from real movement, so it's accepted.
