@@ -50,11 +50,14 @@ pub fn decode(path: Path?, format: Format, show: Show, edit session: Session) {
   }
 }
 
-// Whether the session had the file's codes, as far as it needed them, and knows if it's damaged.
+// Whether the session had the file's codes, as far as it needed them, and knows of any damage that
+// matters.
 spec fn is_done_with_file(session: Session, format: Format, contents: [u8]) -> Bool {
   all = samples.in_file(format, session.encoder.tracks, contents)
   session.is_done_with(all.codes)
-    and (session.stopped_early() or (session.stop is :damage(_)) == (all.size < contents.size))
+    and (session.stopped_early()
+      or (session.stop is :damage(_))
+        == (all.size < contents.size and not session.has_accepted_last()))
 }
 
 // Whether the user has been warned, if any of the session's turn counts is a guess.
@@ -66,7 +69,7 @@ fn decode_in_order(take reader: io.Reader, plan: Plan, edit session: Session) {
   proved require plan.block_bytes >= capture.max_sample_bytes
   spec name = old reader.name
   claim session.encoder == old session.encoder and session.keeps_going == old session.keeps_going
-  claim session.bridge == old session.bridge
+  claim session.bridge == old session.bridge and session.stretch == old session.stretch
 
   // However the bytes arrive, it decodes the file's samples and prints their rows.
   claim never uses files except [files.read]

@@ -4,13 +4,25 @@ import random
 import sim { always }
 import system { FakeDisk, FakeLog, FakeStdout }
 import ./gray { Encoder }
-import ./inputs { random_bridge, random_capture }
+import ./inputs { random_bridge, random_capture, stretch_of }
 import ./model
+import ./stretch
 
 with Fs, Disk, FileInfo, FileControl = FakeDisk.new(), Stdout, Console = FakeStdout.new()
 
 fn outcome(session: Session) -> (Text, report.Tally, session.Stop?) {
   (replace(edit Stdout.out, []).into_text_lossy(), session.tally, session.stop)
+}
+
+// Each test that calls this runs on the whole capture, and on a stretch of it.
+fn each_choice(
+  edit rng: random.Rng,
+  format: Format,
+  encoder: Encoder,
+  bytes: [u8],
+) -> model.Choice {
+  (codes, _) = model.codes_in(format, encoder.tracks, bytes)
+  if each(false, true) { inputs.random_choice(edit rng, codes.size) } else { model.Choice {} }
 }
 
 test "the cores print what the state machine does, in whatever order they run" (
@@ -25,12 +37,13 @@ test "the cores print what the state machine does, in whatever order they run" (
   bridge = if each(false, true) { random_bridge(edit rng, encoder.resolution) } else { 0 }
   bytes = random_capture(edit rng, format, encoder, bridge)
   Fs.files["in"] = bytes
+  choice = each_choice(edit rng, format, encoder, bytes)
 
-  var plain = Session(encoder, :per_sample, keeps_going, bridge)
+  var plain = Session(encoder, :per_sample, keeps_going, bridge, stretch_of(choice))
   decode_in_order(io.reader("in"), Plan { format, show, block_bytes: 1 << 16 }, edit plain)
   expected = outcome(plain)
 
-  var fast = Session(encoder, :batch, keeps_going, bridge)
+  var fast = Session(encoder, :batch, keeps_going, bridge, stretch_of(choice))
   plan = Plan { format, show, block_bytes: 4 * (1 + rng.below(60)) }
   core_count = 1 + rng.below(4)
   simulate(only: [], () => decode_on_cores(io.open("in"), bytes.size, plan, core_count, edit fast))
@@ -49,12 +62,13 @@ test "the cores print what the model does, in whatever order they run" (
   bridge = if each(false, true) { random_bridge(edit rng, encoder.resolution) } else { 0 }
   bytes = random_capture(edit rng, format, encoder, bridge)
   Fs.files["in"] = bytes
+  choice = each_choice(edit rng, format, encoder, bytes)
 
-  var ended = Session(encoder, decoder, keeps_going, bridge)
+  var ended = Session(encoder, decoder, keeps_going, bridge, stretch_of(choice))
   plan = Plan { format, show, block_bytes: 4 * (1 + rng.below(60)) }
   core_count = 1 + rng.below(max_cores)
   simulate(only: [], () => decode_on_cores(io.open("in"), bytes.size, plan, core_count, edit ended))
-  expected = model.run(encoder.resolution, format, keeps_going, show, bytes, bridge)
+  expected = model.run(encoder.resolution, format, keeps_going, show, bytes, bridge, choice)
   expect outcome(ended).0 == expected.stdout
   expect (ended.stop is :end and ended.tally.first_loss is none) == (expected.exit_code == 0)
   expect (ended.stop is :damage(_) | :bad_first_code) == (expected.exit_code == 2)
@@ -78,10 +92,11 @@ test "at no moment has a guessed row gone out without a warning, which comes jus
   bridge = if each(false, true) { random_bridge(edit rng, encoder.resolution) } else { 0 }
   bytes = random_capture(edit rng, format, encoder, bridge)
   Fs.files["in"] = bytes
-  guess = model.first_guess(encoder.resolution, format, keeps_going, bytes, bridge)
+  choice = each_choice(edit rng, format, encoder, bytes)
+  guess = model.first_guess(encoder.resolution, format, keeps_going, bytes, bridge, choice)
   warnings = if guess is some(sample) { [model.warning(sample)] } else { List<Text>() }
 
-  var session = Session(encoder, :batch, keeps_going, bridge)
+  var session = Session(encoder, :batch, keeps_going, bridge, stretch_of(choice))
   plan = Plan { format, show, block_bytes: 4 * (9 + rng.below(20)) }
   core_count = 1 + rng.below(max_cores)
   always(
@@ -118,6 +133,13 @@ test "a failed read after the track is lost doesn't matter" {
   var session = Session(Encoder(8), :batch, false)
   simulate(only: [], () => decode_on_cores(io.open("in"), 20, four_bytes, 3, edit session))
   expect session.stop == :lost_track(3)
+}
+
+test "a failed read after the stretch doesn't matter" {
+  Fs.files["in"] = [0, 0, 1, 1, 1, 1]
+  var session = Session(Encoder(8), :batch, false, stretch: stretch.Stretch { last: 3 })
+  simulate(only: [], () => decode_on_cores(io.open("in"), 20, four_bytes, 3, edit session))
+  expect session.stop == :end and session.tally.samples == 3
 }
 
 test "a failed write stops every core" {

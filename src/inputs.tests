@@ -2,11 +2,27 @@
 import random
 import ./capture { Format }
 import ./gray { Encoder }
+import ./model { Choice }
+import ./stretch { Stretch }
 
 // A short bridge, or 0 if the disc is too small for one.
 pub fn random_bridge(edit rng: random.Rng, resolution: Int) -> Int {
   min(1 + rng.below(6), resolution / 16)
 }
+
+// A stretch of a capture that has about this many samples. It often ends close to the capture's
+// end.
+pub fn random_choice(edit rng: random.Rng, samples: Int) -> Choice {
+  to = if rng.below(3) == 0 {
+    max(1, samples + 1 - rng.below(4))
+  } else {
+    1 + rng.below(samples + 2)
+  }
+
+  Choice { to }
+}
+
+pub fn stretch_of(choice: Choice) -> Stretch { Stretch { last: choice.to else Int.max_value() } }
 
 // A spinning shaft with some misread tracks and slips. The file may be damaged or cut short. For a
 // bridge, it also has upsets, some of them a little too long for that.

@@ -1,6 +1,7 @@
 // graydec --resolution COUNTS [OPTIONS] [FILE]
 //
 // The options and the messages. README.md lists the exit codes.
+import big
 import cli
 import io
 import system
@@ -9,6 +10,7 @@ import ./feed { WriteFailed }
 import ./gray { Encoder, Resolution }
 import ./report
 import ./session { Decoder, Session, keeps_track }
+import ./stretch { SampleNumber, Stretch }
 
 // Decodes a rotary encoder's Gray-coded samples into signed multi-turn positions, as CSV.
 data Options {
@@ -16,6 +18,7 @@ data Options {
   resolution: Resolution,  // the encoder's counts per turn
   format: capture.Format = :text,  // a line of 0s and 1s for each sample, or little-endian words
   show: report.Show = :all,  // which samples to print. Events are turn boundaries and faults
+  to: WholeNumber?,  // end with sample B
   bridge: Int?,  // ride through up to N bad samples in a row, from 1 to COUNTS / 16
   keep_going: Bool,  // carry on after a jump that isn't a glitch, and guess the turn
   per_sample: Bool,  // use the slower state machine, to check the batch decoder
@@ -28,8 +31,20 @@ Options is cli.Cli {
   resolution as "-r --resolution COUNTS",
   format as "-f --format",
   show as "-s --show",
+  to as "--to B",
   bridge as "-b --bridge N",
   keep_going as "-k --keep-going"
+}
+
+type WholeNumber = big.Integer where it.sign() > 0, "has to be a whole number from 1 up"
+
+// No capture reaches the largest Int, so that stands for every number beyond it too.
+fn sample_number(number: big.Integer) -> SampleNumber { number.to_int() else Int.max_value() }
+
+fn Options.stretch(self) -> Stretch {
+  var stretch = Stretch {}
+  if @to is some(number) { stretch.last = sample_number(number) }
+  stretch
 }
 
 // The ways that a run can fail, apart from a failed read or write.
@@ -45,7 +60,8 @@ fn run(options: Options) {
   }
 
   decoder: Decoder = if options.per_sample { :per_sample } else { :batch }
-  var session = Session(encoder, decoder, options.keep_going, options.bridge else 0)
+  var session =
+    Session(encoder, decoder, options.keep_going, options.bridge else 0, options.stretch())
   feed.decode(options.file?.path(), options.format, options.show, edit session) catch e {
     report_any_loss(session)
     fail e
@@ -87,7 +103,7 @@ spec fn is_told(ended: Session) -> Bool {
 }
 
 fn main() -> u8 {
-  // It exits with 0 just when the whole capture was decoded, and no turn count was guessed.
+  // It exits with 0 just when the whole stretch was decoded, and no turn count was guessed.
   claim every feed.decode(_, _, _, ended) returned _ {
     (result == 0) == (ended.stop is :end and keeps_track(ended.fixes))
   }
@@ -103,6 +119,7 @@ fn main() -> u8 {
     any cli.read<Options>(_, _, _, _, _) returned options {
       new.keeps_going == options.keep_going
         and new.bridge == (options.bridge else 0)
+        and new.stretch.last == (options.to?.to_int() else Int.max_value())
         and new.encoder.resolution == options.resolution
         and (new.decoder is :per_sample) == options.per_sample
         and format == options.format

@@ -328,6 +328,66 @@ test "the longest bridge is allowed, and an empty capture has all of its summary
   })
 }
 
+test "--to ends the run before any later trouble" with scenarios {
+  with_tool(() => {
+    expect run_command("-r 8 --to 3", input: "000\n001\n011\n111\n111\noops\n") == CommandResult {
+      stdout: rows(["1,0,0,0,,,", "2,1,0,1,,,", "3,2,0,2,,,"]),
+      stderr: "3 samples, 0 turn boundaries, 0 glitches\n",
+    }
+  })
+}
+
+test "the last sample of a stretch can be a glitch" with scenarios {
+  with_tool(() => {
+    expect run_command("-r 8 -s glitches --to 4 in") == CommandResult {
+      stdout: rows(["4,8,1,0,,glitch,110"]),
+      stderr: "4 samples, 1 turn boundary, 1 glitch\n",
+    }
+  })
+}
+
+test "damage just after a stretch matters only if that ends with a jump" with scenarios {
+  with_tool(() => {
+    command = "-r 8 --to 2" + each("", " -k")
+    expect run_command(command, input: "000\n001\n0x1\n") == CommandResult {
+      stdout: rows(["1,0,0,0,,,", "2,1,0,1,,,"]),
+      stderr: "2 samples, 0 turn boundaries, 0 glitches\n",
+    }
+
+    expect run_command(command, input: "000\n110\n000\n0x1\n").exit_code == 0
+    for input in ["000\n110\n0x1\n", "000\n0x1\n"] {
+      damaged = run_command(command, input: input)
+      expect damaged.exit_code == 2
+      expect damaged == run_command(command.replace(" --to 2", ""), input: input)
+    }
+  })
+}
+
+test "a stretch ends the run though the pipe stays open" with scenarios {
+  with_tool(() => {
+    process = start_command("-r 8 --to 2")
+    process.type_text("000\n".repeat(20))
+    expect process.wait_for_exit(1m) == 0
+    expect process.stdout() == rows(["1,0,0,0,,,", "2,0,0,0,,,"])
+  })
+}
+
+test "a stretch may end any distance past the capture" with scenarios {
+  with_tool(() => {
+    to = each("6", "7", "9223372036854775807", "99999999999999999999")
+    expect run_command("-r 8 --to {to} in") == run_command("-r 8 in")
+  })
+}
+
+test "a sample's number is a whole number from 1 up" with scenarios {
+  with_tool(() => {
+    value = each(" 0", " -1", " -99999999999999999999", " 1.5", " 1e3", " 1,000", " x", "=", "")
+    result = run_command("-r 8 in --to{value}")
+    expect result.exit_code == 2 and result.stdout == ""
+    expect result.stderr.contains("--to")
+  })
+}
+
 test "the whole command matches the model, from a file or a pipe" (
   seed: u32,
   format: capture.Format,
@@ -339,11 +399,19 @@ test "the whole command matches the model, from a file or a pipe" (
   resolution = min(try rng.choice([4, 6, 8, 256, 360, 4096]), 1 << format.max_tracks)
   bridge = if each(false, true) { inputs.random_bridge(edit rng, resolution) } else { 0 }
   input = inputs.random_capture(edit rng, format, Encoder(resolution), bridge)
+  (codes, _) = model.codes_in(format, Encoder(resolution).tracks, input)
+  choice = if each(false, true) {
+    inputs.random_choice(edit rng, codes.size)
+  } else {
+    model.Choice {}
+  }
+
   flags = (if keeps_going { " -k" } else { "" }) + if per_sample { " --per-sample" } else { "" }
   command = "-r {resolution} -f {format.name} -s {show.name}{flags}"
-    + if bridge > 0 { " -b {bridge}" } else { "" }
+    + (if bridge > 0 { " -b {bridge}" } else { "" })
+    + (if choice.to is some(to) { " --to {to}" } else { "" })
   model.Outcome { exit_code, stdout, stderr } =
-    model.run(resolution, format, keeps_going, show, input, bridge)
+    model.run(resolution, format, keeps_going, show, input, bridge, choice)
   with_tool(() => {
     write_file("in", input)
     expect run_command("{command} in") == CommandResult { exit_code, stdout, stderr }

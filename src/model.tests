@@ -24,7 +24,17 @@ fn find(disc: [u32], position: Int, code: u32?, reach: Int) -> Int? {
     .min_by(place => (place.floor_div(disc.size) - position.floor_div(disc.size)).abs())
 }
 
-pub fn rows(resolution: Int, codes: [u32], keeps_going: Bool, show: Show, bridge: Int) -> Text {
+// The values of the options that choose a stretch.
+pub data Choice { to: Int? = none }
+
+pub fn rows(
+  resolution: Int,
+  codes: [u32],
+  keeps_going: Bool,
+  show: Show,
+  bridge: Int,
+  choice: Choice = Choice {},
+) -> Text {
   (disc, tracks) = disc_of(resolution)
   var position = disc.find(codes.first() else return "") else panic("the first code is on the disc")
   var text = "", fault = "", gap = 0
@@ -68,13 +78,15 @@ pub fn rows(resolution: Int, codes: [u32], keeps_going: Bool, show: Show, bridge
     if is_shown {
       text.add("{at + 1},{position},{turn},{angle},{boundary},{fault},{reading}\n")
     }
+
+    if choice.to == at + 1 { break }
   }
 
   text
 }
 
 // The codes before any damage, and whether there is some.
-fn codes_in(format: Format, tracks: Int, file: [u8]) -> (List<u32>, Bool) {
+pub fn codes_in(format: Format, tracks: Int, file: [u8]) -> (List<u32>, Bool) {
   if format is not :text {
     width = if format is :u8 { 1 } else if format is :u16 { 2 } else { 4 }
     codes = List.filled_by(file.size / width, at => {
@@ -103,11 +115,12 @@ pub fn first_guess(
   keeps_going: Bool,
   file: [u8],
   bridge: Int,
+  choice: Choice = Choice {},
 ) -> Int? {
   (disc, tracks) = disc_of(resolution)
   (codes, _) = codes_in(format, tracks, file)
   if not keeps_going or not disc.has(try codes.first()) { return none }
-  (_, sample) = rows(resolution, codes, false, :all, bridge).cut_text("lost at ")
+  (_, sample) = rows(resolution, codes, false, :all, bridge, choice).cut_text("lost at ")
   (try sample).to_int()
 }
 
@@ -122,6 +135,7 @@ pub fn run(
   show: Show,
   file: [u8],
   bridge: Int,
+  choice: Choice = Choice {},
 ) -> Outcome {
   (disc, tracks) = disc_of(resolution)
   (codes, is_damaged) = codes_in(format, tracks, file)
@@ -131,9 +145,9 @@ pub fn run(
     return Outcome { exit_code: 2, stdout, stderr }
   }
 
-  (shown, _) = rows(resolution, codes, keeps_going, show, bridge).cut_text("lost at ")
+  (shown, _) = rows(resolution, codes, keeps_going, show, bridge, choice).cut_text("lost at ")
   stdout.add(shown)
-  all = rows(resolution, codes, true, :all, bridge)
+  all = rows(resolution, codes, true, :all, bridge, choice)
   loss = all.lines().find_where(line => line.contains("stray") or line.contains("slip"))
   told = if loss is some(at) {
     "graydec: lost track at sample {at + 1}, a jump that isn't a glitch\n"
@@ -147,7 +161,10 @@ pub fn run(
   }
 
   if keeps_going and loss is some(at) { stderr = "{warning(at + 1)}\n" }
-  if is_damaged {
+
+  // Damage matters up to the stretch's end, and just after it if that's a jump.
+  to = choice.to else Int.max_value()
+  if is_damaged and (codes.size < to or (codes.size == to and not all.ends_with(",,\n"))) {
     problem = if format is :text {
       "line {codes.size + 1} should have {tracks} digits, each 0 or 1"
     } else {
@@ -159,7 +176,7 @@ pub fn run(
   }
 
   boundaries = all.count(",up,") + all.count(",down,")
-  stderr += "{codes.size.with_noun("sample", "samples")}, "
+  stderr += "{all.count("\n").with_noun("sample", "samples")}, "
     + "{boundaries.with_noun("turn boundary", "turn boundaries")}, "
     + "{all.count("glitch").with_noun("glitch", "glitches")}"
   if bridge > 0 {

@@ -10,9 +10,11 @@ import ./layout
 import ./machine { Bridge, Event, Fix }
 import ./report { Report, Show, Tally }
 import ./scan
+import ./stretch { Stretch }
 import ./words { Words }
 
-// Why no more of a capture is decoded. Samples are numbered from 1.
+// Why no more of a capture is decoded. The end is the capture's or the stretch's. Samples are
+// numbered from 1.
 pub type Stop = end | bad_first_code | lost_track(sample: Int) | damage(sample: Int)
 
 // The two give the same answers.
@@ -26,6 +28,7 @@ pub type Session {
   pub readonly decoder: Decoder,
   pub readonly keeps_going: Bool,  // Whether to carry on after losing track.
   pub readonly bridge: Bridge,
+  pub readonly stretch: Stretch,
   waiting: Waiting? = none,
   pub readonly tally: Tally = Tally {},
   pub readonly stop: Stop? = none,
@@ -41,10 +44,13 @@ pub type Session {
   // A guessed turn count is only reported on request.
   claim @keeps_going or keeps_track(@fixes)
 
+  // Nothing past the stretch is reported, and it stops as soon as it gets there.
+  claim @fixes.size < @stretch.last or (@fixes.size == @stretch.last and @stop is :end | :damage(_))
+
   // It's never more than a sample behind, unless it has stopped for the reason that it gives.
   claim match @stop {
     none => is_waiting(@encoder, @codes, @fixes, @waiting)
-    some(:end) => @fixes.size == @codes.size
+    some(:end) => @fixes.size == @codes.size or @fixes.size == @stretch.last
     some(:bad_first_code) => @codes.size > 0 and @encoder.angle_of(@codes[0]) is none
     some(:lost_track(sample)) => sample == @fixes.size + 1
       and not @keeps_going
@@ -100,14 +106,23 @@ pub spec fn Session.is_done_with(self, capture: [u32]) -> Bool {
 }
 
 pub spec fn Session.stopped_early(self) -> Bool {
-  @stop is :bad_first_code or (@stop is :lost_track(_) and @fixes.size + 1 < @codes.size)
+  @stop is :bad_first_code
+    or (@stop is :lost_track(_) and @fixes.size + 1 < @codes.size)
+    or (@stop is :end and @fixes.size < @codes.size)
+}
+
+// Whether it has reported the stretch's last sample, and that wasn't a jump. Only a jump depends on
+// the sample after it.
+pub spec fn Session.has_accepted_last(self) -> Bool {
+  @fixes.size == @stretch.last and @fixes[@fixes.size - 1].verdict is :accepted
 }
 
 // The answers depend neither on the decoder nor on where the blocks ended.
 pub proof fn answers_are_the_same(capture: [u32], one: Session, other: Session) {
   require one.encoder == other.encoder,
     one.keeps_going == other.keeps_going,
-    one.bridge == other.bridge
+    one.bridge == other.bridge,
+    one.stretch == other.stretch
   require one.is_done_with(capture), other.is_done_with(capture)
   claim one.fixes == other.fixes and one.tally == other.tally
   claim every show: Show { one.rows(show) == other.rows(show) }
@@ -176,12 +191,13 @@ pub fn Session.new(
   decoder: Decoder,
   keeps_going: Bool,
   bridge: Bridge = 0,
+  stretch: Stretch = Stretch {},
 ) -> Session {
   claim result.codes.is_empty() and result.stop is none
   claim result.encoder == encoder and result.keeps_going == keeps_going
-  claim result.decoder == decoder and result.bridge == bridge
+  claim result.decoder == decoder and result.bridge == bridge and result.stretch == stretch
 
-  Session { encoder, decoder, keeps_going, bridge }
+  Session { encoder, decoder, keeps_going, bridge, stretch }
 }
 
 // It can take more samples than `expected_samples`.
@@ -244,15 +260,27 @@ pub fn Session.finish(edit self, is_damaged: Bool, edit block: Block) {
   require block.encoder == @encoder
   claim @stop is not none and @codes == old @codes and block.show() == (old block).show()
   claim @rows(block.show()) == (old self).rows(block.show()) + block.rows()
-  claim if old @stop is not none { self == old self } else { (@stop is :damage(_)) == is_damaged }
+  claim if old @stop is not none {
+    self == old self
+  } else {
+    (@stop is :damage(_)) == (is_damaged and not @has_accepted_last())
+  }
 
   block.clear()
   if @stop is not none { return }
   next_sample = @tally.samples + Int(@waiting is not none) + 1
+  needs_next = not @is_last_accepted()
   @advance(none, edit block.report)
 
   // Damage is reported ahead of a jump just before it, which might have been a mere glitch.
-  if is_damaged { @stop = :damage(next_sample) }
+  if is_damaged and needs_next { @stop = :damage(next_sample) }
+}
+
+// Whether the code that's waiting ends the stretch, and will be accepted whatever follows it.
+fn Session.is_last_accepted(self) -> Bool {
+  @tally.samples + 1 == @stretch.last
+    and @waiting is some(waiting)
+    and machine.step(@encoder, @bridge, waiting.before, waiting.code, none).verdict is :accepted
 }
 
 // Decodes any code that was waiting, and has `next` wait in its place. That's none at the end.
@@ -286,7 +314,7 @@ fn Session.advance(edit self, next: u32?, edit report: Report) {
       @fixes[..fixes.size] == fixes
   }
 
-  if next is some(code) {
+  if next is some(code) and @tally.samples < @stretch.last {
     if (before else machine.start(@encoder, code)) is some(state) {
       @waiting = Waiting { before: state, code }
     } else {
@@ -312,6 +340,12 @@ fn Session.decode_rest(edit self, codes: Words, edit block: Block) {
 
   (block.first_sample, block.first_turn) = (@tally.samples + 1, before.turn)
   block.size = codes.size() - 1
+  left = @stretch.last - @tally.samples
+  if left <= block.size {
+    block.truncate(left)
+    @stop = :end
+  }
+
   count = reportable_count(block.events, @keeps_going)
   if block.events.get(count) is some(loss) {
     block.size = loss.at
@@ -359,6 +393,16 @@ fn Block.clear(edit self) {
   @run = proof_only([])
   @events.clear()
   @report.clear()
+}
+
+// Keeps just its first `size` samples.
+fn Block.truncate(edit self, size: Size) {
+  proved require size <= @run.size, machine.lists_events(@events, @first_turn, @run)
+  claim @run == (old @run)[..size] and machine.lists_events(@events, @first_turn, @run)
+
+  @size = size
+  @run = proof_only(@run[..size])
+  @events.truncate(@events.find_where(event => event.at >= size) else @events.size)
 }
 
 // Decodes all but the last of the codes, and returns the last fix.

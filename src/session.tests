@@ -1,4 +1,6 @@
 // Compares whole reports with the slow model.
+import random
+import ./inputs
 import ./model
 
 fn session_rows(
@@ -78,4 +80,22 @@ test "any bridged capture, cut into any blocks, matches the model" (
   session = Session(Encoder(resolution), decoder, keeps_going, bridge)
   expect session_rows(session, show, codes, is_wide, block_sizes)
     == model.rows(resolution, codes, keeps_going, show, bridge)
+}
+
+test "any stretch of a capture, cut into any blocks, matches the model" (
+  happenings: List<Happening>,
+  block_sizes: List<u8>,
+  size: u8,
+  seed: u32,
+  decoder: Decoder,
+  keeps_going: Bool,
+  show: Show,
+) {
+  (resolution, bridge) = [(4, 0), (6, 0), (16, 0), (16, 1), (50, 3), (64, 4)][size % 6]
+  codes = codes_after(happenings, resolution, bridge + 6)
+  var rng = random.new(seed)
+  choice = inputs.random_choice(edit rng, codes.size)
+  session = Session(Encoder(resolution), decoder, keeps_going, bridge, inputs.stretch_of(choice))
+  expect session_rows(session, show, codes, false, block_sizes)
+    == model.rows(resolution, codes, keeps_going, show, bridge, choice)
 }

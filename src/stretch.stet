@@ -1,0 +1,7 @@
+// The part of a capture that's reported.
+
+// Samples are numbered from 1, at the start of the capture.
+pub type SampleNumber = Int where it >= 1
+
+// By default it's the whole capture, since none reaches the largest number.
+pub data Stretch { last: SampleNumber = Int.max_value() }
