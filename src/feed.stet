@@ -60,8 +60,10 @@ spec fn is_done_with_file(session: Session, format: Format, contents: [u8]) -> B
         == (all.size < contents.size and not session.has_accepted_last()))
 }
 
-// Whether the user has been warned, if any of the session's turn counts is a guess.
-spec fn has_warned(session: Session) -> Bool { session.tally.first_loss is none or Log.line called }
+// Whether the user has been warned, if any of the stretch's turn counts is a guess.
+spec fn has_warned(session: Session) -> Bool {
+  session.tally.first_guess() is none or Log.line called
+}
 
 fn decode_in_order(take reader: io.Reader, plan: Plan, edit session: Session) {
   proved require session.codes.is_empty() and session.stop is none
@@ -204,7 +206,7 @@ fn decode_share(file: io.File, size: Size, plan: Plan, core: Int, core_count: In
   // If the first guess is in its block, it warns before it prints that block's rows.
   claim before io.write_stdout(_) {
     last relay.wait_to_decode(_) returned some(handed)
-      and (handed.tally.first_loss is not none
+      and (handed.tally.first_guess() is not none
         or (last Session.decode(decoded, _, _) returned _
           and has_warned(decoded)
           and every Session.finish(ended, _, _) returned _ { has_warned(ended) }))
@@ -354,7 +356,7 @@ fn read_block(file: io.File, size: Size, plan: Plan, number: Int, edit buffer: L
 // Prints a block's rows, after a warning if it has the first guess. The tallies are from before and
 // after the block.
 fn print_rows(block: Block, earlier: Tally, tally: Tally) {
-  if earlier.first_loss is none and tally.first_loss is some(sample) {
+  if earlier.first_guess() is none and tally.first_guess() is some(sample) {
     Log.line("graydec: guessing the turn count from sample {sample} on")
   }
 

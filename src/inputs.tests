@@ -19,10 +19,17 @@ pub fn random_choice(edit rng: random.Rng, samples: Int) -> Choice {
     1 + rng.below(samples + 2)
   }
 
-  Choice { to }
+  from = if rng.below(3) == 0 { max(1, to - rng.below(4)) } else { 1 + rng.below(to) }
+  match rng.below(4) {
+    0 => Choice { from }
+    1 => Choice { to }
+    else => Choice { from, to }
+  }
 }
 
-pub fn stretch_of(choice: Choice) -> Stretch { Stretch { last: choice.to else Int.max_value() } }
+pub fn stretch_of(choice: Choice) -> Stretch {
+  Stretch { first: choice.from else 1, last: choice.to else Int.max_value() }
+}
 
 // A spinning shaft with some misread tracks and slips. The file may be damaged or cut short. For a
 // bridge, it also has upsets, some of them a little too long for that.

@@ -18,19 +18,22 @@ data Options {
   resolution: Resolution,  // the encoder's counts per turn
   format: capture.Format = :text,  // a line of 0s and 1s for each sample, or little-endian words
   show: report.Show = :all,  // which samples to print. Events are turn boundaries and faults
+  from: WholeNumber?,  // start with sample A, counting from 1
   to: WholeNumber?,  // end with sample B
   bridge: Int?,  // ride through up to N bad samples in a row, from 1 to COUNTS / 16
   keep_going: Bool,  // carry on after a jump that isn't a glitch, and guess the turn
   per_sample: Bool,  // use the slower state machine, to check the batch decoder
 }
   where bridge is none or (bridge is some(n) and 1 <= n <= resolution / 16),
-    "--bridge has to be from 1 to a sixteenth of the resolution"
+    "--bridge has to be from 1 to a sixteenth of the resolution",
+    not (from is some(a) and to is some(b) and a.compare(b) > 0), "--from is above --to"
 
 Options is cli.Cli {
   file as "FILE",
   resolution as "-r --resolution COUNTS",
   format as "-f --format",
   show as "-s --show",
+  from as "--from A",
   to as "--to B",
   bridge as "-b --bridge N",
   keep_going as "-k --keep-going"
@@ -43,6 +46,7 @@ fn sample_number(number: big.Integer) -> SampleNumber { number.to_int() else Int
 
 fn Options.stretch(self) -> Stretch {
   var stretch = Stretch {}
+  if @from is some(number) { stretch.first = sample_number(number) }
   if @to is some(number) { stretch.last = sample_number(number) }
   stretch
 }
@@ -71,7 +75,7 @@ fn run(options: Options) {
   match stop {
     :end => {
       io.print_error(session.tally.summary(options.bridge is not none))
-      if session.tally.first_loss is some(sample) { fail LostTrack { sample } }
+      if session.tally.first_guess() is some(sample) { fail LostTrack { sample } }
     }
     :lost_track(sample) => fail LostTrack { sample }
     :bad_first_code => fail BadInput { message: "the first sample isn't a code of this encoder" }
@@ -94,18 +98,24 @@ fn report_lost_track(sample: Int) -> u8 {
 // The warning of a guess may have scrolled away, so the lost track is named again as the run ends,
 // even if something else ends it.
 fn report_any_loss(session: Session) {
-  if session.tally.first_loss is some(sample) { _ = report_lost_track(sample) }
+  if session.tally.first_guess() is some(sample) { _ = report_lost_track(sample) }
+}
+
+// A slip or a stray before the stretch counts too, once the stretch has a sample to rest on it.
+spec fn has_guess(ended: Session) -> Bool {
+  ended.fixes.size >= ended.stretch.first and not keeps_track(ended.fixes)
 }
 
 spec fn is_told(ended: Session) -> Bool {
   at = ended.fixes.find_where(fix => fix.verdict is :stray | :slip)
-  at is none or any report_lost_track(sample) returned _ { at == sample - 1 }
+  not has_guess(ended) or any report_lost_track(sample) returned _ { at == sample - 1 }
 }
 
 fn main() -> u8 {
-  // It exits with 0 just when the whole stretch was decoded, and no turn count was guessed.
+  // It exits with 0 just when the whole stretch was decoded, and none of its turn counts was
+  // guessed.
   claim every feed.decode(_, _, _, ended) returned _ {
-    (result == 0) == (ended.stop is :end and keeps_track(ended.fixes))
+    (result == 0) == (ended.stop is :end and not has_guess(ended))
   }
 
   claim if feed.decode failed _ { result != 0 }
@@ -119,6 +129,8 @@ fn main() -> u8 {
     any cli.read<Options>(_, _, _, _, _) returned options {
       new.keeps_going == options.keep_going
         and new.bridge == (options.bridge else 0)
+        and new.stretch.first
+          == if options.from is some(a) { a.to_int() else Int.max_value() } else { 1 }
         and new.stretch.last == (options.to?.to_int() else Int.max_value())
         and new.encoder.resolution == options.resolution
         and (new.decoder is :per_sample) == options.per_sample

@@ -382,9 +382,112 @@ test "a stretch may end any distance past the capture" with scenarios {
 test "a sample's number is a whole number from 1 up" with scenarios {
   with_tool(() => {
     value = each(" 0", " -1", " -99999999999999999999", " 1.5", " 1e3", " 1,000", " x", "=", "")
-    result = run_command("-r 8 in --to{value}")
+    option = each("--from", "--to")
+    result = run_command("-r 8 in {option}{value}")
     expect result.exit_code == 2 and result.stdout == ""
-    expect result.stderr.contains("--to")
+    expect result.stderr.contains(option)
+  })
+}
+
+test "a stretch can't start after its end" with scenarios {
+  with_tool(() => {
+    (from, to) = each(("4", "3"), ("99999999999999999999", "99999999999999999998"))
+    write_file("shaft.txt", sample_capture)
+    result = run_command("-r 8 --from {from} --to {to} shaft.txt")
+    expect result.exit_code == 2 and result.stdout == ""
+    expect result.stderr.contains("--from is above --to")
+  })
+}
+
+test "a stretch can start with a turn boundary, and end with a glitch" with scenarios {
+  with_tool(() => {
+    write_file("shaft.txt", sample_capture)
+    expect run_command("-r 8 --from 3 --to 4 shaft.txt") == CommandResult {
+      stdout: rows(["3,8,1,0,up,,", "4,8,1,0,,glitch,110"]),
+      stderr: "2 samples, 1 turn boundary, 1 glitch\n",
+    }
+  })
+}
+
+test "boundaries and glitches before a stretch aren't counted" with scenarios {
+  with_tool(() => {
+    input = "001\n111\n001\n000\n100\n101\n111\n"
+    expect run_command("-r 8 --per-sample --from 6", input: input) == CommandResult {
+      stdout: rows(["6,-2,-1,6,,,", "7,-3,-1,5,,,"]),
+      stderr: "2 samples, 0 turn boundaries, 0 glitches\n",
+    }
+  })
+}
+
+test "the longest gap has only the stretch's dropouts" with scenarios {
+  with_tool(() => {
+    input = "100011\n100001\n010001\n111100\n010001\n111100\n000011\n000010\n011110\n000010\n"
+    expect run_command("-r 64 -b 4 -s events --from 5 --to 7", input: input) == CommandResult {
+      stdout: rows([
+        "5,62,0,62,,dropout,010001", "6,62,0,62,,dropout,111100", "7,66,1,2,up,catchup,000011",
+      ]),
+      stderr: "3 samples, 1 turn boundary, 0 glitches, 2 dropouts, 1 catchup, longest gap 2\n",
+    }
+  })
+}
+
+test "a stretch past the capture's end is empty" with scenarios {
+  with_tool(() => {
+    write_file("shaft.txt", sample_capture)
+    options = each("--from 7 --to 100", "--from 9223372036854775807", "--from 99999999999999999999")
+    expect run_command("-r 8 {options} shaft.txt")
+      == CommandResult { stdout: rows([]), stderr: "0 samples, 0 turn boundaries, 0 glitches\n" }
+  })
+}
+
+test "a stretch can be one sample, just before damage" with scenarios {
+  with_tool(() => {
+    expect run_command("-r 8 --from 2 --to 2", input: "010\n110\n1x0\n") == CommandResult {
+      stdout: rows(["2,4,0,4,,,"]),
+      stderr: "1 sample, 0 turn boundaries, 0 glitches\n",
+    }
+  })
+}
+
+test "damage before a stretch ends the run" with scenarios {
+  with_tool(() => {
+    expect run_command("-r 8 --from 3", input: "000\n0x1\n001\n") == CommandResult {
+      exit_code: 2,
+      stdout: rows([]),
+      stderr: "graydec: line 2 should have 3 digits, each 0 or 1\n",
+    }
+  })
+}
+
+// These are the angles 0, 1, 2, a slip to 5, 5 and 6.
+const slipped_capture = "000\n001\n011\n111\n111\n101\n"
+const lost_at_slip = "graydec: lost track at sample 4, a jump that isn't a glitch\n"
+
+test "a slip in a stretch, or before it, stops the run" with scenarios {
+  with_tool(() => {
+    expect run_command("-r 8 --from 2 --to 5", input: slipped_capture) == CommandResult {
+      exit_code: 1,
+      stdout: rows(["2,1,0,1,,,", "3,2,0,2,,,"]),
+      stderr: lost_at_slip,
+    }
+
+    expect run_command("-r 8 --from {each(4, 5, 6, 7)}", input: slipped_capture)
+      == CommandResult { exit_code: 1, stdout: rows([]), stderr: lost_at_slip }
+  })
+}
+
+test "--keep-going tells of a slip before the stretch, if that has any samples" with scenarios {
+  with_tool(() => {
+    expect run_command("-r 8 -k --from 6", input: slipped_capture) == CommandResult {
+      exit_code: 1,
+      stdout: rows(["6,6,0,6,,,"]),
+      stderr: "graydec: guessing the turn count from sample 4 on\n"
+        + "1 sample, 0 turn boundaries, 0 glitches\n"
+        + lost_at_slip,
+    }
+
+    expect run_command("-r 8 -k --from 7", input: slipped_capture)
+      == CommandResult { stdout: rows([]), stderr: "0 samples, 0 turn boundaries, 0 glitches\n" }
   })
 }
 
@@ -409,6 +512,7 @@ test "the whole command matches the model, from a file or a pipe" (
   flags = (if keeps_going { " -k" } else { "" }) + if per_sample { " --per-sample" } else { "" }
   command = "-r {resolution} -f {format.name} -s {show.name}{flags}"
     + (if bridge > 0 { " -b {bridge}" } else { "" })
+    + (if choice.from is some(from) { " --from {from}" } else { "" })
     + (if choice.to is some(to) { " --to {to}" } else { "" })
   model.Outcome { exit_code, stdout, stderr } =
     model.run(resolution, format, keeps_going, show, input, bridge, choice)

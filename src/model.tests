@@ -25,7 +25,7 @@ fn find(disc: [u32], position: Int, code: u32?, reach: Int) -> Int? {
 }
 
 // The values of the options that choose a stretch.
-pub data Choice { to: Int? = none }
+pub data Choice { from: Int? = none, to: Int? = none }
 
 pub fn rows(
   resolution: Int,
@@ -75,7 +75,7 @@ pub fn rows(
       :glitches => fault == "glitch"
     }
 
-    if is_shown {
+    if is_shown and at + 1 >= (choice.from else 1) {
       text.add("{at + 1},{position},{turn},{angle},{boundary},{fault},{reading}\n")
     }
 
@@ -108,7 +108,7 @@ pub fn codes_in(format: Format, tracks: Int, file: [u8]) -> (List<u32>, Bool) {
   (codes, false)
 }
 
-// The first sample whose turn count is a guess, if the run carries on past one.
+// Where the track was lost, if the run carries on past that and has a sample in the stretch.
 pub fn first_guess(
   resolution: Int,
   format: Format,
@@ -120,6 +120,7 @@ pub fn first_guess(
   (disc, tracks) = disc_of(resolution)
   (codes, _) = codes_in(format, tracks, file)
   if not keeps_going or not disc.has(try codes.first()) { return none }
+  if codes.size < (choice.from else 1) { return none }
   (_, sample) = rows(resolution, codes, false, :all, bridge, choice).cut_text("lost at ")
   (try sample).to_int()
 }
@@ -148,7 +149,11 @@ pub fn run(
   (shown, _) = rows(resolution, codes, keeps_going, show, bridge, choice).cut_text("lost at ")
   stdout.add(shown)
   all = rows(resolution, codes, true, :all, bridge, choice)
-  loss = all.lines().find_where(line => line.contains("stray") or line.contains("slip"))
+
+  // A loss before the stretch counts too, unless the run carries on and finds the stretch empty.
+  from_start = rows(resolution, codes, true, :all, bridge, Choice { to: choice.to })
+  var loss = from_start.lines().find_where(line => line.contains("stray") or line.contains("slip"))
+  if keeps_going and all.is_empty() { loss = none }
   told = if loss is some(at) {
     "graydec: lost track at sample {at + 1}, a jump that isn't a glitch\n"
   } else {

@@ -33,18 +33,18 @@ pub type Session {
   pub readonly tally: Tally = Tally {},
   pub readonly stop: Stop? = none,
 
-  // Only proofs see these: every code that it has taken, and the fix of each that it has reported.
+  // Only proofs see these: every code that it has taken, and the fix of each that it has decoded.
   pub readonly codes: ProofOnly<List<u32>> = proof_only([]),
   pub readonly fixes: ProofOnly<List<Fix>> = proof_only([]),
 }
   // Whichever the decoder, and wherever the blocks ended, the fixes are the state machine's.
   claim is_decoded(@encoder, @bridge, @codes, @fixes)
-  claim @tally.counts(@fixes)
+  claim @tally.counts(@stretch.first, @fixes)
 
   // A guessed turn count is only reported on request.
   claim @keeps_going or keeps_track(@fixes)
 
-  // Nothing past the stretch is reported, and it stops as soon as it gets there.
+  // It stops as soon as it gets to the end of the stretch.
   claim @fixes.size < @stretch.last or (@fixes.size == @stretch.last and @stop is :end | :damage(_))
 
   // It's never more than a sample behind, unless it has stopped for the reason that it gives.
@@ -95,9 +95,9 @@ spec fn next_loses_track(encoder: Encoder, bridge: Bridge, codes: [u32], fixes: 
     and machine.step(encoder, bridge, last, codes[at], codes.get(at + 1)).verdict is :stray | :slip
 }
 
-// The rows of every sample that it has reported.
+// The rows of the stretch's samples so far.
 pub spec fn Session.rows(self, show: Show) -> [u8] {
-  layout.rows(@encoder, show, 1, 0, @codes[..@fixes.size], @fixes)
+  layout.rows(@encoder, show, @stretch.first, 1, 0, @codes[..@fixes.size], @fixes)
 }
 
 // Whether it has stopped, and either had the whole capture or didn't need the rest.
@@ -143,8 +143,9 @@ pub type Block {
   pub readonly decoder: Decoder,
   suspects: List<Size> = [],
   first_sample: Int = 1,
-  first_turn: Int = 0,  // The turn of the sample before the first.
-  size: Size = 0,       // How many of its samples are reported.
+  first_shown: Int = 1,  // Where the stretch starts, which may be in another block.
+  first_turn: Int = 0,   // The turn of the sample before the first.
+  size: Size = 0,        // How many of its samples are decoded.
   events: List<Event> = [],
   fixes: List<Fix> = [],                       // Only the per-sample decoder fills these.
   run: ProofOnly<List<Fix>> = proof_only([]),  // The fixes that the events stand for.
@@ -172,6 +173,7 @@ pub spec fn Block.rows_until(self, codes: Words, count: Int) -> [u8] {
   layout.rows(
     @encoder,
     @report.show,
+    @first_shown,
     @first_sample,
     @first_turn,
     codes.codes()[..count],
@@ -268,7 +270,7 @@ pub fn Session.finish(edit self, is_damaged: Bool, edit block: Block) {
 
   block.clear()
   if @stop is not none { return }
-  next_sample = @tally.samples + Int(@waiting is not none) + 1
+  next_sample = @tally.decoded() + Int(@waiting is not none) + 1
   needs_next = not @is_last_accepted()
   @advance(none, edit block.report)
 
@@ -278,7 +280,7 @@ pub fn Session.finish(edit self, is_damaged: Bool, edit block: Block) {
 
 // Whether the code that's waiting ends the stretch, and will be accepted whatever follows it.
 fn Session.is_last_accepted(self) -> Bool {
-  @tally.samples + 1 == @stretch.last
+  @tally.decoded() + 1 == @stretch.last
     and @waiting is some(waiting)
     and machine.step(@encoder, @bridge, waiting.before, waiting.code, none).verdict is :accepted
 }
@@ -299,22 +301,29 @@ fn Session.advance(edit self, next: u32?, edit report: Report) {
   var before: Fix? = none
   if @waiting is some(waiting) {
     fix = machine.step(@encoder, @bridge, waiting.before, waiting.code, next)
-    sample = @tally.samples + 1
+    sample = @tally.decoded() + 1
     if reportable_count([Event { at: 0, fix }], @keeps_going) == 0 {
       @stop = :lost_track(sample)
       return
     }
 
     proof one_more_sample(@encoder, @bridge, codes, fixes, next, fix)
-    @tally.add([Event { at: 0, fix }], waiting.before.turn, 1, @fixes, proof_only([fix]))
+    @tally.add(
+      @stretch.first,
+      [Event { at: 0, fix }],
+      waiting.before.turn,
+      1,
+      @fixes,
+      proof_only([fix]),
+    )
     @fixes = proof_only(fixes + [fix])
-    report.add(sample, waiting.code, waiting.before.turn, fix)
+    if sample >= @stretch.first { report.add(sample, waiting.code, waiting.before.turn, fix) }
     before = fix
     prove @codes[..fixes.size + 1][..fixes.size] == codes[..fixes.size],
       @fixes[..fixes.size] == fixes
   }
 
-  if next is some(code) and @tally.samples < @stretch.last {
+  if next is some(code) and @tally.decoded() < @stretch.last {
     if (before else machine.start(@encoder, code)) is some(state) {
       @waiting = Waiting { before: state, code }
     } else {
@@ -338,9 +347,9 @@ fn Session.decode_rest(edit self, codes: Words, edit block: Block) {
   after = block.find_events(@bridge, before, codes)
   @waiting = Waiting { before: after, code: codes.at(codes.size() - 1) }
 
-  (block.first_sample, block.first_turn) = (@tally.samples + 1, before.turn)
-  block.size = codes.size() - 1
-  left = @stretch.last - @tally.samples
+  (block.first_sample, block.first_turn) = (@tally.decoded() + 1, before.turn)
+  (block.first_shown, block.size) = (@stretch.first, codes.size() - 1)
+  left = @stretch.last - @tally.decoded()
   if left <= block.size {
     block.truncate(left)
     @stop = :end
@@ -358,7 +367,7 @@ fn Session.decode_rest(edit self, codes: Words, edit block: Block) {
   block.events.truncate(count)
   proof more_samples(@encoder, @bridge, @codes, @fixes, codes.codes(), block.run)
   proof if not @keeps_going { losses_are_events(block.events, before.turn, block.run) }
-  proof more_rows(@encoder, block.show(), @codes, @fixes, codes.codes(), block.run)
+  proof more_rows(@encoder, block.show(), @stretch.first, @codes, @fixes, codes.codes(), block.run)
   proof batch.accepted_angles_are_by_table(
     @encoder,
     @bridge,
@@ -367,7 +376,7 @@ fn Session.decode_rest(edit self, codes: Words, edit block: Block) {
     codes.at(block.size),
     block.run,
   )
-  @tally.add(block.events, before.turn, block.size, @fixes, block.run)
+  @tally.add(@stretch.first, block.events, before.turn, block.size, @fixes, block.run)
   (@codes, @fixes) = (proof_only(@codes + codes.codes()[1..]), proof_only(@fixes + block.run))
 }
 
@@ -461,7 +470,8 @@ pub fn Block.write_rows(edit self, codes: Words) {
     @write_quiet_rows(codes, from, event.at, turn)
     prove codes.codes()[..event.at + 1][..event.at] == codes.codes()[..event.at]
     prove @run[..event.at + 1][..event.at] == @run[..event.at]
-    @report.add(@first_sample + event.at, codes.at(event.at), turn, event.fix)
+    sample = @first_sample + event.at
+    if sample >= @first_shown { @report.add(sample, codes.at(event.at), turn, event.fix) }
     (from, turn) = (event.at + 1, event.fix.turn)
   }
 
@@ -476,32 +486,36 @@ fn Block.write_quiet_rows(edit self, codes: Words, from: Size, to: Size, turn: I
   claim (old self).rows_until(codes, from).is_prefix_of((old self).rows_until(codes, to))
   claim @rows() == (old self).rows() + added and @show() == (old self).show()
 
-  spec angles = @run[from..to].map(fix => Int(fix.angle))
+  if @first_sample + to <= @first_shown { return }
+  start = max(from, @first_shown - @first_sample)
+  spec angles = @run[start..to].map(fix => Int(fix.angle))
   proof {
     layout.rows_split(
       @encoder,
       @show(),
+      @first_shown,
       @first_sample,
       @first_turn,
       codes.codes()[..to],
       @run[..to],
-      from,
+      start,
     )
     layout.rows_of_quiet_fixes(
       @encoder,
       @show(),
-      @first_sample + from,
+      @first_shown,
+      @first_sample + start,
       turn,
-      codes.codes()[..to][from..],
-      @run[..to][from..],
+      codes.codes()[..to][start..],
+      @run[..to][start..],
       angles,
     )
-    prove batch.angles_of(@encoder, codes.slice(from, to)) == angles
+    prove batch.angles_of(@encoder, codes.slice(start, to)) == angles
   }
 
   match @decoder {
-    :batch => @report.add_quiet(@first_sample + from, turn, codes.slice(from, to))
-    :per_sample => @report.add_quiet_fixes(@first_sample + from, @fixes[from..to])
+    :batch => @report.add_quiet(@first_sample + start, turn, codes.slice(start, to))
+    :per_sample => @report.add_quiet_fixes(@first_sample + start, @fixes[start..to])
   }
 }
 

@@ -3,5 +3,5 @@
 // Samples are numbered from 1, at the start of the capture.
 pub type SampleNumber = Int where it >= 1
 
-// By default it's the whole capture, since none reaches the largest number.
-pub data Stretch { last: SampleNumber = Int.max_value() }
+// Both ends are included. By default it's the whole capture, since none reaches the largest number.
+pub data Stretch { first: SampleNumber = 1, last: SampleNumber = Int.max_value() }

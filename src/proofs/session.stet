@@ -42,6 +42,7 @@ proof fn more_samples(
 proof fn more_rows(
   encoder: Encoder,
   show: Show,
+  first_shown: Int,
   codes: [u32],
   fixes: [Fix],
   block: [u32],
@@ -50,9 +51,16 @@ proof fn more_rows(
   require fixes.size + 1 == codes.size, run.size < block.size, block[0] == codes[fixes.size]
 
   spec all = (codes + block[1..])[..fixes.size + run.size]
-  claim layout.rows(encoder, show, 1, 0, all, fixes + run)
-    == layout.rows(encoder, show, 1, 0, codes[..fixes.size], fixes)
-      + layout.rows(encoder, show, fixes.size + 1, report.turn_after(fixes), block[..run.size], run)
+  claim layout.rows(encoder, show, first_shown, 1, 0, all, fixes + run)
+    == layout.rows(encoder, show, first_shown, 1, 0, codes[..fixes.size], fixes) + layout.rows(
+      encoder,
+      show,
+      first_shown,
+      fixes.size + 1,
+      report.turn_after(fixes),
+      block[..run.size],
+      run,
+    )
 }
 
 // A run is still one if it's cut short.
