@@ -29,16 +29,36 @@ const max_cores = 8
 // Windows programs may start a text file with this.
 const byte_order_mark: [u8; 3] = [0xef, 0xbb, 0xbf]
 
-data Plan { format: Format, show: Show, block_bytes: Size }
+// On the cores, a file may start with some long blocks, for samples that have no rows.
+data Plan {
+  format: Format,
+  show: Show,
+  block_bytes: Size,
+  long_blocks: Size = 0,
+  long_block_bytes: Size = max_block_bytes,
+} where long_block_bytes > 0 and long_block_bytes % 4 == 0
+
+// How many of a file's bytes come before a block.
+fn Plan.offset(self, number: Int) -> Int {
+  claim result == block_offset(self, number)
+
+  long = min(number, @long_blocks)
+  long * @long_block_bytes + (number - long) * @block_bytes
+}
 
 // Decodes a file, or standard input if there's no path, until the session stops.
 pub fn decode(path: Path?, format: Format, show: Show, edit session: Session) {
   proved require session.codes.is_empty() and session.stop is none
 
-  row_limit = max_block_rows * capture.usual_sample_bytes(format, session.encoder.tracks)
+  sample_bytes = capture.usual_sample_bytes(format, session.encoder.tracks)
+  row_limit = max_block_rows * sample_bytes
   is_bulky = show is :all or session.decoder is :per_sample
   block_bytes = if is_bulky { min(row_limit, max_block_bytes / 2) } else { max_block_bytes }
-  plan = Plan { format, show, block_bytes }
+
+  // With short blocks all the way to a distant stretch, busy cores would mostly wait for turns.
+  skipped_blocks = (session.stretch.first - 1) / max_block_bytes.ceil_div(sample_bytes)
+  long_blocks = if session.decoder is :batch { skipped_blocks } else { 0 }
+  plan = Plan { format, show, block_bytes, long_blocks }
 
   opened = if path is some(name) { io.open(name) } else { io.open_stdin() }
   file = take opened else return decode_in_order(io.stdin(), plan, edit session)
@@ -215,8 +235,8 @@ fn decode_share(file: io.File, size: Size, plan: Plan, core: Int, core_count: In
   start = Relay.latest()
   tracks = start.encoder.tracks
   var block = Block(start, plan.show, max_block_rows), buffer = List<u8>(), converted = List<u8>()
-  block_count = size.ceil_div(plan.block_bytes)
-  for number in core..block_count by core_count {
+  var number = core
+  while plan.offset(number) < size {
     invariant Session.finish never called
 
     part = read_block(file, size, plan, number, edit buffer) catch e {
@@ -248,6 +268,7 @@ fn decode_share(file: io.File, size: Size, plan: Plan, core: Int, core_count: In
     }
 
     Relay.end_printing()
+    number += core_count
   }
 }
 
@@ -258,12 +279,17 @@ fn print_or_stop(block: Block, earlier: Tally, session: Session) {
 // Where a block's samples are in a buffer, and whether the file ends with them.
 data Part { from: Size, to: Size, is_last: Bool }
 
+spec fn block_offset(plan: Plan, number: Int) -> Int {
+  if number <= plan.long_blocks { return number * plan.long_block_bytes }
+  plan.long_blocks * plan.long_block_bytes + (number - plan.long_blocks) * plan.block_bytes
+}
+
 // Where a block starts in the file. In text, that's moved on to the start of a line.
 spec fn block_start(plan: Plan, contents: [u8], number: Int) -> Int {
   claim 0 <= result <= contents.size
 
   if number <= 0 { return samples.mark_size(plan.format, contents) }
-  at = min(number * plan.block_bytes, contents.size)
+  at = min(block_offset(plan, number), contents.size)
   if plan.format is not :text { return at }
   reach = contents[at..min(at + capture.max_sample_bytes, contents.size)]
   at + if reach.find_where(byte => byte == '\n') is some(end) { end + 1 } else { reach.size }
@@ -323,14 +349,15 @@ fn read_block(file: io.File, size: Size, plan: Plan, number: Int, edit buffer: L
     }
   }
 
-  start = number * plan.block_bytes
+  start = plan.offset(number)
+  block_bytes = plan.offset(number + 1) - start
   overhang = if plan.format is :text { capture.max_sample_bytes } else { 0 }
-  wanted = min(plan.block_bytes + overhang, size - start)
+  wanted = min(block_bytes + overhang, size - start)
   buffer.grow_to(wanted, 0)
   edit bytes = buffer[..wanted]
   if file.read_at(start, edit bytes) < wanted { fail file.error(:busy) }  // It has been cut short.
 
-  var from = 0, to = min(plan.block_bytes, wanted)
+  var from = 0, to = min(block_bytes, wanted)
   if plan.format is :text {
     to += capture.rest_of_line(bytes[to..])
     if number > 0 {

@@ -25,6 +25,24 @@ fn each_choice(
   if each(false, true) { inputs.random_choice(edit rng, codes.size) } else { model.Choice {} }
 }
 
+// Tiny blocks, whose size is one of `choices` multiples of four. The first few may be longer.
+fn random_plan(
+  edit rng: random.Rng,
+  format: Format,
+  show: Show,
+  least_words: Int,
+  choices: Int,
+) -> Plan {
+  block_bytes = 4 * (least_words + rng.below(choices))
+  Plan {
+    format,
+    show,
+    block_bytes,
+    long_blocks: rng.below(4),
+    long_block_bytes: block_bytes + 4 * rng.below(20),
+  }
+}
+
 test "the cores print what the state machine does, in whatever order they run" (
   seed: u32,
   format: Format,
@@ -44,7 +62,7 @@ test "the cores print what the state machine does, in whatever order they run" (
   expected = outcome(plain)
 
   var fast = Session(encoder, :batch, keeps_going, bridge, stretch_of(choice))
-  plan = Plan { format, show, block_bytes: 4 * (1 + rng.below(60)) }
+  plan = random_plan(edit rng, format, show, 1, 60)
   core_count = 1 + rng.below(4)
   simulate(only: [], () => decode_on_cores(io.open("in"), bytes.size, plan, core_count, edit fast))
   expect outcome(fast) == expected
@@ -65,7 +83,7 @@ test "the cores print what the model does, in whatever order they run" (
   choice = each_choice(edit rng, format, encoder, bytes)
 
   var ended = Session(encoder, decoder, keeps_going, bridge, stretch_of(choice))
-  plan = Plan { format, show, block_bytes: 4 * (1 + rng.below(60)) }
+  plan = random_plan(edit rng, format, show, 1, 60)
   core_count = 1 + rng.below(max_cores)
   simulate(only: [], () => decode_on_cores(io.open("in"), bytes.size, plan, core_count, edit ended))
   expected = model.run(encoder.resolution, format, keeps_going, show, bytes, bridge, choice)
@@ -97,7 +115,7 @@ test "at no moment has a guessed row gone out without a warning, which comes jus
   warnings = if guess is some(sample) { [model.warning(sample)] } else { List<Text>() }
 
   var session = Session(encoder, :batch, keeps_going, bridge, stretch_of(choice))
-  plan = Plan { format, show, block_bytes: 4 * (9 + rng.below(20)) }
+  plan = random_plan(edit rng, format, show, 9, 20)
   core_count = 1 + rng.below(max_cores)
   always(
     () => guess is none or last_printed() < (guess else 0) or Log.lines == warnings,

@@ -33,6 +33,24 @@ for path in "" --per-sample; do
   cmp expected out
 done
 
+# A stretch has the same rows as the whole capture. Some of these begin or end where a block does.
+for stretch in 1,1 2,16384 16385,16386 131072,131073 131073,262144 262145,700005 999995,1000000; do
+  from=${stretch%,*} to=${stretch#*,}
+  sed -n "1p; $((from + 1)),$((to + 1))p" expected > part
+  for input in lines "-f u16 words" "--per-sample -f u16 words"; do
+    "$PROGRAM" -r 8 --from $from --to $to $input > out 2> err
+    cmp part out
+  done
+  cat lines | "$PROGRAM" -r 8 --from $from --to $to > out 2> piped_err
+  cmp part out
+  diff err piped_err
+done
+
+# The run ends with its stretch, even if the capture never does.
+yes 001 | "$PROGRAM" -r 8 --from 5000000 --to 5000000 2> summary | tail -n +2 > out
+echo '5000000,1,0,1,,,' | diff - out
+echo '1 sample, 0 turn boundaries, 0 glitches' | diff - summary
+
 # An hour at 100 kHz, through a pipe.
 for _ in $(seq 360); do cat words; done | "$PROGRAM" -r 8 -f u16 -s glitches 2> summary | tail -n 1 > out
 echo '359999995,287999995,35999999,3,,glitch,100' | diff - out
@@ -50,6 +68,15 @@ for name in damaged jumpy; do
   tail -n 1 err >> codes
 done
 printf 'exit 2\nexit 1\n' | diff - codes
+
+# Their trouble doesn't touch a stretch before it, and ends the run before one after it.
+for name in damaged jumpy; do
+  "$PROGRAM" -r 8 --from 599991 --to 600000 $name > out
+  sed -n '1p; 599992,600001p' expected | cmp - out
+  "$PROGRAM" -r 8 --from 900000 $name > out 2> /dev/null || echo "exit $?" >> late_codes
+  head -n 1 expected | cmp - out
+done
+diff codes late_codes
 
 # However many cores there are, they give a pipe's answers, with slips and strays all along.
 awk 'BEGIN { srand(1); for (i = 0; i < 2200000; i++) printf "%c", 48 + int(rand() * 8) }' > noise
@@ -93,6 +120,10 @@ told='graydec: lost track at sample 3, a jump that isn'"'"'t a glitch'
 printf '%s\n' "$warned" "$told" | diff - err
 cat slipped | "$PROGRAM" -r 8 -k -s turns 2> err | head -n 3 > /dev/null
 printf '%s\n' "$warned" "$told" | diff - err
+
+# Nor if the guess was long before the stretch.
+"$PROGRAM" -r 8 -k --from 900003 --to 900003 slipped > /dev/null 2> err || echo "exit $?" >> err
+printf '%s\n' "$warned" '1 sample, 1 turn boundary, 0 glitches' "$told" 'exit 1' | diff - err
 
 # Nor if the run is killed, while the cores wait for the reader.
 mkfifo rows
