@@ -264,8 +264,19 @@ pub spec fn gap_after(fixes: [Fix]) -> Int {
 }
 
 pub spec fn dropouts_ending(fixes: [Fix]) -> Int {
+  claim result >= 0
+
   last = fixes.last() else return 0
   if last.verdict is :dropout(_) { dropouts_ending(fixes[..fixes.size - 1]) + 1 } else { 0 }
+}
+
+// Part of a run has only the end of a gap that began before it.
+pub proof fn gaps_are_cut(fixes: [Fix], from: Int) {
+  require 0 <= from <= fixes.size
+  decreases fixes.size
+  claim dropouts_ending(fixes[from..]) == min(dropouts_ending(fixes), fixes.size - from)
+
+  if from < fixes.size { gaps_are_cut(fixes[..fixes.size - 1], from) }
 }
 
 // The last fix says all that matters of the gap so far, so `step` needs no more than that.

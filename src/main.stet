@@ -9,7 +9,7 @@ import ./capture
 import ./feed { WriteFailed }
 import ./gray { Encoder, Resolution }
 import ./report
-import ./session { Decoder, Session, keeps_track }
+import ./session { Decoder, Session }
 import ./stretch { SampleNumber, Stretch }
 
 // Decodes a rotary encoder's Gray-coded samples into signed multi-turn positions, as CSV.
@@ -101,21 +101,16 @@ fn report_any_loss(session: Session) {
   if session.tally.first_guess() is some(sample) { _ = report_lost_track(sample) }
 }
 
-// A slip or a stray before the stretch counts too, once the stretch has a sample to rest on it.
-spec fn has_guess(ended: Session) -> Bool {
-  ended.fixes.size >= ended.stretch.first and not keeps_track(ended.fixes)
-}
-
 spec fn is_told(ended: Session) -> Bool {
   at = ended.fixes.find_where(fix => fix.verdict is :stray | :slip)
-  not has_guess(ended) or any report_lost_track(sample) returned _ { at == sample - 1 }
+  not ended.has_guess() or any report_lost_track(sample) returned _ { at == sample - 1 }
 }
 
 fn main() -> u8 {
   // It exits with 0 just when the whole stretch was decoded, and none of its turn counts was
   // guessed.
   claim every feed.decode(_, _, _, ended) returned _ {
-    (result == 0) == (ended.stop is :end and not has_guess(ended))
+    (result == 0) == (ended.stop is :end and not ended.has_guess())
   }
 
   claim if feed.decode failed _ { result != 0 }

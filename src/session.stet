@@ -44,8 +44,14 @@ pub type Session {
   // A guessed turn count is only reported on request.
   claim @keeps_going or keeps_track(@fixes)
 
+  // The warning goes by the tally, which misses no guess and makes none up.
+  claim (@tally.first_guess() is not none) == @has_guess()
+
   // It stops as soon as it gets to the end of the stretch.
   claim @fixes.size < @stretch.last or (@fixes.size == @stretch.last and @stop is :end | :damage(_))
+
+  // Damage only matters up to that end, or just after a jump there.
+  claim if @stop is :damage(_) { @codes.size <= @stretch.last and not @has_accepted_last() }
 
   // It's never more than a sample behind, unless it has stopped for the reason that it gives.
   claim match @stop {
@@ -72,6 +78,12 @@ pub spec fn is_decoded(encoder: Encoder, bridge: Bridge, codes: [u32], fixes: [F
 
 pub spec fn keeps_track(fixes: [Fix]) -> Bool {
   every fix in fixes { fix.verdict is :accepted | :glitch | :catchup | :dropout(_) }
+}
+
+// Whether any of the stretch's turn counts is a guess. A slip or a stray before the stretch counts
+// too, once that has a sample to rest on it.
+pub spec fn Session.has_guess(self) -> Bool {
+  @fixes.size >= @stretch.first and not keeps_track(@fixes)
 }
 
 spec fn state_after(encoder: Encoder, codes: [u32], fixes: [Fix]) -> Fix? {
@@ -111,7 +123,7 @@ pub spec fn Session.stopped_early(self) -> Bool {
     or (@stop is :end and @fixes.size < @codes.size)
 }
 
-// Whether it has reported the stretch's last sample, and that wasn't a jump. Only a jump depends on
+// Whether it has decoded the stretch's last sample, and that wasn't a jump. Only a jump depends on
 // the sample after it.
 pub spec fn Session.has_accepted_last(self) -> Bool {
   @fixes.size == @stretch.last and @fixes[@fixes.size - 1].verdict is :accepted
@@ -135,6 +147,44 @@ pub proof fn answers_are_the_same(capture: [u32], one: Session, other: Session) 
 
   prove one.fixes.size == other.fixes.size
   prove one.codes[..one.fixes.size] == other.codes[..other.fixes.size]
+}
+
+// The rows of the samples from `first` to `last`, one by one. Its own stretch has no part in this.
+pub spec fn Session.rows_between(self, show: Show, first: Int, last: Int) -> [u8] {
+  require first >= 1, last <= @fixes.size
+  decreases last
+
+  if last < first { return [] }
+  at = last - 1
+  @rows_between(show, first, at)
+    + layout.row(@encoder, show, last, @codes[at], report.turn_after(@fixes[..at]), @fixes[at])
+}
+
+// A stretch has the rows of just its own samples, each as a run over the whole capture has it.
+pub proof fn stretch_is_cut_from_the_whole(
+  capture: [u32],
+  show: Show,
+  cut: Session,
+  whole: Session,
+) {
+  require cut.encoder == whole.encoder,
+    cut.keeps_going == whole.keeps_going,
+    cut.bridge == whole.bridge
+  require cut.is_done_with(capture), whole.is_done_with(capture), whole.stretch == Stretch {}
+
+  spec last = min(cut.stretch.last, whole.fixes.size)
+  claim cut.fixes == whole.fixes[..last]
+  claim cut.rows(show) == whole.rows_between(show, cut.stretch.first, last)
+
+  if cut.fixes.size <= whole.fixes.size {
+    fixes_agree(cut.encoder, cut.bridge, capture, cut.fixes, whole.fixes)
+  } else {
+    fixes_agree(cut.encoder, cut.bridge, capture, whole.fixes, cut.fixes)
+  }
+
+  prove cut.fixes.size == last
+  prove cut.codes[..last] == whole.codes[..last]
+  rows_one_by_one(whole, show, cut.stretch.first, last)
 }
 
 // What's known about one block. It's used again for the next, to save allocating.
@@ -280,6 +330,8 @@ pub fn Session.finish(edit self, is_damaged: Bool, edit block: Block) {
 
 // Whether the code that's waiting ends the stretch, and will be accepted whatever follows it.
 fn Session.is_last_accepted(self) -> Bool {
+  proved require @stop is none
+
   @tally.decoded() + 1 == @stretch.last
     and @waiting is some(waiting)
     and machine.step(@encoder, @bridge, waiting.before, waiting.code, none).verdict is :accepted
@@ -319,8 +371,9 @@ fn Session.advance(edit self, next: u32?, edit report: Report) {
     @fixes = proof_only(fixes + [fix])
     if sample >= @stretch.first { report.add(sample, waiting.code, waiting.before.turn, fix) }
     before = fix
-    prove @codes[..fixes.size + 1][..fixes.size] == codes[..fixes.size],
-      @fixes[..fixes.size] == fixes
+    proof one_more_row(@encoder, report.show, @stretch.first, codes, fixes, fix)
+    prove @codes[..fixes.size + 1] == codes
+    prove @rows(report.show) == (old self).rows(report.show) + report.rows()
   }
 
   if next is some(code) and @tally.decoded() < @stretch.last {
@@ -351,6 +404,7 @@ fn Session.decode_rest(edit self, codes: Words, edit block: Block) {
   (block.first_shown, block.size) = (@stretch.first, codes.size() - 1)
   left = @stretch.last - @tally.decoded()
   if left <= block.size {
+    proof shorter_run(@encoder, @bridge, before, codes.codes(), block.run, left)
     block.truncate(left)
     @stop = :end
   }

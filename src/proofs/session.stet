@@ -22,6 +22,22 @@ proof fn one_more_sample(
   )
 }
 
+proof fn one_more_row(
+  encoder: Encoder,
+  show: Show,
+  first_shown: Int,
+  codes: [u32],
+  fixes: [Fix],
+  fix: Fix,
+) {
+  require fixes.size + 1 == codes.size
+
+  spec row = layout.row(encoder, show, codes.size, codes[fixes.size], report.turn_after(fixes), fix)
+  claim layout.rows(encoder, show, first_shown, 1, 0, codes, fixes + [fix])
+    == layout.rows(encoder, show, first_shown, 1, 0, codes[..fixes.size], fixes)
+      + if codes.size >= first_shown { row } else { [] }
+}
+
 // The session takes a block that starts with the code that waited, and reports some of its run.
 proof fn more_samples(
   encoder: Encoder,
@@ -72,7 +88,7 @@ proof fn shorter_run(
   run: [Fix],
   size: Int,
 ) {
-  require 0 <= size <= run.size, run.size + 1 == block.size
+  require 0 <= size <= run.size < block.size
   require machine.is_run(encoder, bridge, before, block[..run.size], block[run.size], run)
   claim machine.is_run(encoder, bridge, before, block[..size], block[size], run[..size])
 }
@@ -104,4 +120,17 @@ proof fn fixes_agree(
   claim fixes == others[..fixes.size]
 
   prove every at in 0..fixes.size { fixes[at] == others[at] }
+}
+
+proof fn rows_one_by_one(session: Session, show: Show, first: Int, last: Int) {
+  require first >= 1, 0 <= last <= session.fixes.size
+  decreases last
+  claim session.rows_between(show, first, last)
+    == layout.rows(session.encoder, show, first, 1, 0, session.codes[..last], session.fixes[..last])
+
+  if last > 0 {
+    rows_one_by_one(session, show, first, last - 1)
+    prove session.codes[..last][..last - 1] == session.codes[..last - 1]
+    prove session.fixes[..last][..last - 1] == session.fixes[..last - 1]
+  }
 }
