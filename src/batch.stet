@@ -89,6 +89,8 @@ pub fn decode(
   while at < count {
     // The two decoders agree after every sample so far.
     invariant at <= count and machine.is_run(encoder, bridge, before, all[..at], all[at], fixes)
+
+    // The events stand for those fixes.
     invariant machine.lists_events(events, before.turn, fixes)
     invariant state == (fixes.last() else before) and state.angle < encoder.resolution
     invariant passed <= suspects.size and every suspect in suspects[..passed] { suspect < at }

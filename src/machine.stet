@@ -194,6 +194,8 @@ proof fn near_is_within_one(encoder: Encoder, angle: u32, code: u32) {
   // Each of the three codes reads back as its own angle.
   gray.every_angle_reads_back(encoder, angle)
   gray.every_angle_reads_back(encoder, if angle == encoder.resolution - 1 { 0 } else { angle + 1 })
+
+  // The angle behind 0 is the last one.
   gray.every_angle_reads_back(
     encoder,
     if angle == 0 { u32(encoder.resolution - 1) } else { angle - 1 },

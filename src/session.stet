@@ -371,8 +371,9 @@ fn Session.advance(edit self, next: u32?, edit report: Report) {
     @fixes = proof_only(fixes + [fix])
     if sample >= @stretch.first { report.add(sample, waiting.code, waiting.before.turn, fix) }
     before = fix
+
+    // The report has the one new row, unless that's before the stretch.
     proof one_more_row(@encoder, report.show, @stretch.first, codes, fixes, fix)
-    prove @codes[..fixes.size + 1] == codes
     prove @rows(report.show) == (old self).rows(report.show) + report.rows()
   }
 

@@ -185,6 +185,7 @@ inline fn write_run_in<lanes, width>(
   lowest = u32(run.lowest_angle + encoder.excess)
   var at: Size = 0, index: Size = 0
   while index + group_rows <= samples.size and at + group_rows * lanes <= out.size {
+    // The rows so far are all in the run, and all of one size.
     invariant run.covers(encoder, all, index) and at == index * size and at <= out.size
 
     for _ in 0..group_rows {

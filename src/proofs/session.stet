@@ -128,9 +128,5 @@ proof fn rows_one_by_one(session: Session, show: Show, first: Int, last: Int) {
   claim session.rows_between(show, first, last)
     == layout.rows(session.encoder, show, first, 1, 0, session.codes[..last], session.fixes[..last])
 
-  if last > 0 {
-    rows_one_by_one(session, show, first, last - 1)
-    prove session.codes[..last][..last - 1] == session.codes[..last - 1]
-    prove session.fixes[..last][..last - 1] == session.fixes[..last - 1]
-  }
+  if last > 0 { rows_one_by_one(session, show, first, last - 1) }
 }
