@@ -5,6 +5,7 @@
    outside a stretch aren't listed, and that a good stretch exits with 0. But turns count from the
    start of the capture, so after a slip or a stray the stretch's turn counts are guesses, and rule 7
    says that you're told. Rule 7 wins: such a stretch isn't taken to be good (see "Stretches").
+   Without `--keep-going`, that means no rows from any stretch after the loss.
 
 ## Rules that must always hold
 1. The batch decoder gives the same position as the per-sample state machine after every sample.
@@ -72,7 +73,7 @@ The owner has settled these, which the spec left open.
 - No other fault before A, and none after B, is listed or counted, or changes the exit code.
 - Damage up to B ends the run with exit code 2, even before A. So does damage just after B if B is a
   jump. No other damage matters.
-- From a pipe, the run ends once the sample after B has been read, or the input ends.
+- From a pipe, the run waits for the sample after B, which may be among the 33 bytes that lag.
 
 ### Details
 - A reading that's one count off and then returns can't be told from real movement, so it's accepted.

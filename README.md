@@ -29,9 +29,31 @@ The last line goes to standard error. With no file, or `-`, it reads standard in
 | `-r`, `--resolution` | Counts per turn: an even number from 4 to 2^32. One that isn't a power of two uses Gray excess code, so 360 has the codes of 76 to 435. |
 | `-f`, `--format` | `text` (the default) has a line for each sample, with a 0 or a 1 for each track, coarsest first. `u8`, `u16` and `u32` are raw little-endian words. |
 | `-s`, `--show` | Which rows to print: `all` (the default), `turns`, `glitches`, or `events` for every boundary and fault. |
+| `--from`, `--to` | Print just the samples numbered A to B, both included. Either may be given alone. |
 | `-b`, `--bridge` | Ride through up to N bad samples in a row. N is from 1 to a sixteenth of the resolution. |
 | `-k`, `--keep-going` | Carry on after losing track. |
 | `--per-sample` | Use the state machine in place of the batch decoder, to check it. |
+
+## Printing one stretch
+To see the rows around something that `--show events` listed, give the first and the last sample:
+
+    $ tmp/graydec --resolution 8 --from 3 --to 4 tmp/shaft.txt
+    sample,position,turn,angle,boundary,fault,reading
+    3,8,1,0,up,,
+    4,8,1,0,,glitch,110
+    2 samples, 1 turn boundary, 1 glitch
+
+Each is a whole number from 1 up, and `--from` can't be above `--to`. Sample numbers, positions and
+turns still count from the start of the capture, so a row is the same in any stretch. The summary
+counts only the stretch. If the capture ends first, you get what there is, which may be no rows.
+
+The run ends once the last sample is decided. Later faults and damage don't matter, unless that
+sample is a jump with damage right after it. Damage before the stretch still ends the run.
+
+**A track that's lost before the stretch is lost in it too,** since its turn counts are then guesses.
+The run stops at that jump, with exit code 1. To see the rows anyway, add `--keep-going`, which warns
+and exits with 1 as usual, unless the capture ends before the stretch. Other faults before the
+stretch aren't listed or counted.
 
 ## Bridging short gaps
 On a moving shaft, one bad reading often hides a step, and an upset may last for several samples.
@@ -76,9 +98,9 @@ the run stops just before it. With `--keep-going`, such a sample gets a row with
 At the first of them, a warning goes to standard error before any row that rests on the guess. So
 you're told even if the run is then stopped by Ctrl-C or killed.
 
-The exit code is 0 if the whole capture was decoded, with any glitches or bridged gaps. It's 1 if
-the track was lost, even with `--keep-going`, 2 for a bad option or a file that's unreadable or
-damaged, and 3 if the output couldn't be written. The samples before any damage are still printed.
+The exit code is 0 if the whole capture or stretch was decoded, with any glitches or bridged gaps.
+It's 1 if the track was lost, even with `--keep-going`, 2 for a bad option or a file that's unreadable
+or damaged, and 3 if the output couldn't be written. The samples before any damage are still printed.
 If the reader leaves early, as `head` does, the code is 141. In each of these cases, a lost track is
 named on standard error again as the run ends, if any row rested on it.
 
@@ -96,7 +118,8 @@ These times are on four cores, with the file already in memory and the rows sent
 | Twenty minutes as text (120 million lines) | 105 ms, 4.6 MB | 75 ms, 3.8 MB |
 
 The hour's rows are 11 GB, so in practice the wait is for whatever takes them, such as 3.5 s for a
-pipe. To make those logs and time one:
+pipe. Samples before `--from` pass as fast as they do with `--show events`, so a few rows from the end
+of the hour take as long as its events. To make those logs and time one:
 
     stet build bench/rig.stet -o tmp/rig
     tmp/rig 60 > tmp/hour.u16 && tmp/rig 20 --text > tmp/twenty.txt
@@ -105,7 +128,8 @@ pipe. To make those logs and time one:
 Memory depends on how dense the events are, since each core holds a block's events and their rows.
 The most that we've measured is for a file of random bytes with `-r 256 -f u8 -k -s events`: about
 22 MB a core, or 87 MB on four. That's for 40 MB of them. For 1 GB it's 96 MB, as the rows' numbers
-get longer. With every row shown, or from a pipe, the same noise takes under 9 MB in all.
+get longer. With every row shown, or from a pipe, the same noise takes under 9 MB in all, but
+a file's samples before `--from` take about 50 MB to pass.
 
 On one core, the batch decoder alone handles 3 to 13 billion samples a second, which is 10 to 45
 times as many as the state machine. To time the two:
@@ -145,25 +169,32 @@ These hold for every resolution and any input, with or without `--bridge`, of ru
 **From the bytes to the rows** (src/samples.stet and src/layout.stet say what those are)
 - The parser gives just the codes that its bytes hold, in every format, and stops at the first
   sample that's damaged or incomplete. No bytes can make it crash.
-- The positions, the rows and the summary's counts are those of the state machine's run over the
-  whole capture. They depend neither on the decoder nor on where the blocks end.
-- Each row that `--show` asks for is written once, in order, and no other. Its position is its turn
-  times the resolution plus its angle, digit for digit, whether it's formatted or stamped from tables.
+- The positions, the rows and the summary's counts are those of the state machine's run from the
+  start of the capture. They depend neither on the decoder nor on where the blocks end.
+- Each of the stretch's rows that `--show` asks for is written once, in order, and no other. Its
+  position is its turn times the resolution plus its angle, digit for digit, whether it's formatted or
+  stamped from tables.
+- A row is the same, byte for byte, in any stretch as in a run over the whole capture. The summary's
+  counts and its longest gap are of the stretch's samples alone.
 - For a pipe or a short file, all of this is joined up: unless a read or a write fails, standard
-  output is the header and then just the rows of the file's samples, up to any stop.
+  output is the header and then just the rows of the stretch's samples, up to any stop.
 - For a long file, the blocks that the cores read hold the file's codes, each of them once, and each
   core decodes the block whose turn it has. The rest of what the cores do is only tested.
 
-What's said of a file supposes that it doesn't change while it's read.
+Without `--from` and `--to`, the stretch is the whole capture. What's said of a file supposes that
+it doesn't change while it's read.
 
 **Losing track** (src/session.stet, src/main.stet)
 - Without `--keep-going`, decoding stops just before the first slip or stray, and no row rests on it.
-  Otherwise it stops only for the end, damage, a bad first code, or a failed read or write.
-- Once decoding has begun, the exit code is 0 exactly when it reached an undamaged end with no slip
-  or stray.
-- With any exit code, the first slip or stray that was decoded past is reported, with its number.
+  Otherwise it stops only for the end of the capture or the stretch, damage, a bad first code, or a
+  failed read or write.
+- Damage after the stretch stops it only if that's right after a jump in the stretch's last sample.
+- Once decoding has begun, the exit code is 0 exactly when it reached one of those two ends, and none
+  of the stretch's samples is a slip or a stray, or comes after one.
+- With any exit code, the first slip or stray that was decoded past is reported, with its number, if
+  any of the stretch's samples was decoded.
 
-These three are about the decoder's state as the run ends. That the cores hand back the right one
+These four are about the decoder's state as the run ends. That the cores hand back the right one
 is only tested.
 
 **The warning** (src/feed.stet)
@@ -180,6 +211,7 @@ is only tested.
   the options. That main passes those options on unchanged, and no bridge that's over a sixteenth of
   the resolution, is proved.
 - Refusing a bad option, and accepting every good one.
+- That the rest of the input isn't read after a stretch.
 - The choice among the exit codes other than 0.
 - The header's words, and writing out the summary and the messages. That includes what the warning
   says, and that it comes just once, and only for a guess.
