@@ -138,7 +138,13 @@ times as many as the state machine. To time the two:
 
 ## What's proved
 These hold for every resolution and any input, with or without `--bridge`, of runs that stay short of
-2^63 turns or samples.
+2^63 turns or samples. They suppose that a file doesn't change while it's read. Without `--from` and
+`--to`, the stretch is the whole capture.
+
+**Less is proved of a long file,** which is shared among the cores. A file is long from about 2 MB,
+or with some options from as little as 128 kB. Reading each block, decoding it and making its rows are
+proved. The rest of what the cores do is only tested, such as printing the blocks in order, and ending
+with the state that decides the summary and the exit code. A pipe is never shared, however long it is.
 
 **The state machine** (src/machine.stet, src/shaft.stet)
 - A sample is accepted exactly when it's within one count of the position. It then moves the
@@ -159,7 +165,8 @@ These hold for every resolution and any input, with or without `--bridge`, of ru
 - Bridging never costs a turn unnoticed. Suppose that the shaft moves by one count at most, and a
   sample is accepted at its true position. After up to N wrong readings, whatever they are, and then
   N + 1 true ones, the position is right again or the track has been lost. This says nothing of
-  upsets that come closer together, or of a misread first sample.
+  upsets that are longer or closer together, or of a misread first sample. Those can cost a turn with
+  no warning.
 
 **The batch decoder** (src/scan.stet, src/batch.stet)
 - It has the state machine's turn, angle and verdict after every sample, so the rules above hold
@@ -179,34 +186,28 @@ These hold for every resolution and any input, with or without `--bridge`, of ru
 - For a pipe or a short file, all of this is joined up: unless a read or a write fails, standard
   output is the header and then just the rows of the stretch's samples, up to any stop.
 - For a long file, the blocks that the cores read hold the file's codes, each of them once, and each
-  core decodes the block whose turn it has. The rest of what the cores do is only tested.
-
-Without `--from` and `--to`, the stretch is the whole capture. What's said of a file supposes that
-it doesn't change while it's read.
+  core decodes the block whose turn it has.
 
 **Losing track** (src/session.stet, src/main.stet)
 - Without `--keep-going`, decoding stops just before the first slip or stray, and no row rests on it.
-  Otherwise it stops only for the end of the capture or the stretch, damage, a bad first code, or a
+- Nothing else stops it but the end of the capture or the stretch, damage, a bad first code, or a
   failed read or write.
 - Damage after the stretch stops it only if that's right after a jump in the stretch's last sample.
-- Once decoding has begun, the exit code is 0 exactly when it reached one of those two ends, and none
-  of the stretch's samples is a slip or a stray, or comes after one.
-- With any exit code, the first slip or stray that was decoded past is reported, with its number, if
-  any of the stretch's samples was decoded.
-
-These four are about the decoder's state as the run ends. That the cores hand back the right one
-is only tested.
+- Once decoding has begun, the exit code is 0 exactly when it gets to the end of the capture or the
+  stretch, and none of the stretch's samples is a slip or a stray, or comes after one.
+- With `--keep-going`, if any of the stretch's turn counts is a guess, the first slip or stray is
+  reported with its number, whatever the exit code.
 
 **The warning** (src/feed.stet)
 - For a pipe or a short file, no row that rests on a guess is written before a line has gone to
   standard error. For a long file, the core that has the first guess writes that line before its
-  own rows. That the other cores wait for it is only tested.
+  own rows.
 
 ## What's only tested
 - **That the cores take their turns in order.** That covers passing the decoder's state from each
-  block to the next, printing each block's rows in its turn, and handing back the last state, even
-  after a failed read or write. It's tested with up to eight simulated cores in varied orders, and
-  with long captures through the built program.
+  block to the next, printing each block's rows in its turn and after any warning, and handing back
+  the last state, even after a failed read or write. It's tested with up to eight simulated cores in
+  varied orders, and with long captures through the built program.
 - Opening the file, and handing it to the code that reads it in order or on the cores, along with
   the options. That main passes those options on unchanged, and no bridge that's over a sixteenth of
   the resolution, is proved.
