@@ -52,3 +52,41 @@ None of these counts as a bug, since README.md or NOTES.md allows for each. I sa
 
 These gaps are as NOTES.md's decisions describe them, and the owner has settled them: a misread first
 sample, a disc of 4 counts, and a file that's overwritten in place.
+
+## 2027-01-07, a second look at the same code (de9163c)
+**No bug found.** I looked where the review above didn't.
+
+### What I tried
+- About 30,000 long files that end, or are damaged, at each byte around the end of a block, including
+  where the long blocks before `--from` end. They had 2 to 32 tracks, every format, and LF, CR LF or
+  both. On 1 to 8 cores, the rows, the messages and the exit code were always those of a pipe.
+- Against a separate model, with either decoder and also under valgrind: every run of five readings
+  on discs of 4, 6 and 8 counts, and of eleven chosen readings on four discs with `--bridge`. Also
+  positions that cross each power of ten up to 10^14, either way.
+- Files that are wholly or partly out of the disk cache. Reads and writes that are made to fail at
+  chosen calls, and a limit on file size. The rows were always a correct start of the answer, a run
+  that lost rows never exited with 0, and a guess was always told.
+- Terminals, sockets, `<(zcat …)`, signals, and stopping and resuming the run hundreds of times. A
+  reader, a writer and a named pipe's writer that each stall for eleven minutes.
+- Odd file names, other spellings of the options, repeated options, and the wrong format or resolution.
+- The slowest captures that I could think of, such as a shaft that trembles across zero, a dead
+  encoder and 16-digit positions. None took much over a second for 10 million samples, or over 72 MB.
+  Eight threads on one core, and sixteen runs at once, didn't stall.
+
+### For the owner to decide
+These follow on from the five above. README.md or NOTES.md allows for each, and I saw them all.
+
+6. **A text log that the rig is still writing is usually called damaged.** NOTES.md says that such a
+   log can be decoded, but a rig that buffers its output leaves part of a line at the end.
+   - With a C program writing a clean 12-track log through stdio, 84 of 100 runs ended with "line N
+     should have 12 digits, each 0 or 1", exit code 2 and no summary. The finished log exited with 0.
+   - `printf '000\n001\n01' | graydec -r 8` shows the same. The whole lines' rows are printed, but the
+     message is the one for real damage. `--to` avoids it, if you know a sample number to give.
+7. **`--bridge` can hide a resolution that's a little too large.** Take a clean capture of a 360-count
+   disc that moves a count a sample from angle 0. With `-r 362` the track is lost at the first
+   boundary. With `-r 362 -b 1` each boundary is a catchup, so sample 3,602 is at 3,622, not 3,601, with
+   exit code 0. Only the catchups show it. README.md warns of a slipped coupling, but not of this.
+8. **With a large `--bridge`, a burst of speed can cost a turn, with exit code 0.** If the shaft goes
+   from 0 to 4,100 at 20 counts a sample and then rests, `-r 4096 -b 256` ends at position 4, after one
+   gap. Without `-b`, the first jump loses the track. README.md names this, just after it suggests
+   trying a large N.
