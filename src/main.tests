@@ -107,6 +107,28 @@ test "an unfinished last line gets the summary, and isn't called a bad line" wit
   })
 }
 
+test "a clean log that's cut at any byte is never said to have a bad line" with scenarios {
+  (disc, tracks) = model.disc_of(each(4, 360, 1 << 16))
+  (mark, ending) = each(("", "\n"), ("\u{feff}", "\r\n"))
+  log = mark + disc[..3].map(code => code.to_radix(2, tracks) + ending).join("")
+  line_size = tracks + ending.size
+  with_tool(() => {
+    for size in mark.size..=log.size {
+      result = run_command("-r {disc.size}", input: log.bytes[..size])
+      (lines, left_over) = ((size - mark.size) / line_size, (size - mark.size) % line_size)
+      samples = lines + Int(left_over == tracks)
+      summary = "{samples.with_noun("sample", "samples")}, 0 turn boundaries, 0 glitches\n"
+      expect result.stdout.lines().size == 1 + samples
+      expect (result.exit_code, result.stderr)
+        == if left_over == 0 or left_over == tracks {
+          (0, summary)
+        } else {
+          (2, summary + ends_partway(samples + 1))
+        }
+    }
+  })
+}
+
 test "a last line that nothing could finish is a bad line" with scenarios {
   with_tool(() => {
     last = each("01\n", "01\r", "\r", "0x", "0110", "011\r\r", "01\n011")

@@ -108,6 +108,18 @@ pub fn codes_in(format: Format, tracks: Int, file: [u8]) -> (List<u32>, Bool) {
   (codes, false)
 }
 
+// Whether the file's only damage is that its last sample is unfinished.
+pub fn is_unfinished(format: Format, tracks: Int, file: [u8]) -> Bool {
+  (codes, is_damaged) = codes_in(format, tracks, file)
+  if not is_damaged or format is not :text { return is_damaged }
+  lines = (file.strip_prefix("\u{feff}") else file).split('\n').list()
+  if lines.size != codes.size + 1 { return false }
+  last = lines[codes.size]
+  digits = last.strip_suffix("\r") else last
+  digits.all(digit => digit is '0' | '1')
+    and if last.ends_with("\r") { digits.size == tracks } else { digits.size < tracks }
+}
+
 // Where the track was lost, if the run carries on past that and has a sample in the stretch.
 pub fn first_guess(
   resolution: Int,
@@ -170,18 +182,25 @@ pub fn run(
   // Damage matters up to the stretch's end, and just after it if that's a jump.
   to = choice.to else Int.max_value()
   if is_damaged and (codes.size < to or (codes.size == to and not all.ends_with(",,\n"))) {
-    problem = if format is :text {
-      "line {codes.size + 1} should have {tracks} digits, each 0 or 1"
-    } else {
-      "the file ends partway through sample {codes.size + 1}"
+    var problem = "line {codes.size + 1} should have {tracks} digits, each 0 or 1"
+    if is_unfinished(format, tracks, file) {
+      (printed, _) = rows(resolution, codes, keeps_going, :all, bridge, choice).cut_text("lost at ")
+      stderr += summary(printed, bridge)
+      problem = "the file ends partway through sample {codes.size + 1}"
     }
 
     stderr += "{if keeps_going { told } else { "" }}graydec: {problem}\n"
     return Outcome { exit_code: 2, stdout, stderr }
   }
 
+  stderr += summary(all, bridge) + told
+  Outcome { exit_code: if loss is none { 0 } else { 1 }, stdout, stderr }
+}
+
+// Counts the rows that `--show all` prints.
+fn summary(all: Str, bridge: Int) -> Text {
   boundaries = all.count(",up,") + all.count(",down,")
-  stderr += "{all.count("\n").with_noun("sample", "samples")}, "
+  var counts = "{all.count("\n").with_noun("sample", "samples")}, "
     + "{boundaries.with_noun("turn boundary", "turn boundaries")}, "
     + "{all.count("glitch").with_noun("glitch", "glitches")}"
   if bridge > 0 {
@@ -191,11 +210,10 @@ pub fn run(
       longest = max(longest, run_size)
     }
 
-    stderr += ", {all.count("dropout").with_noun("dropout", "dropouts")}, "
+    counts += ", {all.count("dropout").with_noun("dropout", "dropouts")}, "
       + "{all.count("catchup").with_noun("catchup", "catchups")}, "
       + "longest gap {longest.with_commas()}"
   }
 
-  stderr += "\n{told}"
-  Outcome { exit_code: if loss is none { 0 } else { 1 }, stdout, stderr }
+  counts + "\n"
 }
