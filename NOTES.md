@@ -23,6 +23,7 @@
 9. A dropout leaves the position exactly as it was, and a catchup moves it by N + 3 counts at most.
 10. A row is the same, byte for byte, whichever stretch it's printed in.
 11. No row from outside the stretch is printed.
+12. A clean log that's cut at any byte after its first sample is never said to have a bad line.
 
 N is the value of `--bridge`. Rules 1 to 7 hold with it or without, and in any stretch.
 
@@ -74,6 +75,12 @@ The owner has settled these, which the spec left open.
 - Damage up to B ends the run with exit code 2, even before A. So does damage just after B if B is a
   jump. No other damage matters.
 - From a pipe, the run waits for the sample after B, which may be among the 33 bytes that lag.
+
+### The end of a log that's still in use
+- An unfinished sample counts as damage in every rule but those for its message and the summary.
+- Its summary counts the samples that `--show all` would print. So without `--keep-going`, it leaves
+  out a jump just before the unfinished sample.
+- A file that ends partway through a byte-order mark has a bad line.
 
 ### Details
 - A reading that's one count off and then returns can't be told from real movement, so it's accepted.

@@ -104,6 +104,21 @@ or damaged, and 3 if the output couldn't be written. The samples before any dama
 If the reader leaves early, as `head` does, the code is 141. In each of these cases, a lost track is
 named on standard error again as the run ends, if any row rested on it.
 
+## A log that's still in use
+A rig writes in blocks, so its log often ends partway through a sample:
+
+    $ printf '000\n001\n01' | tmp/graydec -r 8
+    sample,position,turn,angle,boundary,fault,reading
+    1,0,0,0,,,
+    2,1,0,1,,,
+    2 samples, 0 turn boundaries, 0 glitches
+    graydec: the file ends partway through sample 3
+
+Such an *unfinished* sample is part of a raw word, or a last line that has no line feed, and is either
+too few digits or all its digits and a carriage return. A cut-off copy looks the same, so it counts
+as damage, and the exit code is 2. Any other damage is a bad line, and gets no summary. A last line
+with all its digits and no ending is a sample.
+
 ## Speed
 The batch decoder scans the codes with vector instructions for the few that aren't a small move
 within a turn. Only those go to the state machine, and the rest become angles by table. A long file
@@ -176,6 +191,8 @@ with the state that decides the summary and the exit code. A pipe is never share
 **From the bytes to the rows** (src/samples.stet and src/layout.stet say what those are)
 - The parser gives just the codes that its bytes hold, in every format, and stops at the first
   sample that's damaged or incomplete. No bytes can make it crash.
+- Damage is taken for an unfinished sample exactly when it is one. A clean log that's cut at any byte,
+  other than in a byte-order mark, has no bad line. Which message and summary follow is only tested.
 - The positions, the rows and the summary's counts are those of the state machine's run from the
   start of the capture. They depend neither on the decoder nor on where the blocks end.
 - Each of the stretch's rows that `--show` asks for is written once, in order, and no other. Its

@@ -76,12 +76,29 @@ pub fn codes_in(format: Format, tracks: TrackCount, parsed: [u8], converted: [u8
   }
 }
 
-// Says what's wrong with a sample that `parse` stopped at, though it had all that there is of it.
-pub fn describe_damage(format: Format, tracks: TrackCount, sample: Int) -> Text {
-  if format is :text {
-    "line {sample} should have {tracks} digits, each 0 or 1"
-  } else {
-    "the file ends partway through sample {sample}"
+// Whether these bytes aren't yet a whole sample, with its line ending, but more could make one.
+pub fn is_partial(format: Format, tracks: TrackCount, bytes: [u8]) -> Bool {
+  if format is not :text { return bytes.size < usual_sample_bytes(format, tracks) }
+  (bytes.size <= tracks or (bytes.size == tracks + 1 and bytes[tracks] == '\r'))
+    and parse_tracks(bytes.first_items(tracks)) is not none
+}
+
+pub type Damage = unfinished | bad_line
+
+// What's wrong with the bytes that `parse` left, though it had all that there is of that sample.
+pub fn damage_in(format: Format, tracks: TrackCount, rest: [u8]) -> Damage? {
+  claim if format is :text or rest.size < samples.code_size(format, tracks) {
+    result == samples.damage(format, tracks, rest)
+  }
+
+  if rest.is_empty() { return none }
+  if is_partial(format, tracks, rest) { :unfinished } else { :bad_line }
+}
+
+pub fn Damage.describe(self, tracks: TrackCount, sample: Int) -> Text {
+  match self {
+    :unfinished => "the file ends partway through sample {sample}"
+    :bad_line => "line {sample} should have {tracks} digits, each 0 or 1"
   }
 }
 

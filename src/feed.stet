@@ -5,7 +5,7 @@ part proofs/feed
 import cores
 import io
 import system
-import ./capture { Format }
+import ./capture { Damage, Format }
 import ./gray { TrackCount }
 import ./relay { Relay, Turns }
 import ./report { Show, Tally }
@@ -74,10 +74,10 @@ pub fn decode(path: Path?, format: Format, show: Show, edit session: Session) {
 // matters.
 spec fn is_done_with_file(session: Session, format: Format, contents: [u8]) -> Bool {
   all = samples.in_file(format, session.encoder.tracks, contents)
+  damage = samples.damage_in_file(format, session.encoder.tracks, contents)
   session.is_done_with(all.codes)
     and (session.stopped_early()
-      or (session.stop is :damage(_))
-        == (all.size < contents.size and not session.has_accepted_last()))
+      or session.damage() == if session.has_accepted_last() { none } else { damage })
 }
 
 // Whether the user has been warned, if any of the stretch's turn counts is a guess.
@@ -151,7 +151,7 @@ fn decode_in_order(take reader: io.Reader, plan: Plan, edit session: Session) {
 
     earlier = session.tally
     if used == 0 {
-      session.finish(not bytes.is_empty(), edit block)
+      session.finish(capture.damage_in(plan.format, tracks, bytes), edit block)
     } else {
       session.add(capture.codes_in(plan.format, tracks, bytes[..used], converted), edit block)
       reader.skip(used)
@@ -214,11 +214,11 @@ fn decode_share(file: io.File, size: Size, plan: Plan, core: Int, core_count: In
     }
   }
 
-  claim before Session.finish(ending, is_damaged, _) {
+  claim before Session.finish(ending, damage, _) {
     last relay.wait_to_decode(number) returned _ and every contents: List<u8> {
       if io.holds(file.name, contents) and size == contents.size {
         (ending.stop is not none or is_final_block(plan, ending.encoder.tracks, contents, number))
-          and is_damaged == is_damaged_block(plan, ending.encoder.tracks, contents, number)
+          and damage == block_damage(plan, ending.encoder.tracks, contents, number)
       }
     }
   }
@@ -253,17 +253,18 @@ fn decode_share(file: io.File, size: Size, plan: Plan, core: Int, core_count: In
     var session = relay.wait_to_decode(number) else return
     earlier = session.tally
     session.decode(codes, edit block)
-    is_damaged = used < bytes.size
-    is_final = part.is_last or is_damaged or session.stop is not none
+    proof samples_end_whole(plan.format, tracks, bytes, part.is_last)
+    damage = capture.damage_in(plan.format, tracks, bytes[used..])
+    is_final = part.is_last or damage is not none or session.stop is not none
     if not is_final { Relay.end_decoding(session) }
 
     block.write_rows(codes)
     if not relay.wait_to_print(number) { return }
     print_or_stop(block, earlier, session)
     if is_final {
-      unfinished = session.tally
-      session.finish(is_damaged, edit block)
-      print_or_stop(block, unfinished, session)
+      before_last = session.tally
+      session.finish(damage, edit block)
+      print_or_stop(block, before_last, session)
       fail Stopped { session }
     }
 
@@ -313,6 +314,11 @@ spec fn is_damaged_block(plan: Plan, tracks: TrackCount, contents: [u8], number:
   block_samples(plan, tracks, contents, number).size < bytes_of_block(plan, contents, number).size
 }
 
+spec fn block_damage(plan: Plan, tracks: TrackCount, contents: [u8], number: Int) -> Damage? {
+  used = block_samples(plan, tracks, contents, number).size
+  samples.damage(plan.format, tracks, bytes_of_block(plan, contents, number)[used..])
+}
+
 spec fn is_final_block(plan: Plan, tracks: TrackCount, contents: [u8], number: Int) -> Bool {
   is_last_block(plan, contents, number) or is_damaged_block(plan, tracks, contents, number)
 }
@@ -331,11 +337,13 @@ pub proof fn blocks_cover_the_file(plan: Plan, tracks: TrackCount, contents: [u8
 
   spec all = samples.in_file(plan.format, tracks, contents)
   claim codes_of_blocks(plan, tracks, contents, final + 1) == all.codes
-  claim is_damaged_block(plan, tracks, contents, final) == (all.size < contents.size)
+  claim block_damage(plan, tracks, contents, final)
+    == samples.damage_in_file(plan.format, tracks, contents)
 
   whole_blocks_join(plan, tracks, contents, final)
   nothing_follows_the_final_block(plan, tracks, contents, final)
   block_follows(plan, tracks, contents, final)
+  final_block_shows_the_damage(plan, tracks, contents, final)
 }
 
 fn read_block(file: io.File, size: Size, plan: Plan, number: Int, edit buffer: List<u8>) -> Part {

@@ -89,7 +89,8 @@ test "the cores print what the model does, in whatever order they run" (
   expected = model.run(encoder.resolution, format, keeps_going, show, bytes, bridge, choice)
   expect outcome(ended).0 == expected.stdout
   expect (ended.stop is :end and ended.tally.first_loss is none) == (expected.exit_code == 0)
-  expect (ended.stop is :damage(_) | :bad_first_code) == (expected.exit_code == 2)
+  expect (ended.stop is :damage(_, _) | :bad_first_code) == (expected.exit_code == 2)
+  expect (ended.stop is :damage(_, :unfinished)) == expected.stderr.contains("ends partway")
 }
 
 // The number of the last sample whose row has been printed, or 0.

@@ -72,16 +72,18 @@ fn run(options: Options) {
   }
 
   stop = session.stop else panic("a session is fed until it stops")
+  summary = session.tally.summary(options.bridge is not none)
   match stop {
     :end => {
-      io.print_error(session.tally.summary(options.bridge is not none))
+      io.print_error(summary)
       if session.tally.first_guess() is some(sample) { fail LostTrack { sample } }
     }
     :lost_track(sample) => fail LostTrack { sample }
     :bad_first_code => fail BadInput { message: "the first sample isn't a code of this encoder" }
-    :damage(sample) => {
+    :damage(sample, damage) => {
+      if damage is :unfinished { io.print_error(summary) }
       report_any_loss(session)
-      fail BadInput { message: capture.describe_damage(options.format, encoder.tracks, sample) }
+      fail BadInput { message: damage.describe(encoder.tracks, sample) }
     }
   }
 }

@@ -1,6 +1,6 @@
 // The samples that a capture's bytes hold, as README.md describes them. Only claims use this, so
 // it's never built.
-import ./capture { Format }
+import ./capture { Damage, Format }
 import ./gray { TrackCount }
 
 // The codes of some samples, and how many bytes they take up.
@@ -12,6 +12,41 @@ pub spec fn in_file(format: Format, tracks: TrackCount, contents: [u8]) -> Sampl
   start = mark_size(format, contents)
   all = leading(format, tracks, contents[start..], true)
   Samples { codes: all.codes, size: start + all.size }
+}
+
+pub spec fn damage_in_file(format: Format, tracks: TrackCount, contents: [u8]) -> Damage? {
+  damage(format, tracks, contents[in_file(format, tracks, contents).size..])
+}
+
+// What's wrong with the bytes that follow the last sample. They can't be just a line's digits,
+// since that would be a sample too.
+pub spec fn damage(format: Format, tracks: TrackCount, rest: [u8]) -> Damage? {
+  if rest.is_empty() { return none }
+  if format is not :text { return :unfinished }
+  lacks_digits = rest.size <= tracks and is_binary(rest)
+  lacks_line_feed = rest.size == tracks + 1 and is_binary(rest[..tracks]) and rest[tracks] == '\r'
+  if lacks_digits or lacks_line_feed { :unfinished } else { :bad_line }
+}
+
+// A clean log that's cut at any byte, other than in a byte-order mark, has no bad line.
+pub proof fn a_cut_makes_no_bad_line(format: Format, tracks: TrackCount, log: [u8], size: Int) {
+  require damage_in_file(format, tracks, log) is none, mark_size(format, log) <= size <= log.size
+  claim damage_in_file(format, tracks, log[..size]) is not :bad_line
+
+  spec start = mark_size(format, log)
+  cut_samples_are_unfinished(format, tracks, log[start..], size - start)
+}
+
+proof fn cut_samples_are_unfinished(format: Format, tracks: TrackCount, bytes: [u8], size: Int) {
+  require leading(format, tracks, bytes, true).size == bytes.size, 0 <= size <= bytes.size
+  decreases size
+
+  spec whole = leading(format, tracks, bytes[..size], true).size
+  claim damage(format, tracks, bytes[whole..size]) is not :bad_line
+
+  if first_size(format, tracks, bytes, true) is some(first) and first <= size {
+    cut_samples_are_unfinished(format, tracks, bytes[first..], size - first)
+  }
 }
 
 pub spec fn mark_size(format: Format, contents: [u8]) -> Int {

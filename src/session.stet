@@ -5,6 +5,7 @@
 part proofs/session
 
 import ./batch
+import ./capture { Damage }
 import ./gray { Encoder }
 import ./layout
 import ./machine { Bridge, Event, Fix }
@@ -15,7 +16,7 @@ import ./words { Words }
 
 // Why no more of a capture is decoded. The end is the capture's or the stretch's. Samples are
 // numbered from 1.
-pub type Stop = end | bad_first_code | lost_track(sample: Int) | damage(sample: Int)
+pub type Stop = end | bad_first_code | lost_track(sample: Int) | damage(sample: Int, Damage)
 
 // The two give the same answers.
 pub type Decoder = batch | per_sample
@@ -48,10 +49,11 @@ pub type Session {
   claim (@tally.first_guess() is not none) == @has_guess()
 
   // It stops as soon as it gets to the end of the stretch.
-  claim @fixes.size < @stretch.last or (@fixes.size == @stretch.last and @stop is :end | :damage(_))
+  claim @fixes.size < @stretch.last
+    or (@fixes.size == @stretch.last and @stop is :end | :damage(_, _))
 
   // Damage only matters up to that end, or just after a jump there.
-  claim if @stop is :damage(_) { @codes.size <= @stretch.last and not @has_accepted_last() }
+  claim if @stop is :damage(_, _) { @codes.size <= @stretch.last and not @has_accepted_last() }
 
   // It's never more than a sample behind, unless it has stopped for the reason that it gives.
   claim match @stop {
@@ -61,7 +63,7 @@ pub type Session {
     some(:lost_track(sample)) => sample == @fixes.size + 1
       and not @keeps_going
       and next_loses_track(@encoder, @bridge, @codes, @fixes)
-    some(:damage(sample)) => sample == @codes.size + 1
+    some(:damage(sample, _)) => sample == @codes.size + 1
       and (@fixes.size == @codes.size
         or (@fixes.size + 1 == @codes.size
           and not @keeps_going
@@ -115,6 +117,11 @@ pub spec fn Session.rows(self, show: Show) -> [u8] {
 // Whether it has stopped, and either had the whole capture or didn't need the rest.
 pub spec fn Session.is_done_with(self, capture: [u32]) -> Bool {
   @stop is not none and (@codes == capture or (@codes.is_prefix_of(capture) and @stopped_early()))
+}
+
+// The damage that it stopped at, if any.
+pub spec fn Session.damage(self) -> Damage? {
+  if @stop is :damage(_, kind) { kind } else { none }
 }
 
 pub spec fn Session.stopped_early(self) -> Bool {
@@ -307,15 +314,15 @@ pub fn Session.decode(edit self, codes: Words, edit block: Block) {
   }
 }
 
-// Leaves the last sample's row in the block. `is_damaged` says that the capture didn't end there.
-pub fn Session.finish(edit self, is_damaged: Bool, edit block: Block) {
+// Leaves the last sample's row in the block. `damage` is what follows that sample, if any.
+pub fn Session.finish(edit self, damage: Damage?, edit block: Block) {
   require block.encoder == @encoder
   claim @stop is not none and @codes == old @codes and block.show() == (old block).show()
   claim @rows(block.show()) == (old self).rows(block.show()) + block.rows()
   claim if old @stop is not none {
     self == old self
   } else {
-    (@stop is :damage(_)) == (is_damaged and not @has_accepted_last())
+    @damage() == if @has_accepted_last() { none } else { damage }
   }
 
   block.clear()
@@ -325,7 +332,7 @@ pub fn Session.finish(edit self, is_damaged: Bool, edit block: Block) {
   @advance(none, edit block.report)
 
   // Damage is reported ahead of a jump just before it, which might have been a mere glitch.
-  if is_damaged and needs_next { @stop = :damage(next_sample) }
+  if damage is some(kind) and needs_next { @stop = :damage(next_sample, kind) }
 }
 
 // Whether the code that's waiting ends the stretch, and will be accepted whatever follows it.

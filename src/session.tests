@@ -22,7 +22,7 @@ fn session_rows(
 
   session.add(packed.slice(at, codes.size), edit block)
   out.extend(block.rows())
-  session.finish(false, edit block)
+  session.finish(none, edit block)
   out.extend(block.rows())
   if session.stop is :lost_track(sample) { out.extend("lost at {sample}") }
   out.into_text_lossy()

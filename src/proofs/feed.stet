@@ -154,3 +154,28 @@ proof fn nothing_follows_the_final_block(
   spec bytes = bytes_of_block(plan, contents, number)
   samples_end_whole(plan.format, tracks, bytes, to == contents.size)
 }
+
+// A block that isn't the last can't end partway through a good line, so its damage is a bad line.
+proof fn final_block_shows_the_damage(plan: Plan, tracks: TrackCount, contents: [u8], number: Int) {
+  require plan.block_bytes >= 4, plan.block_bytes % 4 == 0, number >= 0
+  require is_final_block(plan, tracks, contents, number)
+  require starts_a_line(plan.format, contents, block_start(plan, contents, number))
+
+  spec at = block_start(plan, contents, number) + block_samples(plan, tracks, contents, number).size
+  claim at <= contents.size
+    and block_damage(plan, tracks, contents, number)
+      == samples.damage(plan.format, tracks, contents[at..])
+
+  spec (from, to) = (block_start(plan, contents, number), block_start(plan, contents, number + 1))
+  spec bytes = bytes_of_block(plan, contents, number)
+  samples_end_whole(plan.format, tracks, bytes, to == contents.size)
+  prove from <= at <= to
+  prove block_damage(plan, tracks, contents, number)
+    == samples.damage(plan.format, tracks, contents[at..to])
+  if plan.format is :text and to < contents.size {
+    prove contents[to - 1] == '\n' or to - at >= capture.max_sample_bytes
+    prove contents[at..to][to - at - 1] == contents[to - 1]
+    prove samples.damage(plan.format, tracks, contents[at..to]) is :bad_line
+    prove contents[at..][to - at - 1] == contents[to - 1]
+  }
+}
