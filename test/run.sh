@@ -30,6 +30,16 @@ expect_exit 0 "$PROGRAM" -r 8 in
 diff expected out
 expect_text err '4 samples, 1 turn boundary, 1 glitch'
 
+# A pipe that stays open doesn't hold up a stretch, whether it's named or standard input.
+mkfifo live
+exec 3<> live
+for source in live '< live'; do
+  cat in >&3
+  expect_exit 0 timeout 20 sh -c "exec \"\$PROGRAM\" -r 8 --to 3 $source"
+  head -n 4 expected | diff - out
+done
+exec 3>&-
+
 expect_exit 2 "$PROGRAM" -r 8 missing
 expect_text err 'no such file or folder'
 
