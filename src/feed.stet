@@ -101,6 +101,14 @@ fn decode_in_order(take reader: io.Reader, plan: Plan, edit session: Session) {
 
   claim if succeeds { io.printed() == report.header + session.rows(plan.show) }
 
+  // A pipe may bring no more, so it only waits for a byte that it lacks, of the very next sample.
+  claim before io.Reader.fill(input, wanted) {
+    at_hand = input.buffered()
+    lacks_sample =
+      samples.first_size(plan.format, (old session).encoder.tracks, at_hand, false) is none
+    wanted <= at_hand.size + Int(lacks_sample)
+  }
+
   // The run may be killed at any time, so no row that rests on a guess goes out before the warning.
   claim before io.write_stdout(_) {
     (every Session.add(added, _, _) returned _ { has_warned(added) })

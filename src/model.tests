@@ -137,6 +137,38 @@ pub fn first_guess(
   (try sample).to_int()
 }
 
+// How many of the file's bytes settle the run, whatever follows them. It's none if the run has to
+// see the file end.
+pub fn bytes_needed(
+  resolution: Int,
+  format: Format,
+  keeps_going: Bool,
+  file: [u8],
+  bridge: Int,
+  choice: Choice,
+) -> Int? {
+  (disc, tracks) = disc_of(resolution)
+  (codes, _) = codes_in(format, tracks, file)
+
+  // It needs the sample after the stretch, or after a lost track, and none after a bad one.
+  var samples = min(codes.size, choice.to else codes.size) + 1
+  if codes.first() is some(code) and not disc.has(code) {
+    samples = 1
+  } else if rows(resolution, codes, keeps_going, :all, bridge, choice).cut_text("lost at ").1
+      is some(loss) {
+    samples = (try loss.to_int()) + 1
+  }
+
+  size = if format is :text {
+    lines = file.split('\n').list()
+    lines.first_items(samples).sum(line => line.size + 1)
+  } else {
+    samples * format.max_tracks / 8
+  }
+
+  if size <= file.size { size } else { none }
+}
+
 pub fn warning(sample: Int) -> Text { "graydec: guessing the turn count from sample {sample} on" }
 
 pub data Outcome { exit_code: Int, stdout: Text, stderr: Text }
