@@ -24,8 +24,10 @@
 10. A row is the same, byte for byte, whichever stretch it's printed in.
 11. No row from outside the stretch is printed.
 12. A clean log that's cut at any byte after its first sample is never said to have a bad line.
+13. Nothing that happens after sample B + 1 changes a stretch's rows, summary or exit code, or delays
+    them.
 
-N is the value of `--bridge`. Rules 1 to 7 hold with it or without, and in any stretch.
+N is the value of `--bridge`, and B of `--to`. Rules 1 to 7 hold with it or without, and in any stretch.
 
 ## Other rules
 ### Decisions
@@ -44,8 +46,8 @@ The owner has settled these, which the spec left open.
   lost at the good samples after it. If it's one count off across zero, as when 0, 0, 1 is read as
   7, 0, 1 on a disc of 8, every later turn count is off by one, with no warning. With `--bridge`,
   that can happen to one that's as far off as a catchup reaches.
-- **It's for logs, and not for watching a live rig.** From a pipe, up to 33 bytes wait for more input,
-  so the latest rows lag, and they're never printed if the run is killed or a read fails.
+- **It's for logs, and not for watching a live rig.** From a pipe, the latest sample waits for the
+  next, so its row lags, and is never printed if the run is killed or a read fails.
 - **A file may change while it's read,** so that a log can be decoded while the rig still adds to it.
   If the rig overwrites it in place, the old and the new samples are read as one capture.
 
@@ -74,13 +76,14 @@ The owner has settled these, which the spec left open.
 - No other fault before A, and none after B, is listed or counted, or changes the exit code.
 - Damage up to B ends the run with exit code 2, even before A. So does damage just after B if B is a
   jump. No other damage matters.
-- From a pipe, the run waits for the sample after B, which may be among the 33 bytes that lag.
+- From a pipe, the run waits for the sample after B, even if B isn't a jump.
 
 ### The end of a log that's still in use
 - An unfinished sample counts as damage in every rule but those for its message and the summary.
 - Its summary counts the samples that `--show all` would print. So without `--keep-going`, it leaves
   out a jump just before the unfinished sample.
 - A file that ends partway through a byte-order mark has a bad line.
+- From a pipe, a bad line is known at its first wrong byte, so its line feed isn't waited for.
 
 ### Details
 - A reading that's one count off and then returns can't be told from real movement, so it's accepted.

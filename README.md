@@ -119,6 +119,10 @@ too few digits or all its digits and a carriage return. A cut-off copy looks the
 as damage, and the exit code is 2. Any other damage is a bad line, and gets no summary. A last line
 with all its digits and no ending is a sample.
 
+From a pipe, as with `tail -f`, `--to B` ends the run as soon as sample B + 1 has come, with its line
+ending if it's text. Without `--keep-going`, so does the sample that shows that the track is lost. An
+unfinished sample is waited for while the pipe is open.
+
 ## Speed
 The batch decoder scans the codes with vector instructions for the few that aren't a small move
 within a turn. Only those go to the state machine, and the rest become angles by table. A long file
@@ -202,6 +206,7 @@ with the state that decides the summary and the exit code. A pipe is never share
   counts and its longest gap are of the stretch's samples alone.
 - For a pipe or a short file, all of this is joined up: unless a read or a write fails, standard
   output is the header and then just the rows of the stretch's samples, up to any stop.
+- A pipe is waited for only while no whole sample is at hand, and then for just one more byte.
 - For a long file, the blocks that the cores read hold the file's codes, each of them once, and each
   core decodes the block whose turn it has.
 

@@ -115,11 +115,7 @@ fn decode_in_order(take reader: io.Reader, plan: Plan, edit session: Session) {
       and every Session.finish(ended, _, _) returned _ { has_warned(ended) }
   }
 
-  if plan.format is :text
-      and reader.fill(3) >= 3
-      and reader.buffered().starts_with(byte_order_mark) {
-    reader.skip(3)
-  }
+  if plan.format is :text and starts_with_mark(edit reader) { reader.skip(byte_order_mark.size) }
 
   print(report.header)
   tracks = session.encoder.tracks
@@ -141,8 +137,12 @@ fn decode_in_order(take reader: io.Reader, plan: Plan, edit session: Session) {
     invariant every Session.add(added, _, _) returned _ { has_warned(added) }
     invariant every Session.finish(ended, _, _) returned _ { has_warned(ended) }
 
-    is_end = reader.fill(capture.max_sample_bytes) < capture.max_sample_bytes
+    is_short = capture.is_partial(plan.format, tracks, reader.buffered())
+    wanted = reader.buffered().size + Int(is_short)
+    is_end = reader.fill(wanted) < wanted
     bytes = reader.buffered().first_items(plan.block_bytes)
+    if not is_end and capture.is_partial(plan.format, tracks, bytes) { continue }
+
     used = capture.parse(plan.format, tracks, bytes, is_end, edit converted)
     spec (at, taken) = (reader.position(), session.codes)
     spec found = samples.leading(plan.format, tracks, bytes, is_end)
@@ -167,6 +167,28 @@ fn decode_in_order(take reader: io.Reader, plan: Plan, edit session: Session) {
 
     print_rows(block, earlier, session.tally)
   }
+}
+
+// It waits for each byte only if those before it match.
+fn starts_with_mark(edit reader: io.Reader) -> Bool {
+  proved require reader.position() == 0 and reader.end == system.no_limit
+  claim reader.position() == 0 and reader.end == system.no_limit and reader.name == old reader.name
+  claim never uses files except [files.read]
+  claim every contents: List<u8> {
+    if succeeds and io.holds(reader.name, contents) {
+      result == (samples.mark_size(:text, contents) > 0)
+    }
+  }
+
+  for at, byte in byte_order_mark {
+    invariant every contents: List<u8> {
+      if io.holds(reader.name, contents) { byte_order_mark[..at].is_prefix_of(contents) }
+    }
+
+    if reader.fill(at + 1) <= at or reader.buffered()[at] != byte { return false }
+  }
+
+  true
 }
 
 // The final block passes on no turn. Once its rows are printed, it ends the other cores' waits by

@@ -47,9 +47,10 @@ proof fn one_more_block(
   spec block = samples.leading(format, tracks, bytes, is_end)
   claim has_read(format, tracks, contents, codes + block.codes, at + block.size)
 
-  // If there was room for a sample and none was found, there are no more.
-  claim if block.size == 0 and (is_end or bytes.size >= capture.max_sample_bytes) {
+  // If no sample was found, and later bytes can't make one, there are no more.
+  claim if block.size == 0 and (is_end or samples.damage(format, tracks, bytes) is :bad_line) {
     samples.in_file(format, tracks, contents) == Samples { codes, size: at }
+      and samples.damage_in_file(format, tracks, contents) == samples.damage(format, tracks, bytes)
   }
 
   samples_go_on(format, tracks, contents[at..], bytes.size, is_end)
