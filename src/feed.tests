@@ -161,6 +161,13 @@ test "a failed read after the stretch doesn't matter" {
   expect session.stop == :end and session.tally.samples == 3
 }
 
+test "a cut after the stretch doesn't matter, even in the stretch's last block" {
+  Fs.files["in"] = [0, 0, 1, 1, 1, 1]
+  var session = Session(Encoder(8), :batch, false, stretch: stretch.Stretch { last: 5 })
+  simulate(only: [], () => decode_on_cores(io.open("in"), 20, four_bytes, 3, edit session))
+  expect session.stop == :end and session.tally.samples == 5
+}
+
 test "a failed write stops every core" {
   Fs.files["in"] = List.filled(40, 0)
   for _ in 0..each(0..12) { Stdout.write_unbuffered.answer_next(:done) }

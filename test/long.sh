@@ -108,6 +108,31 @@ done
 "$PROGRAM" -r 4294967296 -f u32 -s turns -b 999999 gap > /dev/null 2> err || echo "exit $?" >> err
 printf '%s\n' 'graydec: lost track at sample 1000001, a jump that isn'"'"'t a glitch' 'exit 1' | diff - err
 
+# Runs the program on a file of zeros, which is cut to a smaller size once the first row has come.
+cut_while_read() {
+  head -c "$1" /dev/zero > w
+  cut=$2
+  shift 2
+  { "$PROGRAM" -r 8 -f u16 "$@" 2> err || echo "exit $?" >> err; } |
+    { read -r _; read -r _; truncate -s "$cut" w; tail -n 1; } > out
+}
+
+# A cut after a stretch doesn't touch it.
+cut_while_read 4000000 3980000 --to 1989000 w
+echo '1989000,0,0,0,,,' | diff - out
+echo '1,989,000 samples, 0 turn boundaries, 0 glitches' | diff - err
+
+# In a long file or a short one, it's enough that the sample after the stretch is whole.
+for size in 4000000 200000; do
+  last=$((size / 2 - 1000))
+  cut_while_read $size $((2 * last + 2)) --to $last w
+  echo "$last,0,0,0,,," | diff - out
+  grep -q ' samples, 0 turn boundaries, 0 glitches$' err
+  cut_while_read $size $((2 * last + 1)) --to $last w
+  echo "$((last - 1)),0,0,0,,," | diff - out
+  printf '%s\n' 'graydec: "w" was cut short while it was being read' 'exit 2' | diff - err
+done
+
 # Every core stops once nobody is reading.
 { "$PROGRAM" -r 8 < lines || echo $? > code; } | head -n 100000 > /dev/null
 echo 141 | diff - code
