@@ -134,6 +134,132 @@ test "at no moment has a guessed row gone out without a warning, which comes jus
   expect Log.lines == warnings
 }
 
+// Decodes the file "in", which is cut to `left` bytes once it's open. Returns whether that failed.
+fn fails_when_cut(left: Size, plan: Plan, core_count: Int?, edit session: Session) -> Bool {
+  (file, reader, size) = (io.open("in"), io.reader("in"), Fs.files["in"].size)
+  Fs.files["in"] = copy Fs.files["in"][..left]
+  {
+    if core_count is some(count) {
+      simulate(only: [], () => decode_on_cores(file, size, plan, count, edit session))
+    } else {
+      decode_in_order(reader, plan, edit session)
+    }
+  } catch _ {
+    return true
+  }
+
+  false
+}
+
+test "a cut changes nothing if it leaves what the run needs, and else costs only later rows" (
+  seed: u32,
+  format: Format,
+  keeps_going: Bool,
+) {
+  var rng = random.new(seed)
+  encoder = Encoder(min(try rng.choice([4, 6, 8, 360]), 1 << format.max_tracks))
+  (resolution, tracks) = (encoder.resolution, encoder.tracks)
+  bridge = if rng.below(2) == 0 { random_bridge(edit rng, resolution) } else { 0 }
+  bytes = random_capture(edit rng, format, encoder, bridge)
+  Fs.files["in"] = bytes
+  choice = inputs.random_choice(edit rng, model.codes_in(format, tracks, bytes).0.size)
+  needed =
+    model.bytes_needed(resolution, format, keeps_going, bytes, bridge, choice) else bytes.size
+  left = each(needed, needed - 1, needed - 2, rng.below(4), rng.below(bytes.size))
+  if not (0 <= left < bytes.size) { return }
+
+  core_count = each(none, some(1 + rng.below(max_cores)))
+  plan = random_plan(edit rng, format, :all, if core_count is none { 9 } else { 1 }, 60)
+  var cut = Session(encoder, :batch, keeps_going, bridge, stretch_of(choice))
+  has_failed = fails_when_cut(left, plan, core_count, edit cut)
+  (printed, tally, stop) = outcome(cut)
+
+  // What's left may also show a bad line, short of its line feed.
+  rest = bytes[..left]
+  (codes, is_damaged) = model.codes_in(format, tracks, rest)
+  is_in_mark = format is :text and "\u{feff}".bytes.starts_with(rest)
+  has_bad_line = is_damaged and not model.is_unfinished(format, tracks, rest) and not is_in_mark
+  expect has_failed == (left < needed and not has_bad_line)
+
+  Fs.files["in"] = bytes
+  var whole = Session(encoder, :batch, keeps_going, bridge, stretch_of(choice))
+  decode_in_order(io.reader("in"), Plan { format, show: :all, block_bytes: 1 << 16 }, edit whole)
+  expected = outcome(whole)
+  if has_failed {
+    // Each whole sample decides the one before it.
+    samples = if format is :text { rest.count(byte => byte == '\n') } else { codes.size }
+    expect tally.decoded() == max(samples - 1, 0)
+    expect printed.is_empty() or printed.lines() == expected.0.lines()[..1 + tally.samples]
+    expect not printed.is_empty() or is_in_mark
+  } else {
+    expect (printed, tally, stop) == expected
+  }
+}
+
+// A disk that can't read a file from this offset on.
+type FailingDisk { from: Int }
+
+FailingDisk is Disk {
+  fn read_at_yielding(
+    self,
+    file: system.OpenFile,
+    at: Int,
+    edit into: [u8],
+  ) -> Disk.read_at_yielding {
+    if at >= @from { return :failed(:other) }
+    Disk.read_at_yielding(file, at, edit into[..min(into.size, @from - at)])
+  }
+
+  forward open,
+    open_like,
+    open_to_change,
+    open_above,
+    save_target,
+    draft,
+    draft_in_turn,
+    draft_like,
+    create_to_replace,
+    publish,
+    copy_range,
+    read_at,
+    write_at,
+    sync,
+    sync_yielding,
+    resize,
+    reserve,
+    truncate_and_reopen,
+    size,
+    stat_file,
+    lock,
+    is_locked,
+    sync_parent,
+    unlink,
+    keep_open,
+    free_space,
+    close,
+    real_path
+}
+
+test "a page that can't be read matters only if the stretch needs it" {
+  (format, sample) =
+    each((Format.u8, "\u{0}"), (Format.u32, "\u{0}".repeat(4)), (Format.text, "000\n"))
+  Fs.files["in"] = copy sample.repeat(each(1 << 15, 1 << 18)).bytes
+  from = 4096 * each(1, 3, 4, 5)
+  readable = from / sample.size
+  last = readable - each(0, 1)
+  var session =
+    Session(Encoder(8), :batch, false, stretch: stretch.Stretch { first: last - 1, last })
+  var reason: system.FsError? = none
+  with Disk = FailingDisk { from } {
+    decode("in", format, :all, edit session) catch io.Error(unread) { reason = unread.reason }
+  }
+
+  expect reason == if last < readable { none } else { some(:other) }
+  expect outcome(session).0
+    == report.header
+      + List.filled_by(readable - last + 1, at => "{last - 1 + at},0,0,0,,,\n").join("")
+}
+
 const four_bytes = Plan { format: :u8, show: :all, block_bytes: 4 }
 
 test "a file that has shrunk fails, after the rows before that" {
