@@ -84,13 +84,17 @@ The owner has settled these, which the spec left open.
   out a jump just before the unfinished sample.
 - A file that ends partway through a byte-order mark has a bad line.
 - From a pipe, a bad line is known at its first wrong byte, so its line feed isn't waited for.
+- If a file is cut short during the run, or a page of it can't be read, the bytes before that are
+  decoded first. If they end the run, as a lost track or a bad line does, nothing else is reported.
+- A cut isn't damage, and doesn't end the capture. So it fails a stretch if it takes any of sample
+  B + 1, even just its line ending, and even if B isn't a jump. The last whole sample before it gets no
+  row, and there's no summary.
 
 ### Details
 - A reading that's one count off and then returns can't be told from real movement, so it's accepted.
 - A code that the encoder doesn't have counts as a jump.
 - If the encoder doesn't have the first sample's code, the file is refused.
-- A file is read up to the size that it had when it was opened. If it's then cut short of that, the
-  run fails with exit code 2 and "it's busy".
+- A file is read up to the size that it had when it was opened.
 - With `--keep-going`, standard error names just the first slip or stray. `--show events` lists all.
 - A jump in the last sample is a stray, since nothing shows that it came back.
 - A slip of exactly half a turn stays in the same turn.

@@ -123,6 +123,10 @@ From a pipe, as with `tail -f`, `--to B` ends the run as soon as sample B + 1 ha
 ending if it's text. Without `--keep-going`, so does the sample that shows that the track is lost. An
 unfinished sample is waited for while the pipe is open.
 
+If a file is cut short during the run, nothing changes so long as sample B + 1 is left whole, with its
+line ending. Any other cut that the run meets ends it with exit code 2, and a message such as
+`"rig.log" was cut short while it was being read`. The rows before that are right.
+
 ## Speed
 The batch decoder scans the codes with vector instructions for the few that aren't a small move
 within a turn. Only those go to the state machine, and the rest become angles by table. A long file
@@ -207,8 +211,8 @@ with the state that decides the summary and the exit code. A pipe is never share
 - For a pipe or a short file, all of this is joined up: unless a read or a write fails, standard
   output is the header and then just the rows of the stretch's samples, up to any stop.
 - A pipe is waited for only while no whole sample is at hand, and then for just one more byte.
-- For a long file, the blocks that the cores read hold the file's codes, each of them once, and each
-  core decodes the block whose turn it has.
+- For a long file, unless a read fails, the blocks that the cores read hold the file's codes, each of
+  them once, and each core decodes the block whose turn it has.
 
 **Losing track** (src/session.stet, src/main.stet)
 - Without `--keep-going`, decoding stops just before the first slip or stray, and no row rests on it.
@@ -234,7 +238,8 @@ with the state that decides the summary and the exit code. A pipe is never share
   the options. That main passes those options on unchanged, and no bridge that's over a sixteenth of
   the resolution, is proved.
 - Refusing a bad option, and accepting every good one.
-- That the rest of the input isn't read after a stretch.
+- That the rest of the input isn't read after a stretch, and that a run on an open pipe then ends.
+- What happens when a file is cut short during the run, or a page of it can't be read.
 - The choice among the exit codes other than 0.
 - The header's words, and writing out the summary and the messages. That includes what the warning
   says, and that it comes just once, and only for a guess.

@@ -13,6 +13,7 @@ import ./samples { Samples }
 import ./session { Block, Session }
 
 pub data WriteFailed { error: io.Error }
+pub data CutShort { name: Text }
 
 // A block and its rows should fit in a core's own cache, and yet take far longer than it does to
 // pass a turn. Where each sample takes up a row or a fix, a block has at most half as many bytes,
@@ -25,6 +26,9 @@ const min_shared_blocks = 8
 
 // The turns are taken one at a time, so more cores than this would mostly wait.
 const max_cores = 8
+
+// The system reads a file in pages of this size, or a multiple of it.
+const page_bytes = 4096
 
 // Windows programs may start a text file with this.
 const byte_order_mark: [u8; 3] = [0xef, 0xbb, 0xbf]
@@ -66,7 +70,11 @@ pub fn decode(path: Path?, format: Format, show: Show, edit session: Session) {
   if stat.kind is :file and stat.size >= min_shared_blocks * block_bytes {
     decode_on_cores(file, stat.size, plan, min(cores.count(), max_cores), edit session)
   } else {
-    decode_in_order(file.into_reader(), plan, edit session)
+    decode_in_order(file.reader(), plan, edit session) catch io.Error(unread) {
+      // A reader calls a file busy if it has shrunk, but also if a read times out.
+      if unread.reason is :busy and file.size() < stat.size { fail CutShort { name: file.name } }
+      fail unread
+    }
   }
 }
 
@@ -191,10 +199,13 @@ fn starts_with_mark(edit reader: io.Reader) -> Bool {
   true
 }
 
+// Why a block couldn't all be read, or printed.
+type Failure = cut_short | unread(io.Error) | unwritten(WriteFailed)
+
 // The final block passes on no turn. Once its rows are printed, it ends the other cores' waits by
 // failing with this. So does a block that can't be printed, since earlier rows may rest on a guess
 // that only the session knows of.
-data Stopped { session: Session, failure: WriteFailed? = none }
+data Stopped { session: Session, failure: Failure? = none }
 
 // Reads just the first `size` bytes, even if the file grows meanwhile.
 fn decode_on_cores(file: io.File, size: Size, plan: Plan, core_count: Int, edit session: Session) {
@@ -202,21 +213,20 @@ fn decode_on_cores(file: io.File, size: Size, plan: Plan, core_count: Int, edit 
 
   print(report.header)
   with Relay = Turns(session) {
-    {
-      cores.each(core_count, core => decode_share(file, size, plan, core, core_count))
-    } catch e {
-      match take e {
-        Stopped(stopped) => {
-          session = stopped.session
-          if stopped.failure is some(write) { fail write }
-        }
-        io.Error(unread) => {
-          session = Relay.latest()
-          fail unread
-        }
+    cores.each(core_count, core => decode_share(file, size, plan, core, core_count)) catch stopped {
+      session = stopped.session
+      match stopped.failure {
+        none => {}
+        some(:cut_short) => fail CutShort { name: file.name }
+        some(:unread(error)) => fail error
+        some(:unwritten(write)) => fail write
       }
     }
   }
+}
+
+spec fn reads_all_of(file: io.File, size: Size, contents: [u8]) -> Bool {
+  io.holds(file.name, contents) and size == contents.size and io.File.read_at never failed _
 }
 
 // Decodes one core's share of the blocks, which are dealt out in rotation.
@@ -224,12 +234,13 @@ fn decode_share(file: io.File, size: Size, plan: Plan, core: Int, core_count: In
   proved require core >= 0 and core_count > 0 and plan.block_bytes >= 4
   claim never uses files except [files.read]
 
-  // In a block's turn, it gives that block's codes to the session that it was handed.
+  // In a block's turn, it gives that block's codes to the session that it was handed, unless a read
+  // has failed.
   claim before Session.decode(handed, codes, _) {
     last relay.wait_to_decode(number) returned some(session)
       and session == handed
       and every contents: List<u8> {
-        if io.holds(file.name, contents) and size == contents.size {
+        if reads_all_of(file, size, contents) {
           codes.codes() == block_samples(plan, handed.encoder.tracks, contents, number).codes
         }
       }
@@ -246,7 +257,7 @@ fn decode_share(file: io.File, size: Size, plan: Plan, core: Int, core_count: In
 
   claim before Session.finish(ending, damage, _) {
     last relay.wait_to_decode(number) returned _ and every contents: List<u8> {
-      if io.holds(file.name, contents) and size == contents.size {
+      if reads_all_of(file, size, contents) {
         (ending.stop is not none or is_final_block(plan, ending.encoder.tracks, contents, number))
           and damage == block_damage(plan, ending.encoder.tracks, contents, number)
       }
@@ -269,12 +280,7 @@ fn decode_share(file: io.File, size: Size, plan: Plan, core: Int, core_count: In
   while plan.offset(number) < size {
     invariant Session.finish never called
 
-    part = read_block(file, size, plan, number, edit buffer) catch e {
-      // The rows before it come first, and the session may stop among them.
-      if relay.wait_to_print(number) { fail e }
-      return
-    }
-
+    part = read_block(file, size, plan, number, edit buffer)
     bytes = buffer[part.from..part.to]
     used = capture.parse(plan.format, tracks, bytes, part.is_last, edit converted)
     codes = capture.codes_in(plan.format, tracks, bytes[..used], converted)
@@ -285,12 +291,19 @@ fn decode_share(file: io.File, size: Size, plan: Plan, core: Int, core_count: In
     session.decode(codes, edit block)
     proof samples_end_whole(plan.format, tracks, bytes, part.is_last)
     damage = capture.damage_in(plan.format, tracks, bytes[used..])
-    is_final = part.is_last or damage is not none or session.stop is not none
+    is_final =
+      part.is_last or part.failure is not none or damage is not none or session.stop is not none
     if not is_final { Relay.end_decoding(session) }
 
     block.write_rows(codes)
     if not relay.wait_to_print(number) { return }
     print_or_stop(block, earlier, session)
+
+    // What couldn't be read only matters if the bytes before it haven't settled the run.
+    if part.failure is not none and session.stop is none and damage is not :bad_line {
+      fail Stopped { session, failure: part.failure }
+    }
+
     if is_final {
       before_last = session.tally
       session.finish(damage, edit block)
@@ -304,11 +317,14 @@ fn decode_share(file: io.File, size: Size, plan: Plan, core: Int, core_count: In
 }
 
 fn print_or_stop(block: Block, earlier: Tally, session: Session) {
-  print_rows(block, earlier, session.tally) catch failure { fail Stopped { session, failure } }
+  print_rows(block, earlier, session.tally) catch write {
+    fail Stopped { session, failure: :unwritten(write) }
+  }
 }
 
-// Where a block's samples are in a buffer, and whether the file ends with them.
-data Part { from: Size, to: Size, is_last: Bool }
+// Where a block's samples are in a buffer, and whether the file ends with them. After a failure,
+// it has all that could be read.
+data Part { from: Size, to: Size, is_last: Bool, failure: Failure? = none }
 
 spec fn block_offset(plan: Plan, number: Int) -> Int {
   if number <= plan.long_blocks { return number * plan.long_block_bytes }
@@ -379,9 +395,13 @@ pub proof fn blocks_cover_the_file(plan: Plan, tracks: TrackCount, contents: [u8
 fn read_block(file: io.File, size: Size, plan: Plan, number: Int, edit buffer: List<u8>) -> Part {
   proved require number >= 0 and plan.block_bytes >= 4
   claim never uses files except [files.read]
+  claim if result.failure is :unread(_) { io.File.read_at failed _ }
   claim every contents: List<u8> {
-    if succeeds and io.holds(file.name, contents) and size == contents.size {
-      result.from <= result.to <= buffer.size
+    if io.holds(file.name, contents)
+        and size == contents.size
+        and result.failure is not :unread(_) {
+      result.failure is none
+        and result.from <= result.to <= buffer.size
         and buffer[result.from..result.to] == bytes_of_block(plan, contents, number)
         and result.is_last == is_last_block(plan, contents, number)
     }
@@ -392,18 +412,24 @@ fn read_block(file: io.File, size: Size, plan: Plan, number: Int, edit buffer: L
   overhang = if plan.format is :text { capture.max_sample_bytes } else { 0 }
   wanted = min(block_bytes + overhang, size - start)
   buffer.grow_to(wanted, 0)
-  edit bytes = buffer[..wanted]
-  if file.read_at(start, edit bytes) < wanted { fail file.error(:busy) }  // It has been cut short.
+  (count, failure) = read_what_is_there(file, start, edit buffer[..wanted])
+  bytes = buffer[..count]
 
-  var from = 0, to = min(block_bytes, wanted)
+  var from = 0
   if plan.format is :text {
-    to += capture.rest_of_line(bytes[to..])
     if number > 0 {
       from = capture.rest_of_line(bytes)
     } else if bytes.starts_with(byte_order_mark) {
       from = byte_order_mark.size
+    } else if failure is not none and byte_order_mark.starts_with(bytes) {
+      from = count
     }
   }
+
+  if failure is not none { return Part { from, to: count, is_last: false, failure } }
+
+  var to = min(block_bytes, wanted)
+  if plan.format is :text { to += capture.rest_of_line(bytes[to..]) }
 
   prove every contents: List<u8> {
     if io.holds(file.name, contents) and size == contents.size {
@@ -416,6 +442,24 @@ fn read_block(file: io.File, size: Size, plan: Plan, number: Int, edit buffer: L
   }
 
   Part { from, to, is_last: start + to == size }
+}
+
+// Fills as much of `bytes` as it can. Returns how much that is, and what went wrong.
+fn read_what_is_there(file: io.File, start: Int, edit bytes: [u8]) -> (Size, Failure?) {
+  count = file.read_at(start, edit bytes) catch error {
+    // A failed read doesn't say how far it got, so the pages before the bad one are read again.
+    var good = 0
+    while good < bytes.size {
+      edit page = bytes[good..min(good + page_bytes, bytes.size)]
+      got = file.read_at(start + good, edit page) catch _ { break }
+      good += got
+      if got < page.size { break }
+    }
+
+    return (good, :unread(error))
+  }
+
+  (count, if count < bytes.size { :cut_short } else { none })
 }
 
 // Prints a block's rows, after a warning if it has the first guess. The tallies are from before and

@@ -268,8 +268,9 @@ test "a file that has shrunk fails, after the rows before that" {
   expect simulate(
     only: [],
     () => decode_on_cores(io.open("in"), 20, four_bytes, 3, edit session),
-  ) fails io.Error { reason: :busy, .. }
-  expect outcome(session).0 == report.header + "1,0,0,0,,,\n2,0,0,0,,,\n3,2,0,2,,slip,011\n"
+  ) fails CutShort { name: "in" }
+  expect outcome(session).0
+    == report.header + "1,0,0,0,,,\n2,0,0,0,,,\n3,2,0,2,,slip,011\n4,2,0,2,,,\n5,2,0,2,,,\n"
   expect session.tally.first_loss == 3
 }
 

@@ -6,7 +6,7 @@ import cli
 import io
 import system
 import ./capture
-import ./feed { WriteFailed }
+import ./feed { CutShort, WriteFailed }
 import ./gray { Encoder, Resolution }
 import ./report
 import ./session { Decoder, Session }
@@ -145,6 +145,8 @@ fn main() -> u8 {
       LostTrack(loss) => report_lost_track(loss.sample)
       BadInput(input) => report_error(2, input.message)
       io.Error(reason) => report_error(2, "{reason}")
+      CutShort(file) =>
+        report_error(2, "{quoted_line(file.name)} was cut short while it was being read")
       // With no message, as after `| head`.
       WriteFailed(write) if write.error.reason is :closed => 141
       WriteFailed(write) => report_error(3, "the output is incomplete: {write.error}")
