@@ -1,11 +1,7 @@
 # Notes
 
 ## Open questions about the spec
-1. **Should a stretch exit with 0 if the track was lost before it?** The ticket says that faults
-   outside a stretch aren't listed, and that a good stretch exits with 0. But turns count from the
-   start of the capture, so after a slip or a stray the stretch's turn counts are guesses, and rule 7
-   says that you're told. Rule 7 wins: such a stretch isn't taken to be good (see "Stretches").
-   Without `--keep-going`, that means no rows from any stretch after the loss.
+None.
 
 ## Rules that must always hold
 1. The batch decoder gives the same position as the per-sample state machine after every sample.
@@ -50,6 +46,8 @@ The owner has settled these, which the spec left open.
   next, so its row lags, and is never printed if the run is killed or a read fails.
 - **A file may change while it's read,** so that a log can be decoded while the rig still adds to it.
   If the rig overwrites it in place, the old and the new samples are read as one capture.
+- **A track that's lost before a stretch is lost in it too,** since turns count from the start of the
+  capture. "Stretches" has the details.
 
 ### Bridging
 - `--bridge N` takes a whole number from 1 to a sixteenth of the resolution, so a disc of fewer than
@@ -89,6 +87,8 @@ The owner has settled these, which the spec left open.
 - A cut isn't damage, and doesn't end the capture. So it fails a stretch if it takes any of sample
   B + 1, even just its line ending, and even if B isn't a jump. The last whole sample before it gets no
   row, and there's no summary.
+- A file is read in blocks of about 256 kB at most, so a disk that stalls in the block that has sample
+  B + 1 does hold up the stretch.
 
 ### Details
 - A reading that's one count off and then returns can't be told from real movement, so it's accepted.

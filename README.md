@@ -48,7 +48,9 @@ turns still count from the start of the capture, so a row is the same in any str
 counts only the stretch. If the capture ends first, you get what there is, which may be no rows.
 
 The run ends once the last sample is decided. Later faults and damage don't matter, unless that
-sample is a jump with damage right after it. Damage before the stretch still ends the run.
+sample is a jump with damage right after it. Damage before the stretch still ends the run. With
+`--bridge`, a stretch may end in a gap that's never bridged, and exit with 0. Its last rows are then
+dropouts, whose held position may be far out.
 
 **A track that's lost before the stretch is lost in it too,** since its turn counts are then guesses.
 The run stops at that jump, with exit code 1. To see the rows anyway, add `--keep-going`, which warns
@@ -88,6 +90,9 @@ longest gap. Don't leave N much larger than you need, since a real fault that sh
 to N + 3 counts, such as a slipped coupling, can pass for a catchup. And if the shaft moves by more
 than a count a sample, a gap may hide whole turns.
 
+`--bridge` can also hide a resolution that's a little too large, such as 362 for a disc of 360. The
+sign is a catchup at every boundary.
+
 ## Losing track
 A jump of more than one count that isn't a glitch, and isn't bridged, makes the turn count a guess, so
 the run stops just before it. With `--keep-going`, such a sample gets a row with one of these faults:
@@ -98,11 +103,13 @@ the run stops just before it. With `--keep-going`, such a sample gets a row with
 At the first of them, a warning goes to standard error before any row that rests on the guess. So
 you're told even if the run is then stopped by Ctrl-C or killed.
 
+Wrong readings that look like real movement, as from a stuck track, can cost a turn with no warning.
+
 The exit code is 0 if the whole capture or stretch was decoded, with any glitches or bridged gaps.
-It's 1 if the track was lost, even with `--keep-going`, 2 for a bad option or a file that's unreadable
-or damaged, and 3 if the output couldn't be written. The samples before any damage are still printed.
-If the reader leaves early, as `head` does, the code is 141. In each of these cases, a lost track is
-named on standard error again as the run ends, if any row rested on it.
+It's 1 if the track was lost, even with `--keep-going`, 2 for a bad option or a file that's unreadable,
+damaged or cut short, and 3 if the output couldn't be written. The samples before any damage are still
+printed. If the reader leaves early, as `head` does, the code is 141. In each of these cases, a lost
+track is named on standard error again as the run ends, if any row rested on it.
 
 ## A log that's still in use
 A rig writes in blocks, so its log often ends partway through a sample:

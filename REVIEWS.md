@@ -90,3 +90,7 @@ These follow on from the five above. README.md or NOTES.md allows for each, and 
    from 0 to 4,100 at 20 counts a sample and then rests, `-r 4096 -b 256` ends at position 4, after one
    gap. Without `-b`, the first jump loses the track. README.md names this, just after it suggests
    trying a large N.
+
+## The owner's answers to those eight
+4, 5 and 6 were faults, and are fixed. On the rest the program is right: NOTES.md has 1 as a decision,
+and README.md gives 2, 3, 7 and 8 as limits.
