@@ -170,13 +170,9 @@ proof fn final_block_shows_the_damage(plan: Plan, tracks: TrackCount, contents: 
   spec (from, to) = (block_start(plan, contents, number), block_start(plan, contents, number + 1))
   spec bytes = bytes_of_block(plan, contents, number)
   samples_end_whole(plan.format, tracks, bytes, to == contents.size)
-  prove from <= at <= to
-  prove block_damage(plan, tracks, contents, number)
-    == samples.damage(plan.format, tracks, contents[at..to])
-  if plan.format is :text and to < contents.size {
-    prove contents[to - 1] == '\n' or to - at >= capture.max_sample_bytes
-    prove contents[at..to][to - at - 1] == contents[to - 1]
-    prove samples.damage(plan.format, tracks, contents[at..to]) is :bad_line
-    prove contents[at..][to - at - 1] == contents[to - 1]
+
+  // What's left of such a block has a line feed, or is longer than any line.
+  prove if plan.format is :text and to < contents.size {
+    contents[to - 1] == '\n' or to - at >= capture.max_sample_bytes
   }
 }
