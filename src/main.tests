@@ -1,6 +1,6 @@
 // These tests run the real main on a simulated machine, with captures that decode without trouble.
 // The rest are in command/, with a file for each subject, and they share the helpers here.
-import server/scenarios { CommandResult, run_command }
+import server/scenarios { CommandResult, run_command, write_file }
 
 // On a disc of 8 counts, these are the angles 6, 7, 0, a glitch, 0 and 7.
 pub const sample_capture = "101\n100\n000\n110\n000\n100\n"
@@ -74,5 +74,37 @@ test "a bit above the tracks is shown in the glitch" with scenarios {
   with_tool(() => {
     expect run_command("-r 8 -f u8", input: [0, 0b10000, 0]).stdout
       == rows(["1,0,0,0,,,", "2,0,0,0,,glitch,10000", "3,0,0,0,,,"])
+  })
+}
+
+test "a file from Windows needs no ending on its last line" with scenarios {
+  with_tool(() => {
+    write_file("windows.txt", "\u{feff}000\r\n100\r\n101")
+    expect run_command("-r 8 windows.txt") == CommandResult {
+      stdout: rows(["1,0,0,0,,,", "2,-1,-1,7,down,,", "3,-2,-1,6,,,"]),
+      stderr: "3 samples, 1 turn boundary, 0 glitches\n",
+    }
+  })
+}
+
+test "bytes that look like text are still raw words" with scenarios {
+  with_tool(() => {
+    expect run_command("-r 64 -f u8 -", input: "01q3") == CommandResult {
+      stdout: rows(["1,32,0,32,,,", "2,33,0,33,,,", "3,33,0,33,,glitch,1110001", "4,34,0,34,,,"]),
+      stderr: "4 samples, 0 turn boundaries, 1 glitch\n",
+    }
+  })
+}
+
+test "the largest disc uses all 32 tracks" with scenarios {
+  with_tool(() => {
+    expect run_command("-r 4294967296 -f u32", input: "AAAA@AAA@AAaAAAA") == CommandResult {
+      stdout: rows([
+        "1,2122219134,0,2122219134,,,", "2,2122219135,0,2122219135,,,",
+        "3,2122219135,0,2122219135,,glitch,01100001010000010100000101000000",
+        "4,2122219134,0,2122219134,,,",
+      ]),
+      stderr: "4 samples, 0 turn boundaries, 1 glitch\n",
+    }
   })
 }

@@ -127,3 +127,24 @@ test "an unfinished capture's summary comes before the word on a lost track" wit
     }
   })
 }
+
+test "a blank line is damage, even just after a stretch that ends with a jump" with scenarios {
+  with_tool(() => {
+    expect run_command("-r 8 --to 2", input: "000\n110\n\n000\n") == CommandResult {
+      exit_code: 2,
+      stdout: rows(["1,0,0,0,,,"]),
+      stderr: "graydec: line 3 should have 3 digits, each 0 or 1\n",
+    }
+  })
+}
+
+test "a first code that the disc doesn't have is refused, though a good one follows"
+    with scenarios {
+  with_tool(() => {
+    expect run_command("-r 6", input: "100\n101\n") == CommandResult {
+      exit_code: 2,
+      stdout: rows([]),
+      stderr: "graydec: the first sample isn't a code of this encoder\n",
+    }
+  })
+}

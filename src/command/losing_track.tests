@@ -67,3 +67,17 @@ test "a guessed turn is reported even if the run is then killed" with scenarios 
     expect process.stderr() == "graydec: guessing the turn count from sample 2 on\n"
   })
 }
+
+test "a slip of exactly half a turn stays in the same turn, either way" with scenarios {
+  with_tool(() => {
+    expect run_command("-r 16 -k", input: "0001\n1101\n1101\n0001\n0001\n") == CommandResult {
+      exit_code: 1,
+      stdout: rows([
+        "1,1,0,1,,,", "2,9,0,9,,slip,1101", "3,9,0,9,,,", "4,1,0,1,,slip,0001", "5,1,0,1,,,",
+      ]),
+      stderr: "graydec: guessing the turn count from sample 2 on\n"
+        + "5 samples, 0 turn boundaries, 0 glitches\n"
+        + "graydec: lost track at sample 2, a jump that isn't a glitch\n",
+    }
+  })
+}

@@ -59,3 +59,12 @@ test "a stretch can't start after its end" with scenarios {
     expect result.stderr.contains("--from is above --to")
   })
 }
+
+test "a format that's too narrow is refused before any input is decoded" with scenarios {
+  with_tool(() => {
+    expect run_command("-r 258 -f u8", input: "00") == CommandResult {
+      exit_code: 2,
+      stderr: "graydec: this encoder's 9 tracks don't fit in a u8\n",
+    }
+  })
+}

@@ -135,3 +135,16 @@ test "--keep-going tells of a slip before the stretch, if that has any samples" 
       == CommandResult { stdout: rows([]), stderr: "0 samples, 0 turn boundaries, 0 glitches\n" }
   })
 }
+
+test "a stretch's turn count includes a slip into another turn before it" with scenarios {
+  with_tool(() => {
+    input = "101\n100\n011\n011\n010\n110\n"
+    expect run_command("-r 8 -k --from 5", input: input) == CommandResult {
+      exit_code: 1,
+      stdout: rows(["5,11,1,3,,,", "6,12,1,4,,,"]),
+      stderr: "graydec: guessing the turn count from sample 3 on\n"
+        + "2 samples, 0 turn boundaries, 0 glitches\n"
+        + "graydec: lost track at sample 3, a jump that isn't a glitch\n",
+    }
+  })
+}
