@@ -4,8 +4,8 @@ import random
 import sim { always }
 import system { FakeDisk, FakeLog, FakeStdout }
 import ./gray { Encoder }
-import ./inputs { random_bridge, random_capture, stretch_of }
-import ./model
+import ./inputs { Case, Flags, new_session }
+import ./model { Settings }
 import ./stretch
 
 with Fs, Disk, FileInfo, FileControl = FakeDisk.new(), Stdout, Console = FakeStdout.new()
@@ -14,83 +14,68 @@ fn outcome(session: Session) -> (Text, report.Tally, session.Stop?) {
   (replace(edit Stdout.out, []).into_text_lossy(), session.tally, session.stop)
 }
 
-// Each test that calls this runs on the whole capture, and on a stretch of it.
-fn each_choice(
-  edit rng: random.Rng,
-  format: Format,
-  encoder: Encoder,
-  bytes: [u8],
-) -> model.Choice {
-  (codes, _) = model.codes_in(format, encoder.tracks, bytes)
-  if each(false, true) { inputs.random_choice(edit rng, codes.size) } else { model.Choice {} }
-}
-
 // Tiny blocks, whose size is one of `choices` multiples of four. The first few may be longer.
-fn random_plan(
-  edit rng: random.Rng,
-  format: Format,
-  show: Show,
-  least_words: Int,
-  choices: Int,
-) -> Plan {
+fn random_plan(edit rng: random.Rng, settings: Settings, least_words: Int, choices: Int) -> Plan {
   block_bytes = 4 * (least_words + rng.below(choices))
   Plan {
-    format,
-    show,
+    format: settings.format,
+    show: settings.show,
     block_bytes,
     long_blocks: rng.below(4),
     long_block_bytes: block_bytes + 4 * rng.below(20),
   }
 }
 
+// What comes of reading the file "in" in order, all in one block.
+fn outcome_in_order(settings: Settings, decoder: session.Decoder) -> (Text, Tally, session.Stop?) {
+  var session = new_session(settings, decoder)
+  plan = Plan { format: settings.format, show: settings.show, block_bytes: 1 << 16 }
+  decode_in_order(io.reader("in"), plan, edit session)
+  outcome(session)
+}
+
 test "the cores print what the state machine does, in whatever order they run" (
   seed: u32,
-  format: Format,
-  show: Show,
-  keeps_going: Bool,
+  flags: Flags,
 ) {
   var rng = random.new(seed)
-  encoder =
-    Encoder(min(try rng.choice([6, 8, 360, 4096, 1 << 16, 1 << 32]), 1 << format.max_tracks))
-  bridge = if each(false, true) { random_bridge(edit rng, encoder.resolution) } else { 0 }
-  bytes = random_capture(edit rng, format, encoder, bridge)
-  Fs.files["in"] = bytes
-  choice = each_choice(edit rng, format, encoder, bytes)
+  Case { settings, file } = inputs.each_case(edit rng, [6, 8, 360, 4096, 1 << 16, 1 << 32], flags)
+  Fs.files["in"] = file
+  expected = outcome_in_order(settings, :per_sample)
 
-  var plain = Session(encoder, :per_sample, keeps_going, bridge, stretch_of(choice))
-  decode_in_order(io.reader("in"), Plan { format, show, block_bytes: 1 << 16 }, edit plain)
-  expected = outcome(plain)
-
-  var fast = Session(encoder, :batch, keeps_going, bridge, stretch_of(choice))
-  plan = random_plan(edit rng, format, show, 1, 60)
+  var fast = new_session(settings, :batch)
+  plan = random_plan(edit rng, settings, 1, 60)
   core_count = 1 + rng.below(4)
-  simulate(only: [], () => decode_on_cores(io.open("in"), bytes.size, plan, core_count, edit fast))
+  simulate(only: [], () => decode_on_cores(io.open("in"), file.size, plan, core_count, edit fast))
   expect outcome(fast) == expected
 }
 
 test "the cores print what the model does, in whatever order they run" (
   seed: u32,
-  format: Format,
-  show: Show,
+  flags: Flags,
   decoder: session.Decoder,
-  keeps_going: Bool,
 ) {
   var rng = random.new(seed)
-  encoder = Encoder(min(try rng.choice([4, 6, 8, 360]), 1 << format.max_tracks))
-  bridge = if each(false, true) { random_bridge(edit rng, encoder.resolution) } else { 0 }
-  bytes = random_capture(edit rng, format, encoder, bridge)
-  Fs.files["in"] = bytes
-  choice = each_choice(edit rng, format, encoder, bytes)
+  Case { settings, file } = inputs.each_case(edit rng, [4, 6, 8, 360], flags)
+  Fs.files["in"] = file
 
-  var ended = Session(encoder, decoder, keeps_going, bridge, stretch_of(choice))
-  plan = random_plan(edit rng, format, show, 1, 60)
+  var ended = new_session(settings, decoder)
+  plan = random_plan(edit rng, settings, 1, 60)
   core_count = 1 + rng.below(max_cores)
-  simulate(only: [], () => decode_on_cores(io.open("in"), bytes.size, plan, core_count, edit ended))
-  expected = model.run(encoder.resolution, format, keeps_going, show, bytes, bridge, choice)
+  simulate(only: [], () => decode_on_cores(io.open("in"), file.size, plan, core_count, edit ended))
+  expected = model.run(settings, file)
   expect outcome(ended).0 == expected.stdout
-  expect (ended.stop is :end and ended.tally.first_loss is none) == (expected.exit_code == 0)
+  expect (ended.stop is :end and ended.tally.first_guess() is none) == (expected.exit_code == 0)
   expect (ended.stop is :damage(_, _) | :bad_first_code) == (expected.exit_code == 2)
   expect (ended.stop is :damage(_, :unfinished)) == expected.stderr.contains("ends partway")
+}
+
+test "a slip before a stretch that's never reached is no guess" {
+  Fs.files["in"] = [0, 0, 3, 3, 3, 3]
+  var session = new_session(Settings { resolution: 8, keeps_going: true, from: 7 }, :batch)
+  simulate(only: [], () => decode_on_cores(io.open("in"), 6, four_bytes, 3, edit session))
+  expect session.stop == :end and session.tally.first_loss == 3
+  expect session.tally.first_guess() is none
 }
 
 // The number of the last sample whose row has been printed, or 0.
@@ -101,29 +86,24 @@ fn last_printed() -> Int {
 
 test "at no moment has a guessed row gone out without a warning, which comes just once" (
   seed: u32,
-  format: Format,
-  show: Show,
-  keeps_going: Bool,
+  flags: Flags,
   is_shared: Bool,
 ) with Log = FakeLog.new() {
   var rng = random.new(seed)
-  encoder = Encoder(try rng.choice([6, 8, 200]))
-  bridge = if each(false, true) { random_bridge(edit rng, encoder.resolution) } else { 0 }
-  bytes = random_capture(edit rng, format, encoder, bridge)
-  Fs.files["in"] = bytes
-  choice = each_choice(edit rng, format, encoder, bytes)
-  guess = model.first_guess(encoder.resolution, format, keeps_going, bytes, bridge, choice)
+  Case { settings, file } = inputs.each_case(edit rng, [6, 8, 200], flags)
+  Fs.files["in"] = file
+  guess = model.first_guess(settings, file)
   warnings = if guess is some(sample) { [model.warning(sample)] } else { List<Text>() }
 
-  var session = Session(encoder, :batch, keeps_going, bridge, stretch_of(choice))
-  plan = random_plan(edit rng, format, show, 9, 20)
+  var session = new_session(settings, :batch)
+  plan = random_plan(edit rng, settings, 9, 20)
   core_count = 1 + rng.below(max_cores)
   always(
     () => guess is none or last_printed() < (guess else 0) or Log.lines == warnings,
     () => {
       if is_shared {
         simulate(only: [], () => {
-          decode_on_cores(io.open("in"), bytes.size, plan, core_count, edit session)
+          decode_on_cores(io.open("in"), file.size, plan, core_count, edit session)
         })
       } else {
         decode_in_order(io.reader("in"), plan, edit session)
@@ -157,36 +137,29 @@ test "a cut changes nothing if it leaves what the run needs, and else costs only
   keeps_going: Bool,
 ) {
   var rng = random.new(seed)
-  encoder = Encoder(min(try rng.choice([4, 6, 8, 360]), 1 << format.max_tracks))
-  (resolution, tracks) = (encoder.resolution, encoder.tracks)
-  bridge = if rng.below(2) == 0 { random_bridge(edit rng, resolution) } else { 0 }
-  bytes = random_capture(edit rng, format, encoder, bridge)
-  Fs.files["in"] = bytes
-  choice = inputs.random_choice(edit rng, model.codes_in(format, tracks, bytes).0.size)
-  needed =
-    model.bytes_needed(resolution, format, keeps_going, bytes, bridge, choice) else bytes.size
-  left = each(needed, needed - 1, needed - 2, rng.below(4), rng.below(bytes.size))
-  if not (0 <= left < bytes.size) { return }
+  Case { settings, file } =
+    inputs.random_stretch_case(edit rng, [4, 6, 8, 360], Flags { format, keeps_going })
+  Fs.files["in"] = file
+  expected = outcome_in_order(settings, :batch)
+  needed = model.bytes_needed(settings, file) else file.size
+  left = each(needed, needed - 1, needed - 2, rng.below(4), rng.below(file.size))
+  if not (0 <= left < file.size) { return }
 
   core_count = each(none, some(1 + rng.below(max_cores)))
-  plan = random_plan(edit rng, format, :all, if core_count is none { 9 } else { 1 }, 60)
-  var cut = Session(encoder, :batch, keeps_going, bridge, stretch_of(choice))
+  plan = random_plan(edit rng, settings, if core_count is none { 9 } else { 1 }, 60)
+  var cut = new_session(settings, :batch)
   has_failed = fails_when_cut(left, plan, core_count, edit cut)
   (printed, tally, stop) = outcome(cut)
 
   // What's left may also show a bad line, short of its line feed.
-  rest = bytes[..left]
-  (codes, is_damaged) = model.codes_in(format, tracks, rest)
+  rest = file[..left]
   is_in_mark = format is :text and "\u{feff}".bytes.starts_with(rest)
-  has_bad_line = is_damaged and not model.is_unfinished(format, tracks, rest) and not is_in_mark
+  has_bad_line = model.has_bad_line(settings, rest) and not is_in_mark
   expect has_failed == (left < needed and not has_bad_line)
 
-  Fs.files["in"] = bytes
-  var whole = Session(encoder, :batch, keeps_going, bridge, stretch_of(choice))
-  decode_in_order(io.reader("in"), Plan { format, show: :all, block_bytes: 1 << 16 }, edit whole)
-  expected = outcome(whole)
   if has_failed {
     // Each whole sample decides the one before it.
+    (codes, _) = model.codes_in(settings, rest)
     samples = if format is :text { rest.count(byte => byte == '\n') } else { codes.size }
     expect tally.decoded() == max(samples - 1, 0)
     expect printed.is_empty() or printed.lines() == expected.0.lines()[..1 + tally.samples]

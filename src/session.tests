@@ -1,7 +1,7 @@
 // Compares whole reports with the slow model.
 import random
 import ./inputs
-import ./model
+import ./model { Rows, Settings }
 
 fn session_rows(
   take session: Session,
@@ -9,7 +9,7 @@ fn session_rows(
   codes: [u32],
   is_wide: Bool,
   block_sizes: [u8],
-) -> Text {
+) -> Rows {
   bytes = words.pack(codes, is_wide)
   packed = Words { bytes, is_wide }
   var block = Block(session, show), out = List<u8>(), at = 0
@@ -24,15 +24,15 @@ fn session_rows(
   out.extend(block.rows())
   session.finish(none, edit block)
   out.extend(block.rows())
-  if session.stop is :lost_track(sample) { out.extend("lost at {sample}") }
-  out.into_text_lossy()
+  lost_at: Int? = if session.stop is :lost_track(sample) { sample } else { none }
+  Rows { text: out.into_text_lossy(), lost_at }
 }
 
 type Happening = rest | forward | backward | leap(i8) | noise(u8)
 
 // A leap is cut down to less than `leap_limit` counts.
 fn codes_after(happenings: [Happening], resolution: Int, leap_limit: Int) -> List<u32> {
-  (disc, _) = model.disc_of(resolution)
+  disc = model.disc_of(resolution)
   var position = 0, codes: List<u32> = [disc[0]]
   for happening in happenings {
     position += match happening {
@@ -50,52 +50,26 @@ fn codes_after(happenings: [Happening], resolution: Int, leap_limit: Int) -> Lis
   codes
 }
 
-test "any capture, cut into any blocks, matches the model" (
-  happenings: List<Happening>,
-  block_sizes: List<u8>,
-  half: u8,
-  decoder: Decoder,
-  keeps_going: Bool,
-  show: Show,
-  is_wide: Bool,
-) {
-  resolution = 4 + 2 * Int(half % 7)
-  codes = codes_after(happenings, resolution, 256)
-  session = Session(Encoder(resolution), decoder, keeps_going)
-  expect session_rows(session, show, codes, is_wide, block_sizes)
-    == model.rows(resolution, codes, keeps_going, show, 0)
-}
+// Each is a resolution and a bridge, which is 0 for none.
+const unbridged_discs = [(4, 0), (6, 0), (8, 0), (10, 0), (12, 0), (14, 0), (16, 0)]
+const bridged_discs = [(16, 1), (18, 1), (32, 2), (50, 2), (50, 3), (64, 4)]
 
-test "any bridged capture, cut into any blocks, matches the model" (
+test "any capture or stretch, cut into any blocks, matches the model" (
   happenings: List<Happening>,
   block_sizes: List<u8>,
-  size: u8,
-  decoder: Decoder,
-  keeps_going: Bool,
-  show: Show,
-  is_wide: Bool,
-) {
-  (resolution, bridge) = [(16, 1), (18, 1), (32, 2), (50, 2), (50, 3), (64, 4)][size % 6]
-  codes = codes_after(happenings, resolution, bridge + 6)
-  session = Session(Encoder(resolution), decoder, keeps_going, bridge)
-  expect session_rows(session, show, codes, is_wide, block_sizes)
-    == model.rows(resolution, codes, keeps_going, show, bridge)
-}
-
-test "any stretch of a capture, cut into any blocks, matches the model" (
-  happenings: List<Happening>,
-  block_sizes: List<u8>,
-  size: u8,
   seed: u32,
   decoder: Decoder,
   keeps_going: Bool,
   show: Show,
+  is_wide: Bool,
 ) {
-  (resolution, bridge) = [(4, 0), (6, 0), (16, 0), (16, 1), (50, 3), (64, 4)][size % 6]
-  codes = codes_after(happenings, resolution, bridge + 6)
-  var rng = random.new(seed)
-  choice = inputs.random_choice(edit rng, codes.size)
-  session = Session(Encoder(resolution), decoder, keeps_going, bridge, inputs.stretch_of(choice))
-  expect session_rows(session, show, codes, false, block_sizes)
-    == model.rows(resolution, codes, keeps_going, show, bridge, choice)
+  (resolution, bridge) = each(unbridged_discs[..] + bridged_discs)
+
+  // A short leap is often just within a catchup's reach, or just beyond it.
+  leap_limit = if bridge > 0 { bridge + 6 } else { each(6, 256) }
+  codes = codes_after(happenings, resolution, leap_limit)
+  var settings = Settings { resolution, show, keeps_going, bridge }, rng = random.new(seed)
+  if each(false, true) { inputs.choose_stretch(edit rng, codes.size, edit settings) }
+  expect session_rows(inputs.new_session(settings, decoder), show, codes, is_wide, block_sizes)
+    == model.rows(settings, codes)
 }

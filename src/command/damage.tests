@@ -66,13 +66,14 @@ test "words that are cut short, or too narrow for the encoder" with scenarios {
 }
 
 test "a clean log that's cut at any byte is never said to have a bad line" with scenarios {
-  (disc, tracks) = model.disc_of(each(4, 360, 1 << 16))
+  resolution = each(4, 360, 1 << 16)
+  (disc, tracks) = (model.disc_of(resolution), model.tracks_of(resolution))
   (mark, ending) = each(("", "\n"), ("\u{feff}", "\r\n"))
   log = mark + disc[..3].map(code => code.to_radix(2, tracks) + ending).join("")
   line_size = tracks + ending.size
   with_tool(() => {
     for size in mark.size..=log.size {
-      result = run_command("-r {disc.size}", input: log.bytes[..size])
+      result = run_command("-r {resolution}", input: log.bytes[..size])
       (lines, left_over) = ((size - mark.size) / line_size, (size - mark.size) % line_size)
       samples = lines + Int(left_over == tracks)
       summary = "{samples.with_noun("sample", "samples")}, 0 turn boundaries, 0 glitches\n"
