@@ -95,13 +95,6 @@ pub fn damage_in(format: Format, tracks: TrackCount, rest: [u8]) -> Damage? {
   if is_partial(format, tracks, rest) { :unfinished } else { :bad_line }
 }
 
-pub fn Damage.describe(self, tracks: TrackCount, sample: Int) -> Text {
-  match self {
-    :unfinished => "the file ends partway through sample {sample}"
-    :bad_line => "line {sample} should have {tracks} digits, each 0 or 1"
-  }
-}
-
 simd fn widen(bytes: [u8], edit converted: List<u8>) -> Size {
   claim result == bytes.size and converted.size == 2 * bytes.size
   claim every at, byte in bytes { converted.load_le16(2 * at) == byte }

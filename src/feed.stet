@@ -7,10 +7,12 @@ import io
 import system
 import ./capture { Damage, Format }
 import ./gray { TrackCount }
+import ./messages
 import ./relay { Relay, Turns }
-import ./report { Show, Tally }
+import ./report { Show }
 import ./samples { Samples }
 import ./session { Block, Session }
+import ./tally { Tally }
 
 pub data WriteFailed { error: io.Error }
 pub data CutShort { name: Text }
@@ -466,7 +468,7 @@ fn read_what_is_there(file: io.File, start: Int, edit bytes: [u8]) -> (Size, Fai
 // after the block.
 fn print_rows(block: Block, earlier: Tally, tally: Tally) {
   if earlier.first_guess() is none and tally.first_guess() is some(sample) {
-    Log.line("graydec: guessing the turn count from sample {sample} on")
+    messages.warn_of_guess(sample)
   }
 
   print(block.rows())

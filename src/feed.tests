@@ -10,7 +10,7 @@ import ./stretch
 
 with Fs, Disk, FileInfo, FileControl = FakeDisk.new(), Stdout, Console = FakeStdout.new()
 
-fn outcome(session: Session) -> (Text, report.Tally, session.Stop?) {
+fn outcome(session: Session) -> (Text, Tally, session.Stop?) {
   (replace(edit Stdout.out, []).into_text_lossy(), session.tally, session.stop)
 }
 
@@ -286,5 +286,5 @@ test "a failed write leaves the session as the failed block had it" {
     only: [],
     () => decode_on_cores(io.open("in"), Fs.files["in"].size, four_bytes, 3, edit session),
   ) fails WriteFailed { .. }
-  expect session.tally == report.Tally { samples: 7, first_loss: 6 }
+  expect session.tally == Tally { samples: 7, first_loss: 6 }
 }

@@ -259,6 +259,9 @@ pub spec fn is_run(
   }
 }
 
+// A capture starts in turn 0.
+pub spec fn turn_after(fixes: [Fix]) -> Int { fixes.last()?.turn else 0 }
+
 // How many dropouts and strays in a row end these fixes, which is the next sample's gap.
 pub spec fn gap_after(fixes: [Fix]) -> Int {
   last = fixes.last() else return 0

@@ -1,13 +1,13 @@
 // graydec --resolution COUNTS [OPTIONS] [FILE]
 //
-// The options and the messages. README.md lists the exit codes.
+// The options, and how a run ends. src/messages.stet has the messages and their exit codes.
 import big
 import cli
 import io
-import system
 import ./capture
 import ./feed { CutShort, WriteFailed }
 import ./gray { Encoder, Resolution }
+import ./messages { BadInput, report_lost_track }
 import ./report
 import ./session { Decoder, Session }
 import ./stretch { SampleNumber, Stretch }
@@ -51,16 +51,12 @@ fn Options.stretch(self) -> Stretch {
   stretch
 }
 
-// The ways that a run can fail, apart from a failed read or write.
 data LostTrack { sample: Int }
-data BadInput { message: Text }
 
 fn run(options: Options) {
   encoder = Encoder(options.resolution)
   if encoder.tracks > options.format.max_tracks {
-    fail BadInput {
-      message: "this encoder's {encoder.tracks} tracks don't fit in a {options.format.name}",
-    }
+    fail BadInput.too_many_tracks(encoder.tracks, options.format)
   }
 
   decoder: Decoder = if options.per_sample { :per_sample } else { :batch }
@@ -72,29 +68,20 @@ fn run(options: Options) {
   }
 
   stop = session.stop else panic("a session is fed until it stops")
-  summary = session.tally.summary(options.bridge is not none)
+  is_bridged = options.bridge is not none
   match stop {
     :end => {
-      io.print_error(summary)
+      messages.print_summary(session.tally, is_bridged)
       if session.tally.first_guess() is some(sample) { fail LostTrack { sample } }
     }
     :lost_track(sample) => fail LostTrack { sample }
-    :bad_first_code => fail BadInput { message: "the first sample isn't a code of this encoder" }
+    :bad_first_code => fail BadInput.bad_first_code
     :damage(sample, damage) => {
-      if damage is :unfinished { io.print_error(summary) }
+      if damage is :unfinished { messages.print_summary(session.tally, is_bridged) }
       report_any_loss(session)
-      fail BadInput { message: damage.describe(encoder.tracks, sample) }
+      fail BadInput.damage(sample, damage, encoder.tracks)
     }
   }
-}
-
-// Prints the message on standard error, with any control characters escaped, and returns the code.
-fn report_error(exit_code: u8, message: Str) -> u8 {
-  io.report(exit_code, "graydec: {system.unquoted_line(message)}")
-}
-
-fn report_lost_track(sample: Int) -> u8 {
-  report_error(1, "lost track at sample {sample}, a jump that isn't a glitch")
 }
 
 // The warning of a guess may have scrolled away, so the lost track is named again as the run ends,
@@ -143,13 +130,10 @@ fn main() -> u8 {
   run(options) catch e {
     return match e {
       LostTrack(loss) => report_lost_track(loss.sample)
-      BadInput(input) => report_error(2, input.message)
-      io.Error(reason) => report_error(2, "{reason}")
-      CutShort(file) =>
-        report_error(2, "{quoted_line(file.name)} was cut short while it was being read")
-      // With no message, as after `| head`.
-      WriteFailed(write) if write.error.reason is :closed => 141
-      WriteFailed(write) => report_error(3, "the output is incomplete: {write.error}")
+      BadInput(input) => messages.report_bad_input(input)
+      io.Error(error) => messages.report_unreadable(error)
+      CutShort(file) => messages.report_cut_short(file.name)
+      WriteFailed(write) => messages.report_failed_write(write.error)
     }
   }
 

@@ -2,9 +2,8 @@
 import ./batch
 import ./gray { Encoder, Resolution }
 import ./layout
-import ./machine { Bridge, Event, Fix, Verdict }
+import ./machine { Fix, Verdict }
 import ./stamp { Field, Model }
-import ./stretch { SampleNumber }
 import ./words { Words }
 
 pub const header = "sample,position,turn,angle,boundary,fault,reading\n"
@@ -217,169 +216,4 @@ inline fn write_binary(code: u32, width: Size, edit out: List<u8>) {
 
     out.push('0' + u8((code >> bit) & 1))
   }
-}
-
-// The counts for the summary, which are of the stretch's samples.
-pub data Tally {
-  skipped: Int = 0,  // How many samples before the stretch have been decoded.
-  samples: Int = 0,
-  boundaries: Int = 0,
-  glitches: Int = 0,
-  dropouts: Int = 0,
-  catchups: Int = 0,
-  longest_gap: Bridge = 0,  // The most dropouts in a row.
-  // The sample at which the track was first lost, even before the stretch.
-  first_loss: Int? = none,
-}
-
-pub fn Tally.decoded(self) -> Int { @skipped + @samples }
-
-// Where the track was lost, if any of the stretch's turn counts is a guess. Turns count from the
-// start of the capture, so a loss before the stretch makes guesses of them all.
-pub fn Tally.first_guess(self) -> Int? {
-  if @samples > 0 { @first_loss } else { none }
-}
-
-// Whether these are the counts for a capture that has these fixes, from the sample `first` on.
-pub spec fn Tally.counts(self, first: SampleNumber, fixes: [Fix]) -> Bool {
-  @samples == from_sample(first, fixes).size
-    and @skipped == fixes.size - @samples
-    and @counts_events(first, fixes)
-}
-
-pub spec fn from_sample(first: SampleNumber, fixes: [Fix]) -> [Fix] {
-  fixes[min(first - 1, fixes.size)..]
-}
-
-pub spec fn Tally.counts_events(self, first: SampleNumber, fixes: [Fix]) -> Bool {
-  @boundaries == boundaries_in(first, fixes)
-    and @glitches == from_sample(first, fixes).count(fix => fix.verdict is :glitch)
-    and @dropouts == from_sample(first, fixes).count(fix => fix.verdict is :dropout(_))
-    and @catchups == from_sample(first, fixes).count(fix => fix.verdict is :catchup)
-    and @longest_gap == longest_gap_in(first, fixes)
-    and match fixes.find_where(fix => fix.verdict is :stray | :slip) {
-      some(at) => @first_loss is some(sample) and sample == at + 1
-      none => @first_loss is none
-    }
-}
-
-pub spec fn boundaries_in(first: SampleNumber, fixes: [Fix]) -> Int {
-  if fixes.size < first { return 0 }
-  (earlier, last) = (fixes[..fixes.size - 1], fixes[fixes.size - 1])
-  boundaries_in(first, earlier) + if last.turn != turn_after(earlier) { 1 } else { 0 }
-}
-
-pub spec fn longest_gap_in(first: SampleNumber, fixes: [Fix]) -> Int {
-  if fixes.size < first { return 0 }
-  (earlier, last) = (fixes[..fixes.size - 1], fixes[fixes.size - 1])
-  gap = min(Int(last.verdict.dropouts()), from_sample(first, fixes).size)
-  max(longest_gap_in(first, earlier), gap)
-}
-
-// A capture starts in turn 0.
-pub spec fn turn_after(fixes: [Fix]) -> Int { fixes.last()?.turn else 0 }
-
-// Counts `size` more samples from their events, for a stretch that starts at `first`. It has
-// counted the `earlier` fixes, and the events stand for `fixes`.
-pub fn Tally.add(
-  edit self,
-  first: SampleNumber,
-  events: [Event],
-  first_turn: Int,
-  size: Size,
-  earlier: ProofOnly<List<Fix>>,
-  fixes: ProofOnly<List<Fix>>,
-) {
-  proved require @counts(first, earlier), first_turn == turn_after(earlier)
-  proved require size == fixes.size, machine.lists_events(events, first_turn, fixes)
-  claim @counts(first, earlier + fixes)
-
-  decoded = @decoded()
-  var turn = first_turn
-  spec var from = 0
-  for index, event in events {
-    invariant from == if index == 0 { 0 } else { events[index - 1].at + 1 }
-    invariant turn == turn_after(earlier + fixes[..from])
-
-    // Every sample up to the latest event is counted.
-    invariant from <= size and @counts_events(first, earlier + fixes[..from])
-
-    proof quiet_fixes_count_for_nothing(self, first, earlier + fixes[..from], fixes[from..event.at])
-    @count_event(
-      first,
-      decoded + event.at + 1,
-      turn,
-      event.fix,
-      proof_only(earlier + fixes[..event.at]),
-    )
-    turn = event.fix.turn
-    spec from = event.at + 1
-  }
-
-  proof quiet_fixes_count_for_nothing(self, first, earlier + fixes[..from], fixes[from..])
-  @skipped = min(decoded + size, first - 1)
-  @samples = decoded + size - @skipped
-}
-
-// Counts a sample's boundary and fault, but not the sample itself.
-inline fn Tally.count_event(
-  edit self,
-  first: SampleNumber,
-  sample: Int,
-  last_turn: Int,
-  fix: Fix,
-  earlier: ProofOnly<List<Fix>>,
-) {
-  proved require @counts_events(first, earlier),
-    sample == earlier.size + 1,
-    last_turn == turn_after(earlier)
-  claim @counts_events(first, earlier + [fix])
-
-  if fix.verdict.loses_track() and @first_loss is none { @first_loss = sample }
-  if sample < first { return }
-
-  if fix.turn != last_turn { @boundaries += 1 }
-  match fix.verdict {
-    :accepted | :stray | :slip => {}
-    :glitch => @glitches += 1
-    :catchup => @catchups += 1
-    :dropout(place) => {
-      @dropouts += 1
-
-      // The gap may have begun before the stretch.
-      @longest_gap = max(@longest_gap, min(place, sample - first + 1))
-    }
-  }
-}
-
-proof fn quiet_fixes_count_for_nothing(
-  tally: Tally,
-  first: SampleNumber,
-  earlier: [Fix],
-  quiet: [Fix],
-) {
-  require tally.counts_events(first, earlier)
-  require every fix in quiet { fix.verdict is :accepted and fix.turn == turn_after(earlier) }
-  claim tally.counts_events(first, earlier + quiet)
-    and turn_after(earlier + quiet) == turn_after(earlier)
-
-  if quiet.last() is some(last) {
-    quiet_fixes_count_for_nothing(tally, first, earlier, quiet[..quiet.size - 1])
-  }
-}
-
-pub fn Tally.summary(self, is_bridged: Bool) -> Text {
-  var parts: List<Text> = [
-    @samples.with_noun("sample", "samples"),
-    @boundaries.with_noun("turn boundary", "turn boundaries"),
-    @glitches.with_noun("glitch", "glitches"),
-  ]
-
-  if is_bridged {
-    parts.push(@dropouts.with_noun("dropout", "dropouts"))
-    parts.push(@catchups.with_noun("catchup", "catchups"))
-    parts.push("longest gap {@longest_gap.with_commas()}")
-  }
-
-  parts.join(", ")
 }

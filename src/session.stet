@@ -9,9 +9,10 @@ import ./capture { Damage }
 import ./gray { Encoder }
 import ./layout
 import ./machine { Bridge, Event, Fix }
-import ./report { Report, Show, Tally }
+import ./report { Report, Show }
 import ./scan
 import ./stretch { Stretch }
+import ./tally { Tally }
 import ./words { Words }
 
 // Why no more of a capture is decoded. The end is the capture's or the stretch's. Samples are
@@ -164,7 +165,7 @@ pub spec fn Session.rows_between(self, show: Show, first: Int, last: Int) -> [u8
   if last < first { return [] }
   at = last - 1
   @rows_between(show, first, at)
-    + layout.row(@encoder, show, last, @codes[at], report.turn_after(@fixes[..at]), @fixes[at])
+    + layout.row(@encoder, show, last, @codes[at], machine.turn_after(@fixes[..at]), @fixes[at])
 }
 
 // A stretch has the rows of just its own samples, each as a run over the whole capture has it.

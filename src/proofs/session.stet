@@ -32,7 +32,8 @@ proof fn one_more_row(
 ) {
   require fixes.size + 1 == codes.size
 
-  spec row = layout.row(encoder, show, codes.size, codes[fixes.size], report.turn_after(fixes), fix)
+  spec row =
+    layout.row(encoder, show, codes.size, codes[fixes.size], machine.turn_after(fixes), fix)
   claim layout.rows(encoder, show, first_shown, 1, 0, codes, fixes + [fix])
     == layout.rows(encoder, show, first_shown, 1, 0, codes[..fixes.size], fixes)
       + if codes.size >= first_shown { row } else { [] }
@@ -73,7 +74,7 @@ proof fn more_rows(
       show,
       first_shown,
       fixes.size + 1,
-      report.turn_after(fixes),
+      machine.turn_after(fixes),
       block[..run.size],
       run,
     )
