@@ -2,8 +2,9 @@
 import random
 import extra/timing
 import /src/batch
+import /src/event_list { Event }
 import /src/gray { Encoder, Resolution }
-import /src/machine { Event, Fix }
+import /src/machine { Fix }
 import /src/scan
 import /src/words { Words }
 

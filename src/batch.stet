@@ -1,7 +1,8 @@
 // The fast path, which converts codes by table. Nearly every sample is a small move within a turn,
 // so it passes over runs of those, and only the rest go to the state machine.
+import ./event_list { Event }
 import ./gray { Encoder }
-import ./machine { Bridge, Event, Fix }
+import ./machine { Bridge, Fix }
 import ./scan
 import ./words { Words }
 
@@ -71,7 +72,7 @@ pub fn decode(
 
   // It has the state machine's fix after every sample.
   claim machine.is_run(encoder, bridge, before, all[..all.size - 1], all[all.size - 1], fixes)
-  claim machine.lists_events(events, before.turn, fixes)
+  claim event_list.lists_events(events, before.turn, fixes)
   claim result == (fixes.last() else before) and result.angle < encoder.resolution
 
   // It always gets to the end, short of 2^63 turns.
@@ -91,7 +92,7 @@ pub fn decode(
     invariant at <= count and machine.is_run(encoder, bridge, before, all[..at], all[at], fixes)
 
     // The events stand for those fixes.
-    invariant machine.lists_events(events, before.turn, fixes)
+    invariant event_list.lists_events(events, before.turn, fixes)
     invariant state == (fixes.last() else before) and state.angle < encoder.resolution
     invariant passed <= suspects.size and every suspect in suspects[..passed] { suspect < at }
 

@@ -1,6 +1,6 @@
 // The per-sample state machine, which defines what decoding means. Its state is the last sample's
 // Fix. It looks one sample ahead, since only the next one shows whether a jump was a glitch.
-part shaft
+part gaps, shaft, proofs/machine
 
 import ./gray { Encoder, Resolution }
 
@@ -24,9 +24,6 @@ pub fn Fix.position(self, resolution: Resolution) -> i128 {
 
   i128(@turn) * resolution + @angle
 }
-
-// A sample that's more than an accepted move within a turn. `at` is its place in a block.
-pub data Event { at: Size, fix: Fix }
 
 pub fn Fix.is_event(self, last_turn: Int) -> Bool {
   @turn != last_turn or @verdict is not :accepted
@@ -261,116 +258,3 @@ pub spec fn is_run(
 
 // A capture starts in turn 0.
 pub spec fn turn_after(fixes: [Fix]) -> Int { fixes.last()?.turn else 0 }
-
-// How many dropouts and strays in a row end these fixes, which is the next sample's gap.
-pub spec fn gap_after(fixes: [Fix]) -> Int {
-  last = fixes.last() else return 0
-  if last.verdict is :dropout(_) | :stray { gap_after(fixes[..fixes.size - 1]) + 1 } else { 0 }
-}
-
-pub spec fn dropouts_ending(fixes: [Fix]) -> Int {
-  claim result >= 0
-
-  last = fixes.last() else return 0
-  if last.verdict is :dropout(_) { dropouts_ending(fixes[..fixes.size - 1]) + 1 } else { 0 }
-}
-
-// Part of a run has only the end of a gap that began before it.
-pub proof fn gaps_are_cut(fixes: [Fix], from: Int) {
-  require 0 <= from <= fixes.size
-  decreases fixes.size
-  claim dropouts_ending(fixes[from..]) == min(dropouts_ending(fixes), fixes.size - from)
-
-  if from < fixes.size { gaps_are_cut(fixes[..fixes.size - 1], from) }
-}
-
-// The last fix says all that matters of the gap so far, so `step` needs no more than that.
-pub proof fn gaps_are_counted(
-  encoder: Encoder,
-  bridge: Bridge,
-  before: Fix,
-  codes: [u32],
-  next: u32,
-  fixes: [Fix],
-) {
-  require bridge > 0,
-    before.verdict is :accepted,
-    is_run(encoder, bridge, before, codes, next, fixes)
-
-  spec last = (fixes.last() else before).verdict
-
-  decreases fixes.size
-
-  claim last.dropouts() == dropouts_ending(fixes)
-  claim if last is :stray {
-    gap_after(fixes) > bridge
-  } else {
-    gap_after(fixes) == last.dropouts() and gap_after(fixes) <= bridge
-  }
-
-  spec size = fixes.size - 1
-  if size >= 0 {
-    gaps_are_counted(encoder, bridge, before, codes[..size], codes[size], fixes[..size])
-  }
-}
-
-// The same codes have only one run, so whatever gives a run agrees with `decode` at every sample.
-pub proof fn run_is_unique(
-  encoder: Encoder,
-  bridge: Bridge,
-  before: Fix,
-  codes: [u32],
-  next: u32?,
-  fixes: [Fix],
-  others: [Fix],
-) {
-  require is_run(encoder, bridge, before, codes, next, fixes),
-    is_run(encoder, bridge, before, codes, next, others)
-  claim fixes == others
-
-  prove every at in 0..codes.size { fixes[at] == others[at] }
-}
-
-// Whether the events say all that there is to say of the fixes, but for their angles: each event
-// has its sample's fix, and every sample between two is accepted in the turn of the first.
-pub spec fn lists_events(events: [Event], first_turn: Int, fixes: [Fix]) -> Bool {
-  is_quiet_until(events, first_turn, fixes, events.size, fixes.size)
-    and every index in 0..events.size {
-      event = events[index]
-      event.at < fixes.size
-        and fixes[event.at] == event.fix
-        and is_quiet_until(events, first_turn, fixes, index, event.at)
-    }
-}
-
-// Whether nothing happens from the first `count` events up to the sample at `end`.
-pub spec fn is_quiet_until(
-  events: [Event],
-  first_turn: Int,
-  fixes: [Fix],
-  count: Int,
-  end: Int,
-) -> Bool {
-  require 0 <= count <= events.size, end <= fixes.size
-
-  from = if count == 0 { 0 } else { events[count - 1].at + 1 }
-  turn = if count == 0 { first_turn } else { events[count - 1].fix.turn }
-  from <= end
-    and every at in from..end { fixes[at].verdict is :accepted and fixes[at].turn == turn }
-}
-
-// A run that starts where another ends makes one run with it.
-pub proof fn runs_join(
-  encoder: Encoder,
-  bridge: Bridge,
-  before: Fix,
-  codes: [u32],
-  fixes: [Fix],
-  more_codes: [u32],
-  next: u32?,
-  more_fixes: [Fix],
-) {
-  require is_run(encoder, bridge, before, codes, more_codes.first() else next, fixes)
-  require is_run(encoder, bridge, fixes.last() else before, more_codes, next, more_fixes)
-  claim is_run(encoder, bridge, before, codes + more_codes, next, fixes + more_fixes)
-}

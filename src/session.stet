@@ -6,9 +6,10 @@ part proofs/session
 
 import ./batch
 import ./capture { Damage }
+import ./event_list { Event }
 import ./gray { Encoder }
 import ./layout
-import ./machine { Bridge, Event, Fix }
+import ./machine { Bridge, Fix }
 import ./report { Report, Show }
 import ./scan
 import ./stretch { Stretch }
@@ -137,7 +138,8 @@ pub spec fn Session.has_accepted_last(self) -> Bool {
   @fixes.size == @stretch.last and @fixes[@fixes.size - 1].verdict is :accepted
 }
 
-// The answers depend neither on the decoder nor on where the blocks ended.
+// The answers depend neither on the decoder nor on where the blocks ended. So the batch decoder
+// gives the state machine's position after every sample.
 pub proof fn answers_are_the_same(capture: [u32], one: Session, other: Session) {
   require one.encoder == other.encoder,
     one.keeps_going == other.keeps_going,
@@ -216,7 +218,7 @@ pub spec fn Block.show(self) -> Show { @report.show }
 // Whether it has all that it takes to write the rows of these codes.
 pub spec fn Block.is_decoded(self, codes: Words) -> Bool {
   @run.size == @size <= codes.size()
-    and machine.lists_events(@events, @first_turn, @run)
+    and event_list.lists_events(@events, @first_turn, @run)
     and (@decoder is :batch or @run.is_prefix_of(@fixes))
     and every at, fix in @run {
       fix.angle < @encoder.resolution
@@ -469,8 +471,8 @@ fn Block.clear(edit self) {
 
 // Keeps just its first `size` samples.
 fn Block.truncate(edit self, size: Size) {
-  proved require size <= @run.size, machine.lists_events(@events, @first_turn, @run)
-  claim @run == (old @run)[..size] and machine.lists_events(@events, @first_turn, @run)
+  proved require size <= @run.size, event_list.lists_events(@events, @first_turn, @run)
+  claim @run == (old @run)[..size] and event_list.lists_events(@events, @first_turn, @run)
 
   @size = size
   @run = proof_only(@run[..size])
@@ -483,7 +485,7 @@ fn Block.find_events(edit self, bridge: Bridge, before: Fix, codes: Words) -> Fi
   proved require codes.size() > 0, before.angle < @encoder.resolution
   spec all = codes.codes()
   claim machine.is_run(@encoder, bridge, before, all[..all.size - 1], all[all.size - 1], @run)
-  claim machine.lists_events(@events, before.turn, @run)
+  claim event_list.lists_events(@events, before.turn, @run)
   claim @decoder is :batch or @run.is_prefix_of(@fixes)
   claim result == (@run.last() else before) and result.angle < @encoder.resolution
 

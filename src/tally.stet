@@ -1,5 +1,6 @@
 // What a run has counted so far, for the summary and for the warning of a guess.
-import ./machine { Bridge, Event, Fix, turn_after }
+import ./event_list { Event }
+import ./machine { Bridge, Fix, turn_after }
 import ./stretch { SampleNumber }
 
 // The counts are of the stretch's samples, unless a field says otherwise.
@@ -71,7 +72,7 @@ pub fn Tally.add(
   fixes: ProofOnly<List<Fix>>,
 ) {
   proved require @counts(first, earlier), first_turn == turn_after(earlier)
-  proved require size == fixes.size, machine.lists_events(events, first_turn, fixes)
+  proved require size == fixes.size, event_list.lists_events(events, first_turn, fixes)
   claim @counts(first, earlier + fixes)
 
   decoded = @decoded()

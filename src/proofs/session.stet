@@ -1,6 +1,8 @@
 // Why a session's claims hold from one block to the next.
 part of session
 
+import ../event_list
+
 // The session takes one more code, or none at the end, and reports the fix of the one that waited.
 proof fn one_more_sample(
   encoder: Encoder,
@@ -95,13 +97,13 @@ proof fn shorter_run(
 }
 
 proof fn fewer_events(events: [Event], first_turn: Int, run: [Fix], count: Int) {
-  require machine.lists_events(events, first_turn, run), 0 <= count < events.size
-  claim machine.lists_events(events[..count], first_turn, run[..events[count].at])
+  require event_list.lists_events(events, first_turn, run), 0 <= count < events.size
+  claim event_list.lists_events(events[..count], first_turn, run[..events[count].at])
 }
 
 // Only an event can lose the track.
 proof fn losses_are_events(events: [Event], first_turn: Int, run: [Fix]) {
-  require machine.lists_events(events, first_turn, run)
+  require event_list.lists_events(events, first_turn, run)
   require every event in events { not event.fix.verdict.loses_track() }
   claim keeps_track(run)
 
