@@ -62,7 +62,7 @@ pub fn decode(path: Path?, format: Format, show: Show, edit session: Session) {
   block_bytes = if is_bulky { min(row_limit, max_block_bytes / 2) } else { max_block_bytes }
 
   // With short blocks all the way to a distant stretch, busy cores would mostly wait for turns.
-  skipped_blocks = (session.stretch.first - 1) / max_block_bytes.ceil_div(sample_bytes)
+  skipped_blocks = (session.stretch.start - 1) / max_block_bytes.ceil_div(sample_bytes)
   long_blocks = if session.decoder is :batch { skipped_blocks } else { 0 }
   plan = Plan { format, show, block_bytes, long_blocks }
 

@@ -221,7 +221,7 @@ test "a page that can't be read matters only if the stretch needs it" {
   readable = from / sample.size
   last = readable - each(0, 1)
   var session =
-    Session(Encoder(8), :batch, false, stretch: stretch.Stretch { first: last - 1, last })
+    Session(Encoder(8), :batch, false, stretch: stretch.Stretch { start: last - 1, end: last })
   var reason: system.FsError? = none
   with Disk = FailingDisk { from } {
     decode("in", format, :all, edit session) catch io.Error(unread) { reason = unread.reason }
@@ -256,14 +256,14 @@ test "a failed read after the track is lost doesn't matter" {
 
 test "a failed read after the stretch doesn't matter" {
   Fs.files["in"] = [0, 0, 1, 1, 1, 1]
-  var session = Session(Encoder(8), :batch, false, stretch: stretch.Stretch { last: 3 })
+  var session = Session(Encoder(8), :batch, false, stretch: stretch.Stretch { end: 3 })
   simulate(only: [], () => decode_on_cores(io.open("in"), 20, four_bytes, 3, edit session))
   expect session.stop == :end and session.tally.samples == 3
 }
 
 test "a cut after the stretch doesn't matter, even in the stretch's last block" {
   Fs.files["in"] = [0, 0, 1, 1, 1, 1]
-  var session = Session(Encoder(8), :batch, false, stretch: stretch.Stretch { last: 5 })
+  var session = Session(Encoder(8), :batch, false, stretch: stretch.Stretch { end: 5 })
   simulate(only: [], () => decode_on_cores(io.open("in"), 20, four_bytes, 3, edit session))
   expect session.stop == :end and session.tally.samples == 5
 }

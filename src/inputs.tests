@@ -63,7 +63,7 @@ pub fn choose_stretch(edit rng: random.Rng, samples: Int, edit settings: Setting
 }
 
 pub fn new_session(settings: Settings, decoder: Decoder) -> Session {
-  stretch = Stretch { first: settings.from else 1, last: settings.to else Int.max_value() }
+  stretch = Stretch { start: settings.from else 1, end: settings.to else Int.max_value() }
   Session(Encoder(settings.resolution), decoder, settings.keeps_going, settings.bridge, stretch)
 }
 

@@ -64,12 +64,12 @@ pub spec fn row(
   numbers(encoder.resolution, sample, fix.turn, fix.angle) + remarks(encoder, code, last_turn, fix)
 }
 
-// The rows of some samples, where `first_turn` is the turn of the one before them. A sample whose
-// number is below `first_shown` has none.
+// The rows of some samples in a row. `first_sample` is the number of the first, and `first_turn` is
+// the turn of the one before it. A sample before the stretch has no row.
 pub spec fn rows(
   encoder: Encoder,
   show: Show,
-  first_shown: Int,
+  stretch_start: Int,
   first_sample: Int,
   first_turn: Int,
   codes: [u32],
@@ -79,9 +79,9 @@ pub spec fn rows(
 
   fix = fixes.last() else return []
   at = fixes.size - 1
-  if first_sample + at < first_shown { return [] }
+  if first_sample + at < stretch_start { return [] }
   last_turn = fixes[..at].last()?.turn else first_turn
-  rows(encoder, show, first_shown, first_sample, first_turn, codes[..at], fixes[..at])
+  rows(encoder, show, stretch_start, first_sample, first_turn, codes[..at], fixes[..at])
     + row(encoder, show, first_sample + at, codes[at], last_turn, fix)
 }
 
@@ -112,7 +112,7 @@ pub proof fn quiet_rows_join(
 pub proof fn rows_split(
   encoder: Encoder,
   show: Show,
-  first_shown: Int,
+  stretch_start: Int,
   first_sample: Int,
   first_turn: Int,
   codes: [u32],
@@ -122,16 +122,16 @@ pub proof fn rows_split(
   require codes.size == fixes.size, 0 <= at <= fixes.size
 
   spec turn = fixes[..at].last()?.turn else first_turn
-  claim rows(encoder, show, first_shown, first_sample, first_turn, codes, fixes)
-    == rows(encoder, show, first_shown, first_sample, first_turn, codes[..at], fixes[..at])
-      + rows(encoder, show, first_shown, first_sample + at, turn, codes[at..], fixes[at..])
+  claim rows(encoder, show, stretch_start, first_sample, first_turn, codes, fixes)
+    == rows(encoder, show, stretch_start, first_sample, first_turn, codes[..at], fixes[..at])
+      + rows(encoder, show, stretch_start, first_sample + at, turn, codes[at..], fixes[at..])
 
   spec last = fixes.size - 1
   if at <= last {
     rows_split(
       encoder,
       show,
-      first_shown,
+      stretch_start,
       first_sample,
       first_turn,
       codes[..last],
@@ -144,7 +144,7 @@ pub proof fn rows_split(
 pub proof fn rows_of_quiet_fixes(
   encoder: Encoder,
   show: Show,
-  first_shown: Int,
+  stretch_start: Int,
   first_sample: Int,
   turn: Int,
   codes: [u32],
@@ -153,12 +153,12 @@ pub proof fn rows_of_quiet_fixes(
 ) {
   require codes.size == fixes.size,
     angles.size == fixes.size,
-    fixes.is_empty() or first_shown <= first_sample,
+    fixes.is_empty() or stretch_start <= first_sample,
     every at, fix in fixes {
       fix.verdict is :accepted and fix.turn == turn and fix.angle == angles[at]
     }
 
-  claim rows(encoder, show, first_shown, first_sample, turn, codes, fixes)
+  claim rows(encoder, show, stretch_start, first_sample, turn, codes, fixes)
     == if show is :all { quiet_rows(encoder.resolution, first_sample, turn, angles) } else { [] }
 
   spec last = fixes.size - 1
@@ -166,7 +166,7 @@ pub proof fn rows_of_quiet_fixes(
     rows_of_quiet_fixes(
       encoder,
       show,
-      first_shown,
+      stretch_start,
       first_sample,
       turn,
       codes[..last],

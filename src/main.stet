@@ -46,8 +46,8 @@ fn sample_number(number: big.Integer) -> SampleNumber { number.to_int() else Int
 
 fn Options.stretch(self) -> Stretch {
   var stretch = Stretch {}
-  if @from is some(number) { stretch.first = sample_number(number) }
-  if @to is some(number) { stretch.last = sample_number(number) }
+  if @from is some(number) { stretch.start = sample_number(number) }
+  if @to is some(number) { stretch.end = sample_number(number) }
   stretch
 }
 
@@ -113,9 +113,9 @@ fn main() -> u8 {
     any cli.read<Options>(_, _, _, _, _) returned options {
       new.keeps_going == options.keep_going
         and new.bridge == (options.bridge else 0)
-        and new.stretch.first
+        and new.stretch.start
           == if options.from is some(a) { a.to_int() else Int.max_value() } else { 1 }
-        and new.stretch.last == (options.to?.to_int() else Int.max_value())
+        and new.stretch.end == (options.to?.to_int() else Int.max_value())
         and new.encoder.resolution == options.resolution
         and (new.decoder is :per_sample) == options.per_sample
         and format == options.format

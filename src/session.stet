@@ -42,7 +42,7 @@ pub type Session {
 }
   // Whichever the decoder, and wherever the blocks ended, the fixes are the state machine's.
   claim is_decoded(@encoder, @bridge, @codes, @fixes)
-  claim @tally.counts(@stretch.first, @fixes)
+  claim @tally.counts(@stretch.start, @fixes)
 
   // A guessed turn count is only reported on request.
   claim @keeps_going or keeps_track(@fixes)
@@ -51,16 +51,16 @@ pub type Session {
   claim (@tally.first_guess() is not none) == @has_guess()
 
   // It stops as soon as it gets to the end of the stretch.
-  claim @fixes.size < @stretch.last
-    or (@fixes.size == @stretch.last and @stop is :end | :damage(_, _))
+  claim @fixes.size < @stretch.end
+    or (@fixes.size == @stretch.end and @stop is :end | :damage(_, _))
 
   // Damage only matters up to that end, or just after a jump there.
-  claim if @stop is :damage(_, _) { @codes.size <= @stretch.last and not @has_accepted_last() }
+  claim if @stop is :damage(_, _) { @codes.size <= @stretch.end and not @has_accepted_last() }
 
   // It's never more than a sample behind, unless it has stopped for the reason that it gives.
   claim match @stop {
     none => is_waiting(@encoder, @codes, @fixes, @waiting)
-    some(:end) => @fixes.size == @codes.size or @fixes.size == @stretch.last
+    some(:end) => @fixes.size == @codes.size or @fixes.size == @stretch.end
     some(:bad_first_code) => @codes.size > 0 and @encoder.angle_of(@codes[0]) is none
     some(:lost_track(sample)) => sample == @fixes.size + 1
       and not @keeps_going
@@ -87,7 +87,7 @@ pub spec fn keeps_track(fixes: [Fix]) -> Bool {
 // Whether any of the stretch's turn counts is a guess. A slip or a stray before the stretch counts
 // too, once that has a sample to rest on it.
 pub spec fn Session.has_guess(self) -> Bool {
-  @fixes.size >= @stretch.first and not keeps_track(@fixes)
+  @fixes.size >= @stretch.start and not keeps_track(@fixes)
 }
 
 spec fn state_after(encoder: Encoder, codes: [u32], fixes: [Fix]) -> Fix? {
@@ -113,7 +113,7 @@ spec fn next_loses_track(encoder: Encoder, bridge: Bridge, codes: [u32], fixes: 
 
 // The rows of the stretch's samples so far.
 pub spec fn Session.rows(self, show: Show) -> [u8] {
-  layout.rows(@encoder, show, @stretch.first, 1, 0, @codes[..@fixes.size], @fixes)
+  layout.rows(@encoder, show, @stretch.start, 1, 0, @codes[..@fixes.size], @fixes)
 }
 
 // Whether it has stopped, and either had the whole capture or didn't need the rest.
@@ -135,7 +135,7 @@ pub spec fn Session.stopped_early(self) -> Bool {
 // Whether it has decoded the stretch's last sample, and that wasn't a jump. Only a jump depends on
 // the sample after it.
 pub spec fn Session.has_accepted_last(self) -> Bool {
-  @fixes.size == @stretch.last and @fixes[@fixes.size - 1].verdict is :accepted
+  @fixes.size == @stretch.end and @fixes[@fixes.size - 1].verdict is :accepted
 }
 
 // The answers depend neither on the decoder nor on where the blocks ended. So the batch decoder
@@ -159,15 +159,15 @@ pub proof fn answers_are_the_same(capture: [u32], one: Session, other: Session) 
   prove one.codes[..one.fixes.size] == other.codes[..other.fixes.size]
 }
 
-// The rows of the samples from `first` to `last`, one by one. Its own stretch has no part in this.
-pub spec fn Session.rows_between(self, show: Show, first: Int, last: Int) -> [u8] {
-  require first >= 1, last <= @fixes.size
-  decreases last
+// The rows of the samples from `from` to `to`, one by one. Its own stretch has no part in this.
+pub spec fn Session.rows_between(self, show: Show, from: Int, to: Int) -> [u8] {
+  require from >= 1, to <= @fixes.size
+  decreases to
 
-  if last < first { return [] }
-  at = last - 1
-  @rows_between(show, first, at)
-    + layout.row(@encoder, show, last, @codes[at], machine.turn_after(@fixes[..at]), @fixes[at])
+  if to < from { return [] }
+  at = to - 1
+  @rows_between(show, from, at)
+    + layout.row(@encoder, show, to, @codes[at], machine.turn_after(@fixes[..at]), @fixes[at])
 }
 
 // A stretch has the rows of just its own samples, each as a run over the whole capture has it.
@@ -182,9 +182,9 @@ pub proof fn stretch_is_cut_from_the_whole(
     cut.bridge == whole.bridge
   require cut.is_done_with(capture), whole.is_done_with(capture), whole.stretch == Stretch {}
 
-  spec last = min(cut.stretch.last, whole.fixes.size)
+  spec last = min(cut.stretch.end, whole.fixes.size)
   claim cut.fixes == whole.fixes[..last]
-  claim cut.rows(show) == whole.rows_between(show, cut.stretch.first, last)
+  claim cut.rows(show) == whole.rows_between(show, cut.stretch.start, last)
 
   if cut.fixes.size <= whole.fixes.size {
     fixes_agree(cut.encoder, cut.bridge, capture, cut.fixes, whole.fixes)
@@ -194,7 +194,7 @@ pub proof fn stretch_is_cut_from_the_whole(
 
   prove cut.fixes.size == last
   prove cut.codes[..last] == whole.codes[..last]
-  rows_one_by_one(whole, show, cut.stretch.first, last)
+  rows_one_by_one(whole, show, cut.stretch.start, last)
 }
 
 // What's known about one block. It's used again for the next, to save allocating.
@@ -203,9 +203,9 @@ pub type Block {
   pub readonly decoder: Decoder,
   suspects: List<Size> = [],
   first_sample: Int = 1,
-  first_shown: Int = 1,  // Where the stretch starts, which may be in another block.
-  first_turn: Int = 0,   // The turn of the sample before the first.
-  size: Size = 0,        // How many of its samples are decoded.
+  stretch_start: Int = 1,  // Where the stretch starts, which may be in another block.
+  first_turn: Int = 0,     // The turn of the sample before the first.
+  size: Size = 0,          // How many of its samples are decoded.
   events: List<Event> = [],
   fixes: List<Fix> = [],                       // Only the per-sample decoder fills these.
   run: ProofOnly<List<Fix>> = proof_only([]),  // The fixes that the events stand for.
@@ -233,7 +233,7 @@ pub spec fn Block.rows_until(self, codes: Words, count: Int) -> [u8] {
   layout.rows(
     @encoder,
     @report.show,
-    @first_shown,
+    @stretch_start,
     @first_sample,
     @first_turn,
     codes.codes()[..count],
@@ -342,7 +342,7 @@ pub fn Session.finish(edit self, damage: Damage?, edit block: Block) {
 fn Session.is_last_accepted(self) -> Bool {
   proved require @stop is none
 
-  @tally.decoded() + 1 == @stretch.last
+  @tally.decoded() + 1 == @stretch.end
     and @waiting is some(waiting)
     and machine.step(@encoder, @bridge, waiting.before, waiting.code, none).verdict is :accepted
 }
@@ -371,7 +371,7 @@ fn Session.advance(edit self, next: u32?, edit report: Report) {
 
     proof one_more_sample(@encoder, @bridge, codes, fixes, next, fix)
     @tally.add(
-      @stretch.first,
+      @stretch.start,
       [Event { at: 0, fix }],
       waiting.before.turn,
       1,
@@ -379,15 +379,15 @@ fn Session.advance(edit self, next: u32?, edit report: Report) {
       proof_only([fix]),
     )
     @fixes = proof_only(fixes + [fix])
-    if sample >= @stretch.first { report.add(sample, waiting.code, waiting.before.turn, fix) }
+    if sample >= @stretch.start { report.add(sample, waiting.code, waiting.before.turn, fix) }
     before = fix
 
     // The report has the one new row, unless that's before the stretch.
-    proof one_more_row(@encoder, report.show, @stretch.first, codes, fixes, fix)
+    proof one_more_row(@encoder, report.show, @stretch.start, codes, fixes, fix)
     prove @rows(report.show) == (old self).rows(report.show) + report.rows()
   }
 
-  if next is some(code) and @tally.decoded() < @stretch.last {
+  if next is some(code) and @tally.decoded() < @stretch.end {
     if (before else machine.start(@encoder, code)) is some(state) {
       @waiting = Waiting { before: state, code }
     } else {
@@ -412,8 +412,8 @@ fn Session.decode_rest(edit self, codes: Words, edit block: Block) {
   @waiting = Waiting { before: after, code: codes.at(codes.size() - 1) }
 
   (block.first_sample, block.first_turn) = (@tally.decoded() + 1, before.turn)
-  (block.first_shown, block.size) = (@stretch.first, codes.size() - 1)
-  left = @stretch.last - @tally.decoded()
+  (block.stretch_start, block.size) = (@stretch.start, codes.size() - 1)
+  left = @stretch.end - @tally.decoded()
   if left <= block.size {
     proof shorter_run(@encoder, @bridge, before, codes.codes(), block.run, left)
     block.truncate(left)
@@ -432,7 +432,7 @@ fn Session.decode_rest(edit self, codes: Words, edit block: Block) {
   block.events.truncate(count)
   proof more_samples(@encoder, @bridge, @codes, @fixes, codes.codes(), block.run)
   proof if not @keeps_going { losses_are_events(block.events, before.turn, block.run) }
-  proof more_rows(@encoder, block.show(), @stretch.first, @codes, @fixes, codes.codes(), block.run)
+  proof more_rows(@encoder, block.show(), @stretch.start, @codes, @fixes, codes.codes(), block.run)
   proof batch.accepted_angles_are_by_table(
     @encoder,
     @bridge,
@@ -441,7 +441,7 @@ fn Session.decode_rest(edit self, codes: Words, edit block: Block) {
     codes.at(block.size),
     block.run,
   )
-  @tally.add(@stretch.first, block.events, before.turn, block.size, @fixes, block.run)
+  @tally.add(@stretch.start, block.events, before.turn, block.size, @fixes, block.run)
   (@codes, @fixes) = (proof_only(@codes + codes.codes()[1..]), proof_only(@fixes + block.run))
 }
 
@@ -536,7 +536,7 @@ pub fn Block.write_rows(edit self, codes: Words) {
     prove codes.codes()[..event.at + 1][..event.at] == codes.codes()[..event.at]
     prove @run[..event.at + 1][..event.at] == @run[..event.at]
     sample = @first_sample + event.at
-    if sample >= @first_shown { @report.add(sample, codes.at(event.at), turn, event.fix) }
+    if sample >= @stretch_start { @report.add(sample, codes.at(event.at), turn, event.fix) }
     (from, turn) = (event.at + 1, event.fix.turn)
   }
 
@@ -551,14 +551,14 @@ fn Block.write_quiet_rows(edit self, codes: Words, from: Size, to: Size, turn: I
   claim (old self).rows_until(codes, from).is_prefix_of((old self).rows_until(codes, to))
   claim @rows() == (old self).rows() + added and @show() == (old self).show()
 
-  if @first_sample + to <= @first_shown { return }
-  start = max(from, @first_shown - @first_sample)
+  if @first_sample + to <= @stretch_start { return }
+  start = max(from, @stretch_start - @first_sample)
   spec angles = @run[start..to].map(fix => Int(fix.angle))
   proof {
     layout.rows_split(
       @encoder,
       @show(),
-      @first_shown,
+      @stretch_start,
       @first_sample,
       @first_turn,
       codes.codes()[..to],
@@ -568,7 +568,7 @@ fn Block.write_quiet_rows(edit self, codes: Words, from: Size, to: Size, turn: I
     layout.rows_of_quiet_fixes(
       @encoder,
       @show(),
-      @first_shown,
+      @stretch_start,
       @first_sample + start,
       turn,
       codes.codes()[..to][start..],

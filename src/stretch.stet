@@ -4,4 +4,4 @@
 pub type SampleNumber = Int where it >= 1
 
 // Both ends are included. By default it's the whole capture, since none reaches the largest number.
-pub data Stretch { first: SampleNumber = 1, last: SampleNumber = Int.max_value() }
+pub data Stretch { start: SampleNumber = 1, end: SampleNumber = Int.max_value() }

@@ -27,7 +27,7 @@ proof fn one_more_sample(
 proof fn one_more_row(
   encoder: Encoder,
   show: Show,
-  first_shown: Int,
+  stretch_start: Int,
   codes: [u32],
   fixes: [Fix],
   fix: Fix,
@@ -36,9 +36,9 @@ proof fn one_more_row(
 
   spec row =
     layout.row(encoder, show, codes.size, codes[fixes.size], machine.turn_after(fixes), fix)
-  claim layout.rows(encoder, show, first_shown, 1, 0, codes, fixes + [fix])
-    == layout.rows(encoder, show, first_shown, 1, 0, codes[..fixes.size], fixes)
-      + if codes.size >= first_shown { row } else { [] }
+  claim layout.rows(encoder, show, stretch_start, 1, 0, codes, fixes + [fix])
+    == layout.rows(encoder, show, stretch_start, 1, 0, codes[..fixes.size], fixes)
+      + if codes.size >= stretch_start { row } else { [] }
 }
 
 // The session takes a block that starts with the code that waited, and reports some of its run.
@@ -61,7 +61,7 @@ proof fn more_samples(
 proof fn more_rows(
   encoder: Encoder,
   show: Show,
-  first_shown: Int,
+  stretch_start: Int,
   codes: [u32],
   fixes: [Fix],
   block: [u32],
@@ -70,11 +70,11 @@ proof fn more_rows(
   require fixes.size + 1 == codes.size, run.size < block.size, block[0] == codes[fixes.size]
 
   spec all = (codes + block[1..])[..fixes.size + run.size]
-  claim layout.rows(encoder, show, first_shown, 1, 0, all, fixes + run)
-    == layout.rows(encoder, show, first_shown, 1, 0, codes[..fixes.size], fixes) + layout.rows(
+  claim layout.rows(encoder, show, stretch_start, 1, 0, all, fixes + run)
+    == layout.rows(encoder, show, stretch_start, 1, 0, codes[..fixes.size], fixes) + layout.rows(
       encoder,
       show,
-      first_shown,
+      stretch_start,
       fixes.size + 1,
       machine.turn_after(fixes),
       block[..run.size],
@@ -125,11 +125,11 @@ proof fn fixes_agree(
   prove every at in 0..fixes.size { fixes[at] == others[at] }
 }
 
-proof fn rows_one_by_one(session: Session, show: Show, first: Int, last: Int) {
-  require first >= 1, 0 <= last <= session.fixes.size
-  decreases last
-  claim session.rows_between(show, first, last)
-    == layout.rows(session.encoder, show, first, 1, 0, session.codes[..last], session.fixes[..last])
+proof fn rows_one_by_one(session: Session, show: Show, from: Int, to: Int) {
+  require from >= 1, 0 <= to <= session.fixes.size
+  decreases to
+  claim session.rows_between(show, from, to)
+    == layout.rows(session.encoder, show, from, 1, 0, session.codes[..to], session.fixes[..to])
 
-  if last > 0 { rows_one_by_one(session, show, first, last - 1) }
+  if to > 0 { rows_one_by_one(session, show, from, to - 1) }
 }
