@@ -5,13 +5,14 @@ part proofs/feed
 import cores
 import io
 import system
+import ./block { Block }
 import ./capture { Damage, Format }
 import ./gray { TrackCount }
 import ./messages
 import ./relay { Relay, Turns }
 import ./report { Show }
 import ./samples { Samples }
-import ./session { Block, Session }
+import ./session { Session }
 import ./tally { Tally }
 
 pub data WriteFailed { error: io.Error }
@@ -129,7 +130,7 @@ fn decode_in_order(take reader: io.Reader, plan: Plan, edit session: Session) {
 
   print(report.header)
   tracks = session.encoder.tracks
-  var block = Block(session, plan.show, max_block_rows), converted = List<u8>()
+  var block = session.new_block(plan.show, max_block_rows), converted = List<u8>()
   while session.stop is none {
     invariant io.printed() == report.header + session.rows(plan.show)
     invariant every contents: List<u8> {
@@ -277,7 +278,9 @@ fn decode_share(file: io.File, size: Size, plan: Plan, core: Int, core_count: In
 
   start = Relay.latest()
   tracks = start.encoder.tracks
-  var block = Block(start, plan.show, max_block_rows), buffer = List<u8>(), converted = List<u8>()
+  var block = start.new_block(plan.show, max_block_rows)
+  var buffer = List<u8>()
+  var converted = List<u8>()
   var number = core
   while plan.offset(number) < size {
     invariant Session.finish never called

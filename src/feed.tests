@@ -3,6 +3,7 @@
 import random
 import sim { always }
 import system { FakeDisk, FakeLog, FakeStdout }
+import ./block { Decoder }
 import ./gray { Encoder }
 import ./inputs { Case, Flags, new_session }
 import ./model { Settings }
@@ -27,7 +28,7 @@ fn random_plan(edit rng: random.Rng, settings: Settings, least_words: Int, choic
 }
 
 // What comes of reading the file "in" in order, all in one block.
-fn outcome_in_order(settings: Settings, decoder: session.Decoder) -> (Text, Tally, session.Stop?) {
+fn outcome_in_order(settings: Settings, decoder: Decoder) -> (Text, Tally, session.Stop?) {
   var session = new_session(settings, decoder)
   plan = Plan { format: settings.format, show: settings.show, block_bytes: 1 << 16 }
   decode_in_order(io.reader("in"), plan, edit session)
@@ -53,7 +54,7 @@ test "the cores print what the state machine does, in whatever order they run" (
 test "the cores print what the model does, in whatever order they run" (
   seed: u32,
   flags: Flags,
-  decoder: session.Decoder,
+  decoder: Decoder,
 ) {
   var rng = random.new(seed)
   Case { settings, file } = inputs.each_case(edit rng, [4, 6, 8, 360], flags)

@@ -1,10 +1,11 @@
 // Draws the settings and the capture files for the tests that compare the program with the model.
 import random
+import ./block { Decoder }
 import ./capture { Format }
 import ./gray { Encoder }
 import ./model { Settings }
 import ./report { Show }
-import ./session { Decoder, Session }
+import ./session { Session }
 import ./stretch { Stretch }
 
 // The settings that have few values, so that a test can take them as a parameter.

@@ -258,3 +258,7 @@ pub spec fn is_run(
 
 // A capture starts in turn 0.
 pub spec fn turn_after(fixes: [Fix]) -> Int { fixes.last()?.turn else 0 }
+
+pub spec fn keeps_track(fixes: [Fix]) -> Bool {
+  every fix in fixes { fix.verdict is :accepted | :glitch | :catchup | :dropout(_) }
+}

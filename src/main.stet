@@ -4,12 +4,13 @@
 import big
 import cli
 import io
+import ./block { Decoder }
 import ./capture
 import ./feed { CutShort, WriteFailed }
 import ./gray { Encoder, Resolution }
 import ./messages { BadInput, report_lost_track }
 import ./report
-import ./session { Decoder, Session }
+import ./session { Session }
 import ./stretch { SampleNumber, Stretch }
 
 // Decodes a rotary encoder's Gray-coded samples into signed multi-turn positions, as CSV.

@@ -12,7 +12,7 @@ fn session_rows(
 ) -> Rows {
   bytes = words.pack(codes, is_wide)
   packed = Words { bytes, is_wide }
-  var block = Block(session, show), out = List<u8>(), at = 0
+  var block = session.new_block(show), out = List<u8>(), at = 0
   for size in block_sizes {
     end = min(at + size % 5, codes.size)
     session.add(packed.slice(at, end), edit block)

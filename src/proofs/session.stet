@@ -96,20 +96,6 @@ proof fn shorter_run(
   claim machine.is_run(encoder, bridge, before, block[..size], block[size], run[..size])
 }
 
-proof fn fewer_events(events: [Event], first_turn: Int, run: [Fix], count: Int) {
-  require event_list.lists_events(events, first_turn, run), 0 <= count < events.size
-  claim event_list.lists_events(events[..count], first_turn, run[..events[count].at])
-}
-
-// Only an event can lose the track.
-proof fn losses_are_events(events: [Event], first_turn: Int, run: [Fix]) {
-  require event_list.lists_events(events, first_turn, run)
-  require every event in events { not event.fix.verdict.loses_track() }
-  claim keeps_track(run)
-
-  prove every index in 0..events.size { keeps_track(run[..events[index].at + 1]) }
-}
-
 // The decoders have only one answer for each sample.
 proof fn fixes_agree(
   encoder: Encoder,
