@@ -20,6 +20,9 @@ pub table Format | max_tracks: TrackCount {
 // A line of 32 tracks, with CR LF.
 pub const max_sample_bytes = 34
 
+// Windows programs may start a text file with this.
+pub const byte_order_mark: [u8; 3] = [0xef, 0xbb, 0xbf]
+
 pub fn usual_sample_bytes(format: Format, tracks: TrackCount) -> Size {
   if format is :text { tracks + 1 } else { format.max_tracks / 8 }
 }

@@ -4,10 +4,12 @@ import random
 import sim { always }
 import system { FakeDisk, FakeLog, FakeStdout }
 import ./block { Decoder }
+import ./feed/output { WriteFailed }
 import ./gray { Encoder }
 import ./inputs { Case, Flags, new_session }
 import ./model { Settings }
 import ./stretch
+import ./tally { Tally }
 
 with Fs, Disk, FileInfo, FileControl = FakeDisk.new(), Stdout, Console = FakeStdout.new()
 

@@ -6,7 +6,9 @@ import cli
 import io
 import ./block { Decoder }
 import ./capture
-import ./feed { CutShort, WriteFailed }
+import ./feed
+import ./feed/block_reader { CutShort }
+import ./feed/output { WriteFailed }
 import ./gray { Encoder, Resolution }
 import ./messages { BadInput, report_lost_track }
 import ./report

@@ -1,5 +1,7 @@
 // The samples that a capture's bytes hold, as README.md describes them. Only claims use this, so
 // it's never built.
+part proofs/samples
+
 import ./capture { Damage, Format }
 import ./gray { TrackCount }
 

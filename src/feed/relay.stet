@@ -1,7 +1,7 @@
 // Keeps the cores' blocks in order. The session goes from each block to the next, and so does the
 // right to print. Blocks are numbered from 0.
 import tasks
-import ./session { Session }
+import ../session { Session }
 
 pub locked port Relay = Turns
 
