@@ -4,7 +4,7 @@ import random
 import sim { always }
 import system { FakeDisk, FakeLog, FakeStdout }
 import ./block { Decoder }
-import ./feed/output { WriteFailed }
+import ./feed/failures { WriteFailed }
 import ./gray { Encoder }
 import ./inputs { Case, Flags, new_session }
 import ./model { Settings }
@@ -227,7 +227,10 @@ test "a page that can't be read matters only if the stretch needs it" {
     Session(Encoder(8), :batch, false, stretch: stretch.Stretch { start: last - 1, end: last })
   var reason: system.FsError? = none
   with Disk = FailingDisk { from } {
-    decode("in", format, :all, edit session) catch io.Error(unread) { reason = unread.reason }
+    decode("in", format, :all, edit session) catch ReadFailed(failure) {
+      :unreadable(error) = failure else panic("the file is whole")
+      reason = error.reason
+    }
   }
 
   expect reason == if last < readable { none } else { some(:other) }
@@ -244,7 +247,7 @@ test "a file that has shrunk fails, after the rows before that" {
   expect simulate(
     only: [],
     () => decode_on_cores(io.open("in"), 20, four_bytes, 3, edit session),
-  ) fails CutShort { name: "in" }
+  ) fails ReadFailed.cut_short("in")
   expect outcome(session).0
     == report.header + "1,0,0,0,,,\n2,0,0,0,,,\n3,2,0,2,,slip,011\n4,2,0,2,,,\n5,2,0,2,,,\n"
   expect session.tally.first_loss == 3

@@ -3,12 +3,10 @@
 // The options, and how a run ends. src/messages.stet has the messages and their exit codes.
 import big
 import cli
-import io
 import ./block { Decoder }
 import ./capture
 import ./feed
-import ./feed/block_reader { CutShort }
-import ./feed/output { WriteFailed }
+import ./feed/failures { ReadFailed, WriteFailed }
 import ./gray { Encoder, Resolution }
 import ./messages { BadInput, report_lost_track }
 import ./report
@@ -134,9 +132,8 @@ fn main() -> u8 {
     return match e {
       LostTrack(loss) => report_lost_track(loss.sample)
       BadInput(input) => messages.report_bad_input(input)
-      io.Error(error) => messages.report_unreadable(error)
-      CutShort(file) => messages.report_cut_short(file.name)
-      WriteFailed(write) => messages.report_failed_write(write.error)
+      ReadFailed(failure) => messages.report_failed_read(failure)
+      WriteFailed(failure) => messages.report_failed_write(failure)
     }
   }
 

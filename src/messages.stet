@@ -2,6 +2,7 @@
 import io
 import system
 import ./capture { Damage, Format }
+import ./feed/failures { ReadFailed, WriteFailed }
 import ./gray { TrackCount }
 import ./tally { Tally }
 
@@ -47,16 +48,17 @@ pub fn report_bad_input(input: BadInput) -> u8 {
   report_error(2, message)
 }
 
-pub fn report_unreadable(error: io.Error) -> u8 { report_error(2, "{error}") }
-
-pub fn report_cut_short(name: Str) -> u8 {
-  report_error(2, "{quoted_line(name)} was cut short while it was being read")
+pub fn report_failed_read(failure: ReadFailed) -> u8 {
+  match failure {
+    :cut_short(name) => report_error(2, "{quoted_line(name)} was cut short while it was being read")
+    :unreadable(error) => report_error(2, "{error}")
+  }
 }
 
-pub fn report_failed_write(error: io.Error) -> u8 {
+pub fn report_failed_write(failure: WriteFailed) -> u8 {
   // A reader that leaves early, as `head` does, needs no message.
-  if error.reason is :closed { return 141 }
-  report_error(3, "the output is incomplete: {error}")
+  if failure.error.reason is :closed { return 141 }
+  report_error(3, "the output is incomplete: {failure.error}")
 }
 
 // Any control characters in the message are escaped.

@@ -1,21 +1,16 @@
 // Reads one block of a long file, wherever it lies.
 import io
 import ../capture { byte_order_mark }
+import ./failures { ReadFailed }
 import ./file_blocks { block_start, bytes_of_block, is_last_block }
-import ./output { WriteFailed }
 import ./plan { Plan }
 
 // The system reads a file in pages of this size, or a multiple of it.
 const page_bytes = 4096
 
-pub data CutShort { name: Text }
-
-// Why a block couldn't all be read, or printed.
-pub type Failure = cut_short | unread(io.Error) | unwritten(WriteFailed)
-
 // Where a block's samples are in a buffer, and whether the file ends with them. After a failure,
 // it has all that could be read.
-pub data Part { from: Size, to: Size, is_last: Bool, failure: Failure? = none }
+pub data Part { from: Size, to: Size, is_last: Bool, failure: ReadFailed? = none }
 
 pub fn read_block(
   file: io.File,
@@ -26,11 +21,11 @@ pub fn read_block(
 ) -> Part {
   proved require number >= 0 and plan.block_bytes >= 4
   claim never uses files except [files.read]
-  claim if result.failure is :unread(_) { io.File.read_at failed _ }
+  claim if result.failure is :unreadable(_) { io.File.read_at failed _ }
   claim every contents: List<u8> {
     if io.holds(file.name, contents)
         and size == contents.size
-        and result.failure is not :unread(_) {
+        and result.failure is not :unreadable(_) {
       result.failure is none
         and result.from <= result.to <= buffer.size
         and buffer[result.from..result.to] == bytes_of_block(plan, contents, number)
@@ -76,7 +71,7 @@ pub fn read_block(
 }
 
 // Fills as much of `bytes` as it can. Returns how much that is, and what went wrong.
-fn read_what_is_there(file: io.File, start: Int, edit bytes: [u8]) -> (Size, Failure?) {
+fn read_what_is_there(file: io.File, start: Int, edit bytes: [u8]) -> (Size, ReadFailed?) {
   count = file.read_at(start, edit bytes) catch error {
     // A failed read doesn't say how far it got, so the pages before the bad one are read again.
     var good = 0
@@ -87,8 +82,8 @@ fn read_what_is_there(file: io.File, start: Int, edit bytes: [u8]) -> (Size, Fai
       if got < page.size { break }
     }
 
-    return (good, :unread(error))
+    return (good, :unreadable(error))
   }
 
-  (count, if count < bytes.size { :cut_short } else { none })
+  (count, if count < bytes.size { :cut_short(file.name) } else { none })
 }

@@ -3,20 +3,37 @@
 import cores
 import io
 import ../block { Block }
-import ../capture
+import ../capture { Damage }
 import ../samples
 import ../session { Session }
 import ../tally { Tally }
-import ./block_reader { CutShort, Failure, read_block }
+import ./block_reader { Part, read_block }
+import ./failures { ReadFailed, WriteFailed }
 import ./file_blocks { block_damage, block_samples, is_final_block }
 import ./output { has_warned, print_header, print_rows }
 import ./plan { Plan, max_block_rows }
 import ./relay { Relay, Turns }
 
+// How a run ends with its final block. It's settled if it had all the bytes that it needed.
+type Ending = settled | unread(ReadFailed)
+
+// Returns none if the run goes on past this block, which the session has just decoded. `damage` is
+// what follows the block's samples.
+fn ending_with(part: Part, damage: Damage?, session: Session) -> Ending? {
+  // No later byte could change these, so it doesn't matter whether the rest could be read.
+  if session.stop is not none or damage is :bad_line { return :settled }
+
+  // Where a read failed, a sample may only look unfinished.
+  if part.failure is some(failure) { return :unread(failure) }
+  if part.is_last or damage is :unfinished { :settled } else { none }
+}
+
 // The final block passes on no turn. Once its rows are printed, it ends the other cores' waits by
 // failing with this. So does a block that can't be printed, since earlier rows may rest on a guess
 // that only the session knows of.
-data Stopped { session: Session, failure: Failure? = none }
+data Stopped { session: Session, reason: StopReason }
+
+type StopReason = finished | failed_read(ReadFailed) | failed_write(WriteFailed)
 
 // Reads just the first `size` bytes, even if the file grows meanwhile.
 pub fn decode_on_cores(
@@ -32,11 +49,10 @@ pub fn decode_on_cores(
   with Relay = Turns(session) {
     cores.each(core_count, core => decode_share(file, size, plan, core, core_count)) catch stopped {
       session = stopped.session
-      match stopped.failure {
-        none => {}
-        some(:cut_short) => fail CutShort { name: file.name }
-        some(:unread(error)) => fail error
-        some(:unwritten(write)) => fail write
+      match stopped.reason {
+        :finished => {}
+        :failed_read(failure) => fail failure
+        :failed_write(failure) => fail failure
       }
     }
   }
@@ -72,11 +88,12 @@ fn decode_share(file: io.File, size: Size, plan: Plan, core: Int, core_count: In
     }
   }
 
-  claim before Session.finish(ending, damage, _) {
+  claim before Session.finish(finishing, damage, _) {
     last relay.wait_to_decode(number) returned _ and every contents: List<u8> {
       if reads_all_of(file, size, contents) {
-        (ending.stop is not none or is_final_block(plan, ending.encoder.tracks, contents, number))
-          and damage == block_damage(plan, ending.encoder.tracks, contents, number)
+        (finishing.stop is not none
+            or is_final_block(plan, finishing.encoder.tracks, contents, number))
+          and damage == block_damage(plan, finishing.encoder.tracks, contents, number)
       }
     }
   }
@@ -110,33 +127,30 @@ fn decode_share(file: io.File, size: Size, plan: Plan, core: Int, core_count: In
     session.decode(codes, edit block)
     proof samples.samples_end_whole(plan.format, tracks, bytes, part.is_last)
     damage = capture.damage_in(plan.format, tracks, bytes[used..])
-    is_final =
-      part.is_last or part.failure is not none or damage is not none or session.stop is not none
-    if not is_final { Relay.end_decoding(session) }
+    ending = ending_with(part, damage, session)
+    if ending is none { Relay.end_decoding(session) }
 
     block.write_rows(codes)
     if not relay.wait_to_print(number) { return }
     print_or_stop(block, earlier, session)
 
-    // What couldn't be read only matters if the bytes before it haven't settled the run.
-    if part.failure is not none and session.stop is none and damage is not :bad_line {
-      fail Stopped { session, failure: part.failure }
+    match ending {
+      none => Relay.end_printing()
+      some(:unread(failure)) => fail Stopped { session, reason: :failed_read(failure) }
+      some(:settled) => {
+        before_last = session.tally
+        session.finish(damage, edit block)
+        print_or_stop(block, before_last, session)
+        fail Stopped { session, reason: :finished }
+      }
     }
 
-    if is_final {
-      before_last = session.tally
-      session.finish(damage, edit block)
-      print_or_stop(block, before_last, session)
-      fail Stopped { session }
-    }
-
-    Relay.end_printing()
     number += core_count
   }
 }
 
 fn print_or_stop(block: Block, earlier: Tally, session: Session) {
-  print_rows(block, earlier, session.tally) catch write {
-    fail Stopped { session, failure: :unwritten(write) }
+  print_rows(block, earlier, session.tally) catch failure {
+    fail Stopped { session, reason: :failed_write(failure) }
   }
 }

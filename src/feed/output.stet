@@ -5,8 +5,7 @@ import ../messages
 import ../report
 import ../session { Session }
 import ../tally { Tally }
-
-pub data WriteFailed { error: io.Error }
+import ./failures { WriteFailed }
 
 pub fn print_header() { print(report.header) }
 
