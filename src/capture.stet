@@ -21,7 +21,15 @@ pub table Format | max_tracks: TrackCount {
 pub const max_sample_bytes = 34
 
 // Windows programs may start a text file with this.
-pub const byte_order_mark: [u8; 3] = [0xef, 0xbb, 0xbf]
+const byte_order_mark: [u8; 3] = [0xef, 0xbb, 0xbf]
+
+// How many bytes a byte-order mark takes up, in a file that starts with these. It's none if they're
+// too few to tell.
+pub fn mark_size(format: Format, bytes: [u8]) -> Size? {
+  if format is not :text { return 0 }
+  if bytes.starts_with(byte_order_mark) { return byte_order_mark.size }
+  if byte_order_mark.starts_with(bytes) { none } else { 0 }
+}
 
 pub fn usual_sample_bytes(format: Format, tracks: TrackCount) -> Size {
   if format is :text { tracks + 1 } else { format.max_tracks / 8 }
@@ -37,7 +45,7 @@ pub fn rest_of_line(bytes: [u8]) -> Size {
 }
 
 // Returns how many bytes the samples at the start of `bytes` take. It stops at one that's damaged
-// or incomplete. `is_end` says that the file has no more bytes. Pass those bytes and `converted` to
+// or unfinished. `is_end` says that the file has no more bytes. Pass those bytes and `converted` to
 // `codes_in` for the samples' codes.
 pub fn parse(
   format: Format,
@@ -80,7 +88,7 @@ pub fn codes_in(format: Format, tracks: TrackCount, parsed: [u8], converted: [u8
 }
 
 // Whether these bytes aren't yet a whole sample, with its line ending, but more could make one.
-pub fn is_partial(format: Format, tracks: TrackCount, bytes: [u8]) -> Bool {
+pub fn is_unfinished(format: Format, tracks: TrackCount, bytes: [u8]) -> Bool {
   if format is not :text { return bytes.size < usual_sample_bytes(format, tracks) }
   (bytes.size <= tracks or (bytes.size == tracks + 1 and bytes[tracks] == '\r'))
     and parse_tracks(bytes.first_items(tracks)) is not none
@@ -95,7 +103,7 @@ pub fn damage_in(format: Format, tracks: TrackCount, rest: [u8]) -> Damage? {
   }
 
   if rest.is_empty() { return none }
-  if is_partial(format, tracks, rest) { :unfinished } else { :bad_line }
+  if is_unfinished(format, tracks, rest) { :unfinished } else { :bad_line }
 }
 
 simd fn widen(bytes: [u8], edit converted: List<u8>) -> Size {
@@ -124,7 +132,7 @@ fn parse_lines(tracks: TrackCount, bytes: [u8], is_end: Bool, edit converted: Li
   spec var codes: List<u32> = []
   while at + tracks <= bytes.size and stored + width <= converted.size {
     // The words so far are the codes of the lines so far.
-    invariant has_read(:text, tracks, bytes, is_end, codes, at)
+    invariant has_parsed(:text, tracks, bytes, is_end, codes, at)
     invariant stored == codes.size * width and holds_codes(converted, is_wide, codes)
 
     // There's room for every line, since only the last can be without an ending.

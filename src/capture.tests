@@ -117,3 +117,11 @@ test "the vectors read ordinary lines themselves" {
     edit out,
   ) == 2 * group_lines
 }
+
+test "a byte-order mark is known once it's whole, or at its first wrong byte" {
+  mark = "\u{feff}".bytes
+  expect mark_size(:text, mark[..each(0..3)]) is none
+  expect mark_size(:text, "\u{feff}" + each("", "0")) == 3
+  expect mark_size(:text, mark[..each(0..3)] + "0") == 0
+  expect mark_size(each(:u8, :u16, :u32), mark[..each(0..4)]) == 0
+}

@@ -57,7 +57,7 @@ pub spec fn mark_size(format: Format, contents: [u8]) -> Int {
   if format is :text and has_mark { 3 } else { 0 }
 }
 
-// The samples up to the first that's damaged or incomplete. `is_end` says that no bytes follow.
+// The samples up to the first that's damaged or unfinished. `is_end` says that no bytes follow.
 pub spec fn leading(format: Format, tracks: TrackCount, bytes: [u8], is_end: Bool) -> Samples {
   decreases bytes.size
   claim 0 <= result.size <= bytes.size

@@ -1,6 +1,6 @@
 // Reads one block of a long file, wherever it lies.
 import io
-import ../capture { byte_order_mark }
+import ../capture
 import ./failures { ReadFailed }
 import ./file_blocks { block_start, bytes_of_block, is_last_block }
 import ./plan { Plan }
@@ -42,14 +42,13 @@ pub fn read_block(
   bytes = buffer[..count]
 
   var from = 0
-  if plan.format is :text {
-    if number > 0 {
-      from = capture.rest_of_line(bytes)
-    } else if bytes.starts_with(byte_order_mark) {
-      from = byte_order_mark.size
-    } else if failure is not none and byte_order_mark.starts_with(bytes) {
-      from = count
-    }
+  if number > 0 {
+    if plan.format is :text { from = capture.rest_of_line(bytes) }
+  } else if capture.mark_size(plan.format, bytes) is some(mark_size) {
+    from = mark_size
+  } else if failure is not none {
+    // The read stopped in what may be a whole mark, so these bytes mustn't be taken for a bad line.
+    from = count
   }
 
   if failure is not none { return Part { from, to: count, is_last: false, failure } }

@@ -1,26 +1,17 @@
 // Decodes a pipe or a short file on one core, as its bytes arrive.
 import io
 import system
-import ../capture { Format, byte_order_mark }
+import ../capture { Format }
+import ../gray { TrackCount }
 import ../report
 import ../samples { Samples, has_read, one_more_block }
 import ../session { Session }
 import ./output { has_warned, print_header, print_rows }
 import ./plan { Plan, max_block_rows }
 
-// Whether the session had the file's codes, as far as it needed them, and knows of any damage that
-// matters.
-spec fn is_done_with_file(session: Session, format: Format, contents: [u8]) -> Bool {
-  all = samples.in_file(format, session.encoder.tracks, contents)
-  damage = samples.damage_in_file(format, session.encoder.tracks, contents)
-  session.is_done_with(all.codes)
-    and (session.stopped_early()
-      or session.damage() == if session.has_accepted_last() { none } else { damage })
-}
-
 pub fn decode_in_order(take reader: io.Reader, plan: Plan, edit session: Session) {
   proved require session.codes.is_empty() and session.stop is none
-  proved require reader.position() == 0 and reader.end == system.no_limit
+  proved require is_unread(reader)
   proved require plan.block_bytes >= capture.max_sample_bytes
   spec name = old reader.name
   claim session.encoder == old session.encoder and session.keeps_going == old session.keeps_going
@@ -48,8 +39,7 @@ pub fn decode_in_order(take reader: io.Reader, plan: Plan, edit session: Session
       and every Session.finish(ended, _, _) returned _ { has_warned(ended) }
   }
 
-  if plan.format is :text and starts_with_mark(edit reader) { reader.skip(byte_order_mark.size) }
-
+  skip_mark(plan.format, edit reader)
   print_header()
   tracks = session.encoder.tracks
   var block = session.new_block(plan.show, max_block_rows), converted = List<u8>()
@@ -65,17 +55,17 @@ pub fn decode_in_order(take reader: io.Reader, plan: Plan, edit session: Session
       }
     }
 
+    invariant every contents: List<u8> {
+      if io.holds(name, contents) { is_reading(reader, contents) }
+    }
+
     // Any guess in an earlier block has been warned of.
     invariant has_warned(session)
     invariant every Session.add(added, _, _) returned _ { has_warned(added) }
     invariant every Session.finish(ended, _, _) returned _ { has_warned(ended) }
 
-    is_short = capture.is_partial(plan.format, tracks, reader.buffered())
-    wanted = reader.buffered().size + Int(is_short)
-    is_end = reader.fill(wanted) < wanted
+    is_end = not wait_for_sample(plan.format, tracks, edit reader)
     bytes = reader.buffered().first_items(plan.block_bytes)
-    if not is_end and capture.is_partial(plan.format, tracks, bytes) { continue }
-
     used = capture.parse(plan.format, tracks, bytes, is_end, edit converted)
     spec (at, taken) = (reader.position(), session.codes)
     spec found = samples.leading(plan.format, tracks, bytes, is_end)
@@ -102,24 +92,88 @@ pub fn decode_in_order(take reader: io.Reader, plan: Plan, edit session: Session
   }
 }
 
-// It waits for each byte only if those before it match.
-fn starts_with_mark(edit reader: io.Reader) -> Bool {
-  proved require reader.position() == 0 and reader.end == system.no_limit
-  claim reader.position() == 0 and reader.end == system.no_limit and reader.name == old reader.name
+// Skips any byte-order mark. A file that ends partway through one keeps those bytes, as a bad line.
+fn skip_mark(format: Format, edit reader: io.Reader) {
+  proved require is_unread(reader)
+  claim reader.end == system.no_limit and reader.name == old reader.name
   claim never uses files except [files.read]
   claim every contents: List<u8> {
     if succeeds and io.holds(reader.name, contents) {
-      result == (samples.mark_size(:text, contents) > 0)
+      reader.position() == samples.mark_size(format, contents) and is_reading(reader, contents)
     }
   }
 
-  for at, byte in byte_order_mark {
+  loop {
+    invariant reader.position() == 0 and reader.end == system.no_limit
+    invariant reader.name == old reader.name
     invariant every contents: List<u8> {
-      if io.holds(reader.name, contents) { byte_order_mark[..at].is_prefix_of(contents) }
+      if io.holds(reader.name, contents) { is_reading(reader, contents) }
     }
 
-    if reader.fill(at + 1) <= at or reader.buffered()[at] != byte { return false }
+    if capture.mark_size(format, reader.buffered()) is some(size) { return reader.skip(size) }
+    if not wait_for_byte(edit reader) { return }
+  }
+}
+
+// Waits until the bytes at hand start with a whole sample or a bad line. Returns false if the input
+// ends first.
+fn wait_for_sample(format: Format, tracks: TrackCount, edit reader: io.Reader) -> Bool {
+  proved require reader.end == system.no_limit
+  claim reader.position() == (old reader).position()
+  claim reader.end == system.no_limit and reader.name == old reader.name
+  claim if succeeds {
+    if result {
+      not capture.is_unfinished(format, tracks, reader.buffered())
+    } else {
+      reader.buffered().size < capture.max_sample_bytes
+    }
+  }
+
+  claim never uses files except [files.read]
+  claim every contents: List<u8> {
+    if succeeds and io.holds(reader.name, contents) and is_reading(old reader, contents) {
+      is_reading(reader, contents)
+        and (result or reader.position() + reader.buffered().size == contents.size)
+    }
+  }
+
+  while capture.is_unfinished(format, tracks, reader.buffered()) {
+    invariant reader.position() == (old reader).position()
+    invariant reader.end == system.no_limit and reader.name == old reader.name
+    invariant every contents: List<u8> {
+      if io.holds(reader.name, contents) and is_reading(old reader, contents) {
+        is_reading(reader, contents)
+      }
+    }
+
+    if not wait_for_byte(edit reader) { return false }
   }
 
   true
+}
+
+// Waits for one more byte, though many may come with it. Returns false if the input has ended.
+fn wait_for_byte(edit reader: io.Reader) -> Bool {
+  wanted = reader.buffered().size + 1
+  reader.fill(wanted) >= wanted
+}
+
+spec fn is_unread(reader: io.Reader) -> Bool {
+  reader.position() == 0 and reader.buffered().is_empty() and reader.end == system.no_limit
+}
+
+// Whether the bytes at hand are the file's, from the reader's position on.
+spec fn is_reading(reader: io.Reader, contents: [u8]) -> Bool {
+  at = reader.position()
+  0 <= at <= contents.size and reader.buffered().is_prefix_of(contents[at..])
+}
+
+// Whether the session had the file's codes, as far as it needed them, and knows of any damage that
+// matters.
+spec fn is_done_with_file(session: Session, format: Format, contents: [u8]) -> Bool {
+  all = samples.in_file(format, session.encoder.tracks, contents)
+  damage = samples.damage_in_file(format, session.encoder.tracks, contents)
+  session.is_done_with(all.codes)
+    and (session.stopped_early()
+      or session.damage() == if session.has_accepted_last() { none } else { damage })
 }

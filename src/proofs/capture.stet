@@ -2,7 +2,7 @@
 part of capture
 
 // Whether these codes take up the first `size` bytes, so that the rest follow from there.
-spec fn has_read(
+spec fn has_parsed(
   format: Format,
   tracks: TrackCount,
   bytes: [u8],
@@ -25,11 +25,11 @@ proof fn one_more_sample(
   at: Int,
   size: Int,
 ) {
-  require has_read(format, tracks, bytes, is_end, codes, at)
+  require has_parsed(format, tracks, bytes, is_end, codes, at)
   require samples.first_size(format, tracks, bytes[at..], is_end) == size
 
   spec code = samples.first_code(format, tracks, bytes[at..])
-  claim has_read(format, tracks, bytes, is_end, codes + [code], at + size)
+  claim has_parsed(format, tracks, bytes, is_end, codes + [code], at + size)
 }
 
 proof fn raw_words(format: Format, tracks: TrackCount, bytes: [u8], is_end: Bool, codes: [u32]) {
@@ -40,7 +40,7 @@ proof fn raw_words(format: Format, tracks: TrackCount, bytes: [u8], is_end: Bool
     code == samples.first_code(format, tracks, bytes[at * width..])
   }
 
-  claim has_read(format, tracks, bytes, is_end, codes, codes.size * width)
+  claim has_parsed(format, tracks, bytes, is_end, codes, codes.size * width)
 
   spec last = codes.size - 1
   if last >= 0 { raw_words(format, tracks, bytes, is_end, codes[..last]) }
@@ -73,12 +73,12 @@ proof fn more_lines(
   line_size: Int,
   more: [u32],
 ) {
-  require has_read(:text, tracks, bytes, is_end, codes, at)
+  require has_parsed(:text, tracks, bytes, is_end, codes, at)
   require every line, code in more {
     is_line(tracks, line_size, bytes[at..], line * line_size, code)
   }
 
-  claim has_read(:text, tracks, bytes, is_end, codes + more, at + more.size * line_size)
+  claim has_parsed(:text, tracks, bytes, is_end, codes + more, at + more.size * line_size)
 
   spec last = more.size - 1
   if last >= 0 {

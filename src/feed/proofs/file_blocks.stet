@@ -32,7 +32,7 @@ proof fn block_follows(plan: Plan, tracks: TrackCount, contents: [u8], number: I
 
 spec fn starts_a_line(format: Format, contents: [u8], at: Int) -> Bool {
   format is not :text
-    or at <= capture.byte_order_mark.size
+    or at <= samples.mark_size(format, contents)
     or at >= contents.size
     or contents[at - 1] == '\n'
 }
