@@ -1,19 +1,17 @@
-// Compares the cores' batch decoder with the state machine reading in order, and with the slow
-// model, on tiny blocks.
+// Compares the cores with reading in order, and both with the slow model, on drawn captures in tiny
+// blocks. feed/failures.tests has worked cases of reads and writes that fail.
 import random
 import sim { always }
 import system { FakeDisk, FakeLog, FakeStdout }
 import ./block { Decoder }
-import ./feed/failures { WriteFailed }
-import ./gray { Encoder }
 import ./inputs { Case, Flags, new_session }
 import ./model { Settings }
-import ./stretch
 import ./tally { Tally }
 
 with Fs, Disk, FileInfo, FileControl = FakeDisk.new(), Stdout, Console = FakeStdout.new()
 
-fn outcome(session: Session) -> (Text, Tally, session.Stop?) {
+// What has been printed since the last call, and how the session ended.
+pub fn outcome(session: Session) -> (Text, Tally, session.Stop?) {
   (replace(edit Stdout.out, []).into_text_lossy(), session.tally, session.stop)
 }
 
@@ -76,7 +74,8 @@ test "the cores print what the model does, in whatever order they run" (
 test "a slip before a stretch that's never reached is no guess" {
   Fs.files["in"] = [0, 0, 3, 3, 3, 3]
   var session = new_session(Settings { resolution: 8, keeps_going: true, from: 7 }, :batch)
-  simulate(only: [], () => decode_on_cores(io.open("in"), 6, four_bytes, 3, edit session))
+  plan = Plan { format: :u8, show: :all, block_bytes: 4 }
+  simulate(only: [], () => decode_on_cores(io.open("in"), 6, plan, 3, edit session))
   expect session.stop == :end and session.tally.first_loss == 3
   expect session.tally.first_guess() is none
 }
@@ -170,127 +169,4 @@ test "a cut changes nothing if it leaves what the run needs, and else costs only
   } else {
     expect (printed, tally, stop) == expected
   }
-}
-
-// A disk that can't read a file from this offset on.
-type FailingDisk { from: Int }
-
-FailingDisk is Disk {
-  fn read_at_yielding(
-    self,
-    file: system.OpenFile,
-    at: Int,
-    edit into: [u8],
-  ) -> Disk.read_at_yielding {
-    if at >= @from { return :failed(:other) }
-    Disk.read_at_yielding(file, at, edit into[..min(into.size, @from - at)])
-  }
-
-  forward open,
-    open_like,
-    open_to_change,
-    open_above,
-    save_target,
-    draft,
-    draft_in_turn,
-    draft_like,
-    create_to_replace,
-    publish,
-    copy_range,
-    read_at,
-    write_at,
-    sync,
-    sync_yielding,
-    resize,
-    reserve,
-    truncate_and_reopen,
-    size,
-    stat_file,
-    lock,
-    is_locked,
-    sync_parent,
-    unlink,
-    keep_open,
-    free_space,
-    close,
-    real_path
-}
-
-test "a page that can't be read matters only if the stretch needs it" {
-  (format, sample) =
-    each((Format.u8, "\u{0}"), (Format.u32, "\u{0}".repeat(4)), (Format.text, "000\n"))
-  Fs.files["in"] = copy sample.repeat(each(1 << 15, 1 << 18)).bytes
-  from = 4096 * each(1, 3, 4, 5)
-  readable = from / sample.size
-  last = readable - each(0, 1)
-  var session =
-    Session(Encoder(8), :batch, false, stretch: stretch.Stretch { start: last - 1, end: last })
-  var reason: system.FsError? = none
-  with Disk = FailingDisk { from } {
-    decode("in", format, :all, edit session) catch ReadFailed(failure) {
-      :unreadable(error) = failure else panic("the file is whole")
-      reason = error.reason
-    }
-  }
-
-  expect reason == if last < readable { none } else { some(:other) }
-  expect outcome(session).0
-    == report.header
-      + List.filled_by(readable - last + 1, at => "{last - 1 + at},0,0,0,,,\n").join("")
-}
-
-const four_bytes = Plan { format: :u8, show: :all, block_bytes: 4 }
-
-test "a file that has shrunk fails, after the rows before that" {
-  Fs.files["in"] = [0, 0, 3, 3, 3, 3]
-  var session = Session(Encoder(8), :batch, true)
-  expect simulate(
-    only: [],
-    () => decode_on_cores(io.open("in"), 20, four_bytes, 3, edit session),
-  ) fails ReadFailed.cut_short("in")
-  expect outcome(session).0
-    == report.header + "1,0,0,0,,,\n2,0,0,0,,,\n3,2,0,2,,slip,011\n4,2,0,2,,,\n5,2,0,2,,,\n"
-  expect session.tally.first_loss == 3
-}
-
-test "a failed read after the track is lost doesn't matter" {
-  Fs.files["in"] = [0, 0, 3, 3, 3, 3]
-  var session = Session(Encoder(8), :batch, false)
-  simulate(only: [], () => decode_on_cores(io.open("in"), 20, four_bytes, 3, edit session))
-  expect session.stop == :lost_track(3)
-}
-
-test "a failed read after the stretch doesn't matter" {
-  Fs.files["in"] = [0, 0, 1, 1, 1, 1]
-  var session = Session(Encoder(8), :batch, false, stretch: stretch.Stretch { end: 3 })
-  simulate(only: [], () => decode_on_cores(io.open("in"), 20, four_bytes, 3, edit session))
-  expect session.stop == :end and session.tally.samples == 3
-}
-
-test "a cut after the stretch doesn't matter, even in the stretch's last block" {
-  Fs.files["in"] = [0, 0, 1, 1, 1, 1]
-  var session = Session(Encoder(8), :batch, false, stretch: stretch.Stretch { end: 5 })
-  simulate(only: [], () => decode_on_cores(io.open("in"), 20, four_bytes, 3, edit session))
-  expect session.stop == :end and session.tally.samples == 5
-}
-
-test "a failed write stops every core" {
-  Fs.files["in"] = List.filled(40, 0)
-  for _ in 0..each(0..12) { Stdout.write_unbuffered.answer_next(:done) }
-  Stdout.write_unbuffered.answer_next(:failed(:full))
-  var session = Session(Encoder(8), :batch, false)
-  expect decode_on_cores(io.open("in"), 40, four_bytes, 3, edit session) fails WriteFailed { .. }
-}
-
-// The rows that did get out may rest on a guess, so the session has to know of it.
-test "a failed write leaves the session as the failed block had it" {
-  Fs.files["in"] = [0, 0, 0, 0, 0, 3, 3, 3] + List.filled(each(0, 32), 3)
-  for _ in 0..2 { Stdout.write_unbuffered.answer_next(:done) }
-  Stdout.write_unbuffered.answer_next(:failed(:closed))
-  var session = Session(Encoder(8), :batch, true)
-  expect simulate(
-    only: [],
-    () => decode_on_cores(io.open("in"), Fs.files["in"].size, four_bytes, 3, edit session),
-  ) fails WriteFailed { .. }
-  expect session.tally == Tally { samples: 7, first_loss: 6 }
 }
