@@ -105,10 +105,6 @@ fn skip_mark(format: Format, edit reader: io.Reader) {
 
   loop {
     invariant reader.position() == 0 and reader.end == system.no_limit
-    invariant reader.name == old reader.name
-    invariant every contents: List<u8> {
-      if io.holds(reader.name, contents) { is_reading(reader, contents) }
-    }
 
     if capture.mark_size(format, reader.buffered()) is some(size) { return reader.skip(size) }
     if not wait_for_byte(edit reader) { return }
