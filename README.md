@@ -1,8 +1,15 @@
 # graydec
 
-Turns a log of an absolute rotary encoder's Gray-coded samples into signed multi-turn positions. It
-marks turn boundaries, and rejects glitches: single readings that jump and come straight back. The
-shaft is supposed to move one count a sample at most, so sample it at least that fast.
+graydec turns a test rig's log of an absolute rotary encoder into the positions of its shaft. The
+encoder only tells the angle within a turn, as a Gray code, so graydec counts the turns in either
+direction. It marks each turn boundary, and rejects *glitches*, which are single readings that jump
+and come straight back. If it can't be sure of the turn count, it stops and says where.
+
+The shaft is supposed to move by one count a sample at most, so sample it at least that fast.
+
+## Running it
+Build the program from the top of this folder. Then give it a log, which we also call a *capture*,
+and the encoder's resolution. This log has six samples from an encoder of 8 counts a turn:
 
     stet build -o tmp/graydec
 
@@ -22,17 +29,67 @@ shaft is supposed to move one count a sample at most, so sample it at least that
     4,8,1,0,,glitch,110
     6 samples, 2 turn boundaries, 1 glitch
 
-The last line goes to standard error. With no file, or `-`, it reads standard input.
+The rows go to standard output as CSV. The last line is the summary, which goes to standard error.
+With no file, or with `-`, graydec reads standard input. A capture holds one encoder's samples.
 
+### The columns
+| Column | Meaning |
+|-|-|
+| `sample` | This is the sample's number, counting from 1. In a text log, it's also the line number. |
+| `position` | This is where the shaft is, in counts. It's the turn times the resolution, plus the angle. |
+| `turn` | This is the signed turn count. The first sample is in turn 0. |
+| `angle` | This is the place within the turn, from 0 to one less than the resolution. |
+| `boundary` | It says `up` or `down` if the turn count has just risen or fallen, and is otherwise empty. |
+| `fault` | It's empty if the sample is *accepted*, which means that it's within one count of the position before. Any other sample is a *jump*, and is marked `glitch`, `slip`, `stray`, `dropout` or `catchup`. |
+| `reading` | For a jump, this is the code that was read, with a 0 or a 1 for each track, coarsest first. |
+
+A jump is a glitch if the sample before it was accepted, and the one after it is back within one
+count of that. The position is then held, as in sample 4 above. "Losing track" explains slips and
+strays, and "Bridging short gaps" explains dropouts and catchups.
+
+### The options
 | Option | Meaning |
 |-|-|
-| `-r`, `--resolution` | Counts per turn: an even number from 4 to 2^32. One that isn't a power of two uses Gray excess code, so 360 has the codes of 76 to 435. |
-| `-f`, `--format` | `text` (the default) has a line for each sample, with a 0 or a 1 for each track, coarsest first. `u8`, `u16` and `u32` are raw little-endian words. |
-| `-s`, `--show` | Which rows to print: `all` (the default), `turns`, `glitches`, or `events` for every boundary and fault. |
-| `--from`, `--to` | Print just the samples numbered A to B, both included. Either may be given alone. |
-| `-b`, `--bridge` | Ride through up to N bad samples in a row. N is from 1 to a sixteenth of the resolution. |
+| `-r`, `--resolution` | Give the counts per turn, as an even number from 4 to 2^32. One that isn't a power of two uses Gray excess code, so 360 has the codes of 76 to 435. |
+| `-f`, `--format` | Say how the log is stored. `text` (the default) has a line for each sample, with a 0 or a 1 for each track, coarsest first. `u8`, `u16` and `u32` are raw little-endian words. |
+| `-s`, `--show` | Choose which rows to print: `all` (the default), `turns`, `glitches`, or `events` for every boundary and fault. |
+| `--from A`, `--to B` | Print just the samples numbered A to B, both included. Either may be given alone. |
+| `-b`, `--bridge N` | Ride through up to N bad samples in a row. N is from 1 to a sixteenth of the resolution. |
 | `-k`, `--keep-going` | Carry on after losing track. |
 | `--per-sample` | Use the state machine in place of the batch decoder, to check it. |
+
+### The exit codes
+| Code | Meaning |
+|-|-|
+| 0 | The whole capture, or the stretch that you chose, was decoded. It may have had glitches or bridged gaps. |
+| 1 | The track was lost. You get this code even with `--keep-going`. |
+| 2 | An option is bad, the file is unreadable, damaged or cut short, or its first sample isn't one of the encoder's codes. The samples before any damage are still printed. |
+| 3 | The output couldn't be written. |
+| 141 | The reader of the output left early, as `head` does. |
+
+With any of these codes, if a row rested on a guessed turn count, standard error names the lost track
+again as the run ends.
+
+## Losing track
+A jump that isn't a glitch, and isn't bridged, makes the turn count a guess, so the run stops just
+before it. With `--keep-going`, such a sample gets a row with one of these faults:
+- It's a `slip` if the next sample is within one count of it, and didn't come back. The position
+  follows, by the shorter way around.
+- It's a `stray` otherwise. The position is held.
+
+At the first of them, a warning goes to standard error before any row that rests on the guess. So
+you're told even if the run is then stopped by Ctrl-C or killed.
+
+### When you get no warning
+The turn count can be wrong with no warning in these cases, and in those that "Bridging short gaps"
+adds.
+- **Wrong readings may look like real movement,** as those from a stuck track can.
+- **The first sample may be misread,** and it's taken on trust. If it's a wild reading, the track is
+  lost at the good samples after it. But if it's one count off across zero, as when the angles 0, 0, 1
+  are read as 7, 0, 1 on a disc of 8, every later turn count is off by one. With `--bridge`, that can
+  happen to a first sample that's as far off as a catchup reaches.
+- **On a disc of 4 counts, one bad reading is enough.** Misreading the 1 in the angles 0, 1, 2 as a 3
+  looks just like turning backward.
 
 ## Printing one stretch
 To see the rows around something that `--show events` listed, give the first and the last sample:
@@ -93,24 +150,6 @@ than a count a sample, a gap may hide whole turns.
 `--bridge` can also hide a resolution that's a little too large, such as 362 for a disc of 360. The
 sign is a catchup at every boundary.
 
-## Losing track
-A jump of more than one count that isn't a glitch, and isn't bridged, makes the turn count a guess, so
-the run stops just before it. With `--keep-going`, such a sample gets a row with one of these faults:
-- `slip`: the next sample is within one count of it, and didn't come back. The position follows, by
-  the shorter way around.
-- `stray`: any other. The position is held.
-
-At the first of them, a warning goes to standard error before any row that rests on the guess. So
-you're told even if the run is then stopped by Ctrl-C or killed.
-
-Wrong readings that look like real movement, as from a stuck track, can cost a turn with no warning.
-
-The exit code is 0 if the whole capture or stretch was decoded, with any glitches or bridged gaps.
-It's 1 if the track was lost, even with `--keep-going`, 2 for a bad option or a file that's unreadable,
-damaged or cut short, and 3 if the output couldn't be written. The samples before any damage are still
-printed. If the reader leaves early, as `head` does, the code is 141. In each of these cases, a lost
-track is named on standard error again as the run ends, if any row rested on it.
-
 ## A log that's still in use
 A rig writes in blocks, so its log often ends partway through a sample:
 
@@ -167,16 +206,17 @@ times as many as the state machine. To time the two:
     stet build bench/speed.stet -o tmp/speed && tmp/speed
 
 ## What's proved
-These hold for every resolution and any input, with or without `--bridge`, of runs that stay short of
-2^63 turns or samples. They suppose that a file doesn't change while it's read. Without `--from` and
-`--to`, the stretch is the whole capture.
+The compiler proves the statements below, where a test only tries some inputs. They hold for every
+resolution and any input, with or without `--bridge`, of runs that stay short of 2^63 turns or
+samples. They suppose that a file doesn't change while it's read. Without `--from` and `--to`, the
+stretch is the whole capture.
 
 **Less is proved of a long file,** which is shared among the cores. A file is long from about 2 MB,
 or with some options from as little as 128 kB. Reading each block, decoding it and making its rows are
 proved. The rest of what the cores do is only tested, such as printing the blocks in order, and ending
 with the state that decides the summary and the exit code. A pipe is never shared, however long it is.
 
-**The state machine** (src/machine.stet, src/shaft.stet)
+**The state machine** (src/machine.stet, src/gaps.stet, src/shaft.stet)
 - A sample is accepted exactly when it's within one count of the position. It then moves the
   position by one count at most, to the angle that it shows.
 - A sample is a glitch exactly when it jumps, the one before was accepted, and the next is back
@@ -191,21 +231,21 @@ with the state that decides the summary and the exit code. A pipe is never share
   exactly, through any number of turns either way.
 - One bad reading among true ones never costs a turn unnoticed: two samples later, the position is
   right again or the track has been lost. This doesn't hold of the capture's first sample, or of a
-  disc of just 4 counts (see NOTES.md).
+  disc of just 4 counts (see "When you get no warning").
 - Bridging never costs a turn unnoticed. Suppose that the shaft moves by one count at most, and a
   sample is accepted at its true position. After up to N wrong readings, whatever they are, and then
   N + 1 true ones, the position is right again or the track has been lost. This says nothing of
   upsets that are longer or closer together, or of a misread first sample. Those can cost a turn with
   no warning.
 
-**The batch decoder** (src/scan.stet, src/batch.stet)
+**The batch decoder** (src/scan.stet, src/batch.stet, src/answers.stet)
 - It has the state machine's turn, angle and verdict after every sample, so the rules above hold
   with or without `--per-sample`. That includes that the scan misses no sample that needs the state
   machine, and that the tables convert every code correctly.
 
 **From the bytes to the rows** (src/samples.stet and src/layout.stet say what those are)
 - The parser gives just the codes that its bytes hold, in every format, and stops at the first
-  sample that's damaged or incomplete. No bytes can make it crash.
+  sample that's damaged or unfinished. No bytes can make it crash.
 - Damage is taken for an unfinished sample exactly when it is one. A clean log that's cut at any byte,
   other than in a byte-order mark, has no bad line. Which message and summary follow is only tested.
 - The positions, the rows and the summary's counts are those of the state machine's run from the
@@ -231,26 +271,43 @@ with the state that decides the summary and the exit code. A pipe is never share
 - With `--keep-going`, if any of the stretch's turn counts is a guess, the first slip or stray is
   reported with its number, whatever the exit code.
 
-**The warning** (src/feed.stet)
+**The warning** (src/feed/in_order.stet, src/feed/on_cores.stet)
 - For a pipe or a short file, no row that rests on a guess is written before a line has gone to
   standard error. For a long file, the core that has the first guess writes that line before its
   own rows.
 
 ## What's only tested
-- **That the cores take their turns in order.** That covers passing the decoder's state from each
-  block to the next, printing each block's rows in its turn and after any warning, and handing back
-  the last state, even after a failed read or write. It's tested with up to eight simulated cores in
-  varied orders, and with long captures through the built program.
-- Opening the file, and handing it to the code that reads it in order or on the cores, along with
-  the options. That main passes those options on unchanged, and no bridge that's over a sixteenth of
-  the resolution, is proved.
-- Refusing a bad option, and accepting every good one.
-- That the rest of the input isn't read after a stretch, and that a run on an open pipe then ends.
-- What happens when a file is cut short during the run, or a page of it can't be read.
-- The choice among the exit codes other than 0.
-- The header's words, and writing out the summary and the messages. That includes what the warning
-  says, and that it comes just once, and only for a guess.
-- That the command as a whole never crashes or hangs.
+- **The cores take their turns in order.** That covers passing the decoder's state from each block to
+  the next, printing each block's rows in its turn and after any warning, and handing back the last
+  state, even after a failed read or write. It's tested with up to eight simulated cores in varied
+  orders, and with long captures through the built program.
+- The file is opened, and handed to the code that reads it in order or on the cores, along with the
+  options. That main passes those options on unchanged, and no bridge that's over a sixteenth of the
+  resolution, is proved.
+- A bad option is refused, and every good one is accepted.
+- The rest of the input isn't read after a stretch, and a run on an open pipe then ends.
+- The run ends as it should when a file is cut short meanwhile, or a page of it can't be read.
+- A run that fails gets the right one of the exit codes other than 0.
+- The header, the summary and the messages are written out in the right words. That includes what the
+  warning says, and that it comes just once, and only for a guess.
+- The command as a whole never crashes or hangs.
 
 The tests compare the whole command, and the cores by themselves, with a slow model that shares no
 code with the program (src/model.tests). Speed and memory are measured by hand.
+
+## Working on it
+NOTES.md has the rules that a change must keep. To check a change, run both of these:
+
+    stet prove --thorough
+    stet test --thorough --scripts
+
+| To find | Look in |
+|-|-|
+| The options, and the messages with their exit codes | src/main.stet, src/messages.stet |
+| Reading a capture in order or on the cores, and printing | src/feed.stet, src/feed/ |
+| Parsing bytes into codes | src/capture.stet |
+| Carrying a run from block to block, and counting | src/session.stet, src/block.stet, src/tally.stet |
+| The two decoders | src/machine.stet, src/scan.stet, src/batch.stet |
+| Writing the rows | src/report.stet, src/stamp.stet |
+| What the claims compare the code with | src/samples.stet, src/layout.stet, src/feed/file_blocks.stet |
+| Tests of the whole command | src/main.tests, src/command/, and test/ for the built program |
