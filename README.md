@@ -3,7 +3,8 @@
 graydec turns a test rig's log of an absolute rotary encoder into the positions of its shaft. The
 encoder only tells the angle within a turn, as a Gray code, so graydec counts the turns in either
 direction. It marks each turn boundary, and rejects *glitches*, which are single readings that jump
-and come straight back. If it can't be sure of the turn count, it stops and says where.
+and come straight back. At any other jump it stops and says where, since the turn count would then
+be a guess.
 
 The shaft is supposed to move by one count a sample at most, so sample it at least that fast.
 
